@@ -9,10 +9,9 @@ pub const neutral_padding = "       "
 const columns = 40
 
 pub data Manifest { shipment: Shipment, kits: List<KitNumber>, expiry: Date }
+  where 1 <= kits.size <= max_kits_per_shipment
 
 pub fn Manifest.text(self) -> Text {
-  require 1 <= @kits.size <= max_kits_per_shipment
-
   // Between the header and the trailer, there's one row for each kit and nothing else.
   claim result.size == 41 * (@kits.size + 2)
   claim every at in 0..@kits.size { row_shows(result.bytes, 41 * (at + 1), @kits[at], @expiry) }

@@ -1,0 +1,158 @@
+// Decides what goes on each manifest. All that it learns from the assignments is one date.
+import time { Date }
+import ./kits { Kit, KitNumber, Shipment }
+import ./manifest { Manifest }
+import ./packing_list { PackingList }
+
+// What's known of a kit without its secret.
+data Box { number: KitNumber, shipment: Shipment }
+
+// Returns a manifest for each shipment, or none if a kit expires before the `chosen` date.
+pub fn manifests(list: PackingList, chosen: Date?) -> List<Manifest>? {
+  claim (result is none)
+    == (chosen is some(date) and list.kits.any(kit => kit.assignment.expiry < date))
+
+  // Each kit is listed once, and nothing else is.
+  claim if result is some(all) {
+    every number: KitNumber {
+      times_listed(all, number) == if list.kits.any(kit => kit.number == number) { 1 } else { 0 }
+    }
+  }
+
+  // It's listed under its own shipment and site.
+  claim if result is some(all) {
+    every kit in list.kits {
+      any each in all { each.shipment == kit.shipment and each.kits.has(kit.number) }
+    }
+  }
+
+  // No manifest gives a later expiry than any kit's real one.
+  claim if result is some(all) {
+    every each in all {
+      every kit in list.kits { each.expiry <= kit.assignment.expiry }
+    }
+  }
+
+  // It gives the chosen date, or else takes no more shelf life than it has to.
+  claim if result is some(all) {
+    every each in all {
+      if chosen is some(date) {
+        each.expiry == date
+      } else {
+        list.kits.any(kit => kit.assignment.expiry == each.expiry)
+      }
+    }
+  }
+
+  earliest = earliest_expiry(list)
+  expiry = chosen else earliest
+  if expiry > earliest { return none }
+  arrange(boxes(list), expiry)
+}
+
+spec fn times_listed(all: [Manifest], wanted: KitNumber) -> Int {
+  all.sum(each => each.kits.count(number => number == wanted))
+}
+
+// This is over the whole list and not each shipment, where a lone kit would show its lot's date.
+fn earliest_expiry(list: PackingList) -> Date {
+  claim every kit in list.kits { result <= kit.assignment.expiry }
+  claim any kit in list.kits { result == kit.assignment.expiry }
+
+  list.kits.map(kit => kit.assignment.expiry).min() else panic("a packing list has kits")
+}
+
+fn boxes(list: PackingList) -> List<Box> {
+  list.kits.map(kit => Box { number: kit.number, shipment: kit.shipment })
+}
+
+// Rows go by kit number, since the packing list's own order is often by lot.
+fn arrange(unsorted: [Box], expiry: Date) -> List<Manifest> {
+  claim every each in result { each.expiry == expiry }
+  claim every number: KitNumber {
+    times_listed(result, number) == unsorted.count(box => box.number == number)
+  }
+
+  claim every box in unsorted {
+    any each in result { each.shipment == box.shipment and each.kits.has(box.number) }
+  }
+
+  sorted = unsorted.sorted_by(box => box.number)
+  by_shipment = sorted.group_by(box => box.shipment)
+  all = by_shipment.entry_list().map(entry => {
+    Manifest { shipment: entry.key, kits: entry.value.map(box => box.number), expiry }
+  })
+
+  prove every number: KitNumber {
+    times_listed(all, number) == sorted.count(box => box.number == number)
+  } by {
+    sum_by_groups(sorted, box => box.shipment, by_shipment, box => ones(box, number))
+    count_as_sum(sorted, number)
+    listed_by_groups(by_shipment.entry_list(), all, number)
+  }
+
+  prove every box in sorted {
+    any each in all { each.shipment == box.shipment and each.kits.has(box.number) }
+  } by {
+    prove by_shipment.has(box.shipment) and by_shipment[box.shipment].has(box)
+    prove any entry in by_shipment.entry_list() {
+      entry.key == box.shipment and entry.value.has(box)
+    }
+  }
+
+  all
+}
+
+spec fn ones(box: Box, number: KitNumber) -> Int {
+  if box.number == number { 1 } else { 0 }
+}
+
+proof fn count_as_sum(group: [Box], number: KitNumber) {
+  claim group.sum(box => ones(box, number)) == group.count(box => box.number == number)
+  claim group.sum(box => ones(box, number))
+    == group.map(box => box.number).count(each => each == number)
+}
+
+proof fn listed_by_groups(
+  groups: [MapEntry<Shipment, List<Box>>],
+  all: [Manifest],
+  number: KitNumber,
+) {
+  require all.size == groups.size
+  require every at in 0..all.size { all[at].kits == groups[at].value.map(box => box.number) }
+  claim times_listed(all, number) == groups.sum(entry => entry.value.sum(box => ones(box, number)))
+
+  if all.size > 0 {
+    last = all.size - 1
+    count_as_sum(groups[last].value, number)
+    listed_by_groups(groups[..last], all[..last], number)
+  }
+}
+
+// Whether `after` is `before` with the assignments of the kits at i and j exchanged.
+spec fn is_swapped(before: [Kit], after: [Kit], i: Int, j: Int) -> Bool {
+  0 <= i < before.size
+    and 0 <= j < before.size
+    and after.size == before.size
+    and every at in 0..before.size {
+      after[at].number == before[at].number
+        and after[at].shipment == before[at].shipment
+        and after[at].assignment
+          == before[if at == i { j } else if at == j { i } else { at }].assignment
+    }
+}
+
+// Swapping two kits' groups, lots and real expiries changes no manifest, nor their order, nor
+// whether there are any.
+pub proof fn swap_changes_nothing(
+  before: PackingList,
+  after: PackingList,
+  i: Int,
+  j: Int,
+  chosen: Date?,
+) {
+  require is_swapped(before.kits, after.kits, i, j)
+  claim manifests(after, chosen) == manifests(before, chosen)
+  claim manifests(after, chosen).map(all => all.map(each => each.text()))
+    == manifests(before, chosen).map(all => all.map(each => each.text()))
+}
