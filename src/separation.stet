@@ -1,0 +1,158 @@
+// Searches one field's values for a pattern that picks out a group.
+import ./chance { Overlap }
+
+// A field of well-mixed kits is reported as beyond luck at most this often.
+const false_alarm_rate = 0.01
+
+const max_divisor = 12
+
+// What one kit shows in the field. Groups are numbered from 0.
+pub data Cell { text: Text, group: Size }
+
+// Which patterns make sense for a field. Values are ordered as text, so numbers need leading zeros.
+pub table Kind | is_ordered: Bool | is_counted: Bool {
+  code         | false            | false
+  ordered      | true             | false
+  serial       | true             | true
+}
+
+pub type Pattern =
+  | value(Text)
+  | up_to(Text)
+  | from(Text)
+  | remainder(divisor: Int, remainder: Int)
+  | character(column: Int, u8)
+
+pub data Finding { group: Size, pattern: Pattern, overlap: Overlap, is_beyond_luck: Bool }
+
+// Returns the strongest pattern for each group that has one. A pattern counts if luck can't explain
+// it, or if it fits exactly a group of two or more, which is all that a short list can show.
+pub fn find(cells: [Cell], kind: Kind, group_sizes: [Size]) -> List<Finding> {
+  values = distinct_values(cells)
+  if values.size < 2 { return [] }
+
+  var search = Search { total: cells.size, group_sizes, best: List.filled(group_sizes.size, none) }
+  search.try_values(values)
+  if kind.is_ordered {
+    search.try_ranges(values, value => :up_to(value.text))
+    search.try_ranges(values.reversed(), value => :from(value.text))
+  }
+
+  if kind.is_counted { search.try_remainders(values) }
+  search.try_characters(values)
+  search.findings()
+}
+
+// A value, and how many kits of each group show it.
+data Value { text: Str, kits: Size, tallies: List<(Size, Size)> }
+
+fn distinct_values(cells: [Cell]) -> List<Value> {
+  var groups_by_text = Map<Str, List<Size>>()
+  for cell in cells { groups_by_text.get_or_insert(cell.text, []).push(cell.group) }
+  values = groups_by_text.map((text, groups) => {
+    sorted = groups.sorted()
+    Value {
+      text,
+      kits: groups.size,
+      tallies: sorted.chunks_by(group => group).map(run => (run[0], run.size)),
+    }
+  })
+
+  values.sorted_by(value => value.text)
+}
+
+data Candidate { pattern: Pattern, overlap: Overlap, ln_chance: F64 }
+
+type Search { total: Size, group_sizes: [Size], best: List<Candidate?>, patterns_tried: Int = 0 }
+
+fn Search.try_values(edit self, values: [Value]) {
+  @patterns_tried += values.size
+  for value in values {
+    for (group, hits) in value.tallies {
+      @consider(group, hits, value.kits, () => :value(value.text))
+    }
+  }
+}
+
+// Tries each range that starts with the first value. A group's best range ends at one of its kits.
+fn Search.try_ranges(edit self, values: [Value], ending_at: fn(Value) -> Pattern) {
+  @patterns_tried += values.size - 1
+  var matches = 0, hits = List.filled(@group_sizes.size, 0)
+  for value in values[..values.size - 1] {
+    matches += value.kits
+    for (group, kits) in value.tallies {
+      hits[group] += kits
+      @consider(group, hits[group], matches, () => ending_at(value))
+    }
+  }
+}
+
+fn Search.try_remainders(edit self, values: [Value]) {
+  numbers = values.map(value => value.text.to_int() else panic("a serial field holds numbers"))
+  for divisor in 2..=max_divisor {
+    @try_classes(
+      values,
+      numbers.map(number => number % divisor),
+      class => :remainder(divisor, class),
+    )
+  }
+}
+
+fn Search.try_characters(edit self, values: [Value]) {
+  for column in 0..values[0].text.size {
+    @try_classes(
+      values,
+      values.map(value => Int(value.text[column])),
+      class => :character(column, u8(class)),
+    )
+  }
+}
+
+// Tries each class of values, where `classes` gives each value's.
+fn Search.try_classes(edit self, values: [Value], classes: [Int], pattern_of: fn(Int) -> Pattern) {
+  if classes.all(class => class == classes[0]) { return }
+
+  var matches = Map<Int, Int>(), hits = Map<(Int, Size), Int>()
+  for at, value in values {
+    matches.get_or_insert(classes[at], 0) += value.kits
+    for (group, kits) in value.tallies { hits.get_or_insert((classes[at], group), 0) += kits }
+  }
+
+  @patterns_tried += matches.size
+  for (class, group), kits in hits {
+    @consider(group, kits, matches[class], () => pattern_of(class))
+  }
+}
+
+// Keeps a pattern if it's the group's best so far. Of two that tie, the first is the plainer.
+fn Search.consider(edit self, group: Size, hits: Size, matches: Size, pattern: fn() -> Pattern) {
+  overlap = Overlap { total: @total, members: @group_sizes[group], matches, hits }
+  if not overlap.is_above_average() { return }
+
+  // The sum's first term is quick to get, and rules out most patterns.
+  if not is_separated(overlap) and overlap.ln_chance_of_exactly() > @ln_luck_limit() { return }
+  ln_chance = overlap.ln_chance_of_at_least()
+  if @best[group] is some(best) and best.ln_chance <= ln_chance { return }
+  @best[group] = Candidate { pattern: pattern(), overlap, ln_chance }
+}
+
+// A lone kit is "separated" by its own number, which tells nobody anything.
+fn is_separated(overlap: Overlap) -> Bool { overlap.is_perfect() and overlap.members >= 2 }
+
+// Bonferroni's correction: the more patterns are tried, the rarer each has to be.
+fn Search.ln_luck_limit(self) -> F64 {
+  (false_alarm_rate / F64(@patterns_tried * @group_sizes.size)).ln()
+}
+
+fn Search.findings(self) -> List<Finding> {
+  var findings = List<Finding>()
+  for group, candidate in @best {
+    best = candidate else continue
+    is_beyond_luck = best.ln_chance <= @ln_luck_limit()
+    if is_beyond_luck or is_separated(best.overlap) {
+      findings.push(Finding { group, pattern: best.pattern, overlap: best.overlap, is_beyond_luck })
+    }
+  }
+
+  findings
+}

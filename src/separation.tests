@@ -1,0 +1,162 @@
+import random
+
+// Searches the numbers from 0 up to `total`, given each one's group.
+fn search_numbers(total: Size, group_of: fn(Int) -> Size) -> List<Finding> {
+  search(
+    List.filled_by(total, number => Cell { text: number.zero_pad(8), group: group_of(number) }),
+    :serial,
+  )
+}
+
+fn search(cells: [Cell], kind: Kind) -> List<Finding> {
+  groups = (cells.map(cell => cell.group).max() else 0) + 1
+  find(cells, kind, List.filled_by(groups, group => cells.count(cell => cell.group == group)))
+}
+
+fn strong_patterns(findings: [Finding]) -> List<Pattern> {
+  findings.filter(finding => finding.is_beyond_luck).map(finding => finding.pattern)
+}
+
+test "a value that only one group shows is found, with its counts" {
+  cells = List.filled_by(30, at => if at < 10 {
+    Cell { text: "L1", group: 0 }
+  } else {
+    Cell { text: "L2", group: 1 }
+  })
+
+  expect search(cells, :code) == [
+    Finding {
+      group: 0,
+      pattern: :value("L1"),
+      overlap: Overlap { total: 30, members: 10, matches: 10, hits: 10 },
+      is_beyond_luck: true,
+    },
+    Finding {
+      group: 1,
+      pattern: :value("L2"),
+      overlap: Overlap { total: 30, members: 20, matches: 20, hits: 20 },
+      is_beyond_luck: true,
+    },
+  ]
+}
+
+test "a field that never varies has no clue" {
+  expect search(List.filled_by(30, at => Cell { text: "L0", group: at % 2 }), each(Kind.all)) == []
+}
+
+test "groups that are numbered apart are found" {
+  expect strong_patterns(search_numbers(40, number => if number < 17 { 0 } else { 1 }))
+    == [:up_to("00000016"), :from("00000017")]
+}
+
+test "groups that take turns are found" {
+  expect strong_patterns(search_numbers(60, number => number % 3))
+    == [:remainder(3, 0), :remainder(3, 1), :remainder(3, 2)]
+}
+
+test "a group that one digit marks is found" {
+  findings = search_numbers(1000, number => if number / 10 % 10 == 7 { 0 } else { 1 })
+  expect strong_patterns(findings)[0] == :character(6, '7')
+}
+
+test "a clue is found even though some kits don't follow it" {
+  findings =
+    search_numbers(400, number => if number % 13 < 2 { 1 - number % 2 } else { number % 2 })
+  expect strong_patterns(findings) == [:remainder(2, 0), :remainder(2, 1)]
+}
+
+test "a short list's perfect split is reported, as something that luck could do" {
+  expect search_numbers(8, number => number % 2)
+      .map(finding => (finding.pattern, finding.is_beyond_luck))
+    == [(:remainder(2, 0), false), (:remainder(2, 1), false)]
+}
+
+test "a group of one kit isn't separated by its own number" {
+  expect search_numbers(2, number => number) == []
+}
+
+test "well-mixed kits seldom raise an alarm" {
+  var rng = random.new(2027), alarms = 0
+  for _ in 0..300 {
+    var groups = List.filled_by(100, at => at % 2)
+    rng.shuffle(edit groups)
+    if not search_numbers(100, number => groups[number]).is_empty() { alarms += 1 }
+  }
+
+  expect alarms <= 3
+}
+
+fn fits(pattern: Pattern, text: Str) -> Bool {
+  match pattern {
+    :value(value) => text == value
+    :up_to(last) => text <= last
+    :from(first) => text >= first
+    :remainder(divisor, remainder) =>
+      text.to_int().map(number => number % divisor) == some(remainder)
+    :character(column, byte) => text[column] == byte
+  }
+}
+
+// Lists the patterns of a three-digit serial field that fit some kits and not others.
+fn all_patterns(cells: [Cell]) -> List<Pattern> {
+  var patterns = List<Pattern>()
+  for text in Set.of(cells.map(cell => cell.text)) {
+    patterns.extend([:value(text), :up_to(text), :from(text)])
+  }
+
+  for divisor in 2..=12 {
+    patterns += List.filled_by(divisor, remainder => Pattern.remainder(divisor, remainder))
+  }
+
+  for column in 0..3 {
+    patterns += List.filled_by(10, digit => Pattern.character(column, '0' + u8(digit)))
+  }
+
+  patterns.filter(pattern => 0 < cells.count(cell => fits(pattern, cell.text)) < cells.size)
+}
+
+fn overlap_of(cells: [Cell], pattern: Pattern, group: Size) -> Overlap {
+  Overlap {
+    total: cells.size,
+    members: cells.count(cell => cell.group == group),
+    matches: cells.count(cell => fits(pattern, cell.text)),
+    hits: cells.count(cell => cell.group == group and fits(pattern, cell.text)),
+  }
+}
+
+test "it finds what trying every pattern on every kit finds" (seed: u32, noise: u8, kits: u8) {
+  var rng = random.new(Int(seed))
+  step = 1 + rng.below(60)
+  cells = List.filled_by(Int(kits) % 60 + 2, at => {
+    number = rng.below(120)
+    group = if at < 2 {
+      at
+    } else if rng.below(512) < noise {
+      rng.below(2)
+    } else {
+      number / step % 2
+    }
+
+    Cell { text: number.zero_pad(3), group }
+  })
+
+  patterns = all_patterns(cells)
+  limit = (0.01 / F64(patterns.size * 2)).ln()
+  findings = search(cells, :serial)
+  for group in 0..2 {
+    overlaps = patterns
+      .map(pattern => overlap_of(cells, pattern, group))
+      .filter(each => each.is_above_average())
+    best = overlaps.map(each => each.ln_chance_of_at_least()).min() else 0.0
+    is_split = overlaps.any(
+      each => each.hits >= 2 and each.hits == each.matches and each.hits == each.members
+    )
+    found = findings.first_where(finding => finding.group == group)
+    expect (found is not none) == (best <= limit or is_split)
+    if found is some(finding) {
+      expect finding.overlap == overlap_of(cells, finding.pattern, group)
+      expect finding.overlap.ln_chance_of_at_least() == best
+      expect finding.is_beyond_luck == (best <= limit)
+    }
+  }
+}
