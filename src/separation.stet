@@ -1,4 +1,5 @@
 // Searches one field's values for a pattern that picks out a group.
+import random
 import ./chance { Overlap }
 
 // A field of well-mixed kits is reported as beyond luck at most this often.
@@ -14,6 +15,7 @@ pub table Kind | is_ordered: Bool | is_counted: Bool {
   code         | false            | false
   ordered      | true             | false
   serial       | true             | true
+  position     | true             | true  // a serial whose neighbors are the cells' own, as given
 }
 
 pub type Pattern =
@@ -22,12 +24,16 @@ pub type Pattern =
   | from(Text)
   | remainder(divisor: Int, remainder: Int)
   | character(column: Int, u8)
+  | neighbors         // The kit before it is in the group.
+  | own_values(Size)  // It shows one of this many values, which no other group does.
 
 pub data Finding { group: Size, pattern: Pattern, overlap: Overlap, is_beyond_luck: Bool }
 
 // Returns the strongest pattern for each group that has one. A pattern counts if luck can't explain
 // it, or if it fits exactly a group of two or more, which is all that a short list can show.
 pub fn find(cells: [Cell], kind: Kind, group_sizes: [Size]) -> List<Finding> {
+  require group_sizes.all(size => size > 0)
+
   values = distinct_values(cells)
   if values.size < 2 { return [] }
 
@@ -40,7 +46,10 @@ pub fn find(cells: [Cell], kind: Kind, group_sizes: [Size]) -> List<Finding> {
 
   if kind.is_counted { search.try_remainders(values) }
   search.try_characters(values)
-  search.findings()
+  search.try_neighbors(
+    if kind is :position { cells.map(cell => cell.group) } else { groups_in_order(values) }
+  )
+  search.findings(own_values(values, group_sizes))
 }
 
 // A value, and how many kits of each group show it.
@@ -59,6 +68,35 @@ fn distinct_values(cells: [Cell]) -> List<Value> {
   })
 
   values.sorted_by(value => value.text)
+}
+
+// Lists each kit's group, in the order of the values. Kits with the same value are shuffled, so
+// that another field's clue can't show up as this one's. The seed is fixed, so that reports repeat.
+fn groups_in_order(values: [Value]) -> List<Size> {
+  var rng = random.new(1), groups = List<Size>()
+  for value in values {
+    start = groups.size
+    for (group, kits) in value.tallies { groups.grow_by(kits, group) }
+    rng.shuffle(edit groups[start..])
+  }
+
+  groups
+}
+
+// For each group that shares no value with another, returns how many values it has, as long as
+// they repeat. A group that's made from several lots has no single value to find.
+fn own_values(values: [Value], group_sizes: [Size]) -> List<Size?> {
+  var counts = List.filled(group_sizes.size, 0), shares = List.filled(group_sizes.size, false)
+  for value in values {
+    for (group, _) in value.tallies {
+      counts[group] += 1
+      if value.tallies.size > 1 { shares[group] = true }
+    }
+  }
+
+  List.filled_by(group_sizes.size, group => {
+    if shares[group] or counts[group] * 2 > group_sizes[group] { none } else { some(counts[group]) }
+  })
 }
 
 data Candidate { pattern: Pattern, overlap: Overlap, ln_chance: F64 }
@@ -124,6 +162,20 @@ fn Search.try_classes(edit self, values: [Value], classes: [Int], pattern_of: fn
   }
 }
 
+// The runs test, which finds blocks of any length. If a group has m kits, the number that follow
+// another of them is distributed as the hits of a pattern that matches m - 1.
+fn Search.try_neighbors(edit self, groups: [Size]) {
+  @patterns_tried += 1
+  var pairs = List.filled(@group_sizes.size, 0)
+  for at in 1..groups.size {
+    if groups[at] == groups[at - 1] { pairs[groups[at]] += 1 }
+  }
+
+  for group, hits in pairs {
+    @consider(group, hits, @group_sizes[group] - 1, () => :neighbors)
+  }
+}
+
 // Keeps a pattern if it's the group's best so far. Of two that tie, the first is the plainer.
 fn Search.consider(edit self, group: Size, hits: Size, matches: Size, pattern: fn() -> Pattern) {
   overlap = Overlap { total: @total, members: @group_sizes[group], matches, hits }
@@ -144,12 +196,17 @@ fn Search.ln_luck_limit(self) -> F64 {
   (false_alarm_rate / F64(@patterns_tried * @group_sizes.size)).ln()
 }
 
-fn Search.findings(self) -> List<Finding> {
+fn Search.findings(self, own_value_counts: [Size?]) -> List<Finding> {
   var findings = List<Finding>()
   for group, candidate in @best {
-    best = candidate else continue
-    is_beyond_luck = best.ln_chance <= @ln_luck_limit()
-    if is_beyond_luck or is_separated(best.overlap) {
+    is_beyond_luck = candidate is some(best) and best.ln_chance <= @ln_luck_limit()
+    if candidate is some(best) and is_separated(best.overlap) {
+      findings.push(Finding { group, pattern: best.pattern, overlap: best.overlap, is_beyond_luck })
+    } else if own_value_counts[group] is some(count) {
+      members = @group_sizes[group]
+      overlap = Overlap { total: @total, members, matches: members, hits: members }
+      findings.push(Finding { group, pattern: :own_values(count), overlap, is_beyond_luck })
+    } else if is_beyond_luck and candidate is some(best) {
       findings.push(Finding { group, pattern: best.pattern, overlap: best.overlap, is_beyond_luck })
     }
   }

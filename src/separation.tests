@@ -65,6 +65,29 @@ test "a clue is found even though some kits don't follow it" {
   expect strong_patterns(findings) == [:remainder(2, 0), :remainder(2, 1)]
 }
 
+test "blocks of any length are found" {
+  length = each(17, 25, 40)
+  findings = search_numbers(2000, number => number / length % 2)
+  expect strong_patterns(findings) == [:neighbors, :neighbors]
+}
+
+// Each lot has three kits, and a group has every other lot.
+fn lots(count: Size) -> List<Cell> {
+  List.filled_by(count * 3, at => Cell { text: "{Char(u8(at / 3 + 33))}", group: at / 3 % 2 })
+}
+
+test "groups that are made from many small lots are found" {
+  expect strong_patterns(search(lots(90), :code)) == [:own_values(45), :own_values(45)]
+  expect search(lots(4), :code).map(finding => (finding.pattern, finding.is_beyond_luck))
+    == [(:own_values(2), false), (:own_values(2), false)]
+}
+
+test "cells that come sorted by group are a clue only in a position" {
+  cells = List.filled_by(200, at => Cell { text: "{at % 2}", group: at / 100 })
+  expect search(cells, each(:code, :ordered, :serial)) == []
+  expect strong_patterns(search(cells, :position)) == [:neighbors, :neighbors]
+}
+
 test "a short list's perfect split is reported, as something that luck could do" {
   expect search_numbers(8, number => number % 2)
       .map(finding => (finding.pattern, finding.is_beyond_luck))
@@ -94,6 +117,7 @@ fn fits(pattern: Pattern, text: Str) -> Bool {
     :remainder(divisor, remainder) =>
       text.to_int().map(number => number % divisor) == some(remainder)
     :character(column, byte) => text[column] == byte
+    :neighbors | :own_values(_) => panic("that pattern isn't about one value")
   }
 }
 
@@ -116,9 +140,20 @@ fn all_patterns(cells: [Cell]) -> List<Pattern> {
 }
 
 fn overlap_of(cells: [Cell], pattern: Pattern, group: Size) -> Overlap {
+  members = cells.count(cell => cell.group == group)
+  if pattern is :own_values(_) {
+    return Overlap { total: cells.size, members, matches: members, hits: members }
+  }
+
+  if pattern is :neighbors {
+    pairs = List.filled_by(cells.size - 1, at => (cells[at].group, cells[at + 1].group))
+    hits = pairs.count(pair => pair == (group, group))
+    return Overlap { total: cells.size, members, matches: members - 1, hits }
+  }
+
   Overlap {
     total: cells.size,
-    members: cells.count(cell => cell.group == group),
+    members,
     matches: cells.count(cell => fits(pattern, cell.text)),
     hits: cells.count(cell => cell.group == group and fits(pattern, cell.text)),
   }
@@ -126,9 +161,10 @@ fn overlap_of(cells: [Cell], pattern: Pattern, group: Size) -> Overlap {
 
 test "it finds what trying every pattern on every kit finds" (seed: u32, noise: u8, kits: u8) {
   var rng = random.new(Int(seed))
-  step = 1 + rng.below(60)
+  range = 2 + rng.below(120)
+  step = 1 + rng.below(range / 2)
   cells = List.filled_by(Int(kits) % 60 + 2, at => {
-    number = rng.below(120)
+    number = rng.below(range)
     group = if at < 2 {
       at
     } else if rng.below(512) < noise {
@@ -140,9 +176,14 @@ test "it finds what trying every pattern on every kit finds" (seed: u32, noise: 
     Cell { text: number.zero_pad(3), group }
   })
 
-  patterns = all_patterns(cells)
+  if cells.all(cell => cell.text == cells[0].text) {
+    expect search(cells, :position) == []
+    return
+  }
+
+  patterns = all_patterns(cells) + [Pattern.neighbors]
   limit = (0.01 / F64(patterns.size * 2)).ln()
-  findings = search(cells, :serial)
+  findings = search(cells, :position)
   for group in 0..2 {
     overlaps = patterns
       .map(pattern => overlap_of(cells, pattern, group))
@@ -151,11 +192,19 @@ test "it finds what trying every pattern on every kit finds" (seed: u32, noise: 
     is_split = overlaps.any(
       each => each.hits >= 2 and each.hits == each.matches and each.hits == each.members
     )
+    texts = Set.of(cells.filter(cell => cell.group == group).map(cell => cell.text))
+    has_own_values = cells.all(cell => texts.has(cell.text) == (cell.group == group))
+      and cells.count(cell => cell.group == group) >= 2 * texts.size
     found = findings.first_where(finding => finding.group == group)
-    expect (found is not none) == (best <= limit or is_split)
+    expect (found is not none) == (best <= limit or is_split or has_own_values)
     if found is some(finding) {
       expect finding.overlap == overlap_of(cells, finding.pattern, group)
-      expect finding.overlap.ln_chance_of_at_least() == best
+      if has_own_values and not is_split {
+        expect finding.pattern == :own_values(texts.size)
+      } else {
+        expect finding.overlap.ln_chance_of_at_least() == best
+      }
+
       expect finding.is_beyond_luck == (best <= limit)
     }
   }
