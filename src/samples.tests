@@ -1,4 +1,5 @@
 // Kits for the other tests.
+import random
 import time { Date }
 import ./kits { Assignment, Kit, KitNumber, Name, Shipment }
 import ./packing_list { PackingList }
@@ -47,4 +48,22 @@ pub fn kits_of(picks: [Pick]) -> List<Kit> {
       "S-{pick.shipment}",
     )
   })
+}
+
+// Kits 1001 to 1060 in three shipments, half of them placebo, at random.
+pub fn mixed_kits() -> List<Kit> {
+  var rng = random.new(7), is_placebo = List.filled_by(60, at => at < 30)
+  rng.shuffle(edit is_placebo)
+  List.filled_by(
+    60,
+    at => kit(1001 + at, if is_placebo[at] { placebo() } else { active() }, "S-{at / 20 + 1}"),
+  )
+}
+
+// The same, but kits 1001 to 1030 are the active ones, and each shipment has ten of each group.
+pub fn blocked_kits() -> List<Kit> {
+  List.filled_by(
+    60,
+    at => kit(1001 + at, if at < 30 { active() } else { placebo() }, "S-{at % 3 + 1}"),
+  )
 }
