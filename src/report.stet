@@ -1,0 +1,102 @@
+// Words the private report.
+import time { Date }
+import ./clues { Audit, Clue, Field }
+import ./packing_list { PackingList }
+
+// The report of a run that wrote manifests, with what the old writer would have shown.
+pub fn of_rewrite(list: PackingList, printed: Date, before: Audit, after: Audit) -> Text {
+  [
+    heading(after),
+    comparison(before, after),
+    section("Remaining clues", after),
+    expiry_note(list, printed),
+    section("What the old writer would have shown", before),
+    caution,
+  ].join("\n")
+}
+
+const caution = """
+  These tests try one field at a time, and can miss a pattern, most of all among few kits.
+
+  """
+
+fn heading(audit: Audit) -> Text {
+  kits = audit.groups.sum(group => group.kits).with_noun("kit", "kits")
+  groups = audit.groups.map(group => "{group.kits} {group.name}").join(", ")
+  "PRIVATE: this report unblinds the trial. Don't send it to a site.\n\n{kits}: {groups}\n"
+}
+
+fn comparison(before: Audit, after: Audit) -> Text {
+  var text = "Field        Old writer   New manifests\n"
+  for field in Field.all {
+    text.add(
+      "{field.title.pad_end(12)} {verdict(before, field).pad_end(12)} {verdict(after, field)}\n"
+    )
+  }
+
+  text
+}
+
+fn verdict(audit: Audit, field: Field) -> Str {
+  found = audit.clues.filter(clue => clue.field == field)
+  if audit.groups.size < 2 { return "untested" }
+  if found.is_empty() { return "none found" }
+  if found.any(clue => clue.finding.is_beyond_luck) { "CLUE" } else { "possible" }
+}
+
+fn section(title: Str, audit: Audit) -> Text {
+  var text = "{title}\n"
+  if audit.groups.size < 2 {
+    return text + "  Nothing could be tested, since all the kits are in one group.\n"
+  }
+
+  if audit.clues.is_empty() { text.add("  None found.\n") }
+  for run in audit.clues.chunks_by(clue => clue.field) {
+    field = run[0].field
+    text.add("  {field.title}\n")
+    for clue in run { text.add("    {describe(clue, audit)}\n") }
+    text.add("    Remedy: {remedy(field)}\n")
+  }
+
+  text
+}
+
+fn describe(clue: Clue, audit: Audit) -> Text {
+  finding = clue.finding
+  overlap = finding.overlap
+  group = audit.groups[finding.group].name
+  doubt = if finding.is_beyond_luck { "" } else { " It may be luck." }
+  which = match finding.pattern {
+    :value(value) => "with \"{value.trim_end()}\""
+    :up_to(last) => "up to \"{last.trim_end()}\""
+    :from(first) => "from \"{first.trim_end()}\" on"
+    :remainder(divisor, remainder) => "whose number leaves {remainder} when divided by {divisor}"
+    :character(column, byte) => "with \"{Char(byte)}\" as character {column + 1}"
+    :own_values(count) => "with one of {count} values"
+    :neighbors => return "The {overlap.members} {group} kits come in only {overlap.members - overlap.hits} unbroken runs."
+  }
+
+  "{overlap.hits} of the {overlap.matches} kits {which} are {group}, against {overlap.members - overlap.hits} of the other {overlap.total - overlap.matches}.{doubt}"
+}
+
+table remedy(field: Field) -> Str {
+  :shipment or :site or :kit_count => "send a mix of the groups in each shipment."
+  :row                             => "list the kits by number, and number them at random."
+  :kit_number                      => "relabel the kits with numbers that are drawn at random."
+  :alias or :expiry or :padding    => "use the new writer, with the same --expiry for each run."
+}
+
+fn expiry_note(list: PackingList, printed: Date) -> Text {
+  first = list.kits.min_by(kit => kit.assignment.expiry) else panic("a packing list has kits")
+  last = list.kits.max_by(kit => kit.assignment.expiry) else panic("a packing list has kits")
+  days_lost = time.days_between(printed, last.assignment.expiry).with_noun("day", "days")
+  var text =
+    "Expiry\n  Every row says {printed}, which takes up to {days_lost} off a kit's shelf life.\n"
+  text.add("  The first to expire is lot {first.assignment.lot}, on {first.assignment.expiry}.\n")
+  if printed == first.assignment.expiry {
+    text.add("  Beside another run's manifests, that date can show which lot was sent.\n")
+    text.add("  To prevent that, give each run of the trial the same --expiry.\n")
+  }
+
+  text
+}

@@ -1,0 +1,72 @@
+import ./chance { Overlap }
+import ./clues { Group }
+import ./samples { active, date, kit, list_of, placebo }
+import ./separation { Finding, Pattern }
+
+fn audit_with(take found: List<Clue>) -> Audit {
+  Audit {
+    groups: [Group { name: "active", kits: 30 }, Group { name: "placebo", kits: 20 }],
+    clues: found,
+  }
+}
+
+fn clue(field: Field, take pattern: Pattern, is_beyond_luck: Bool = true) -> Clue {
+  overlap = Overlap { total: 50, members: 20, matches: 19, hits: 18 }
+  Clue { field, finding: Finding { group: 1, pattern, overlap, is_beyond_luck } }
+}
+
+test "a report compares the writers, and gives each clue's counts and remedy" {
+  list = list_of([kit(1, active()), kit(2, placebo())])
+  before = audit_with([clue(:padding, :value("cebo   "))])
+  after = audit_with([clue(:kit_number, :from("00001031"), is_beyond_luck: false)])
+  expect of_rewrite(list, date("2028-03-01"), before, after) == """
+    PRIVATE: this report unblinds the trial. Don't send it to a site.
+
+    50 kits: 30 active, 20 placebo
+
+    Field        Old writer   New manifests
+    Shipment     none found   none found
+    Site         none found   none found
+    Kit count    none found   none found
+    Row          none found   none found
+    Kit number   none found   possible
+    Lot alias    none found   none found
+    Expiry       none found   none found
+    Padding      CLUE         none found
+
+    Remaining clues
+      Kit number
+        18 of the 19 kits from "00001031" on are placebo, against 2 of the other 31. It may be luck.
+        Remedy: relabel the kits with numbers that are drawn at random.
+
+    Expiry
+      Every row says 2028-03-01, which takes up to 213 days off a kit's shelf life.
+      The first to expire is lot PB-0417, on 2028-03-31.
+
+    What the old writer would have shown
+      Padding
+        18 of the 19 kits with "cebo" are placebo, against 2 of the other 31.
+        Remedy: use the new writer, with the same --expiry for each run.
+
+    These tests try one field at a time, and can miss a pattern, most of all among few kits.
+
+    """
+}
+
+fn words(take pattern: Pattern) -> Text { describe(clue(:row, pattern), audit_with([])) }
+
+test "each pattern has its words" {
+  expect words(:up_to("00019")).contains(`kits up to "00019" are placebo`)
+  expect words(:remainder(2, 1)).contains("kits whose number leaves 1 when divided by 2 are")
+  expect words(:character(0, '7')).contains(`kits with "7" as character 1 are`)
+  expect words(:own_values(3)).contains("kits with one of 3 values are")
+  expect words(:neighbors) == "The 20 placebo kits come in only 2 unbroken runs."
+}
+
+test "a report on one group says that nothing was tested, and warns of its own expiry" {
+  alone = Audit { groups: [Group { name: "placebo", kits: 1 }], clues: [] }
+  text = of_rewrite(list_of([kit(1, placebo())]), date("2028-03-31"), alone, alone)
+  expect text.contains("Expiry       untested     untested\n")
+  expect text.contains("Remaining clues\n  Nothing could be tested")
+  expect text.contains("that date can show which lot was sent")
+}
