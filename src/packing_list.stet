@@ -56,6 +56,10 @@ pub fn PackingList.parse(text: Str) -> PackingList {
   PackingList { kits }
 }
 
+pub fn PackingList.first_to_expire(self) -> Kit {
+  @kits.min_by(kit => kit.assignment.expiry) else panic("a packing list has kits")
+}
+
 fn Line.to_kit(self) -> Kit {
   Kit {
     number: @kit,

@@ -87,7 +87,7 @@ table remedy(field: Field) -> Str {
 }
 
 fn expiry_note(list: PackingList, printed: Date) -> Text {
-  first = list.kits.min_by(kit => kit.assignment.expiry) else panic("a packing list has kits")
+  first = list.first_to_expire()
   last = list.kits.max_by(kit => kit.assignment.expiry) else panic("a packing list has kits")
   days_lost = time.days_between(printed, last.assignment.expiry).with_noun("day", "days")
   var text =
