@@ -1,4 +1,5 @@
 // kit-manifest write LIST --out FOLDER --report FILE [--expiry DATE]
+// kit-manifest audit LIST MANIFEST... --report FILE
 import cli
 import error
 import file_trees
@@ -17,6 +18,9 @@ data Options { command: Command }
 
 type Command =
   | write(list: cli.File, WriteOptions)  // write a neutral manifest for each shipment in LIST
+  | audit(list: cli.File, manifests: Files, AuditOptions)  // test existing manifests for clues
+
+type Files = List<cli.File> where it.size > 0
 
 data WriteOptions {
   out: cli.File,     // a new folder for the manifests
@@ -24,11 +28,17 @@ data WriteOptions {
   expiry: Date?,     // print this date (YYYY-MM-DD), and not the list's earliest
 }
 
+data AuditOptions {
+  report: cli.File,  // where to save the private report
+}
+
 Options is cli.Cli { command as "COMMAND" }
 
 WriteOptions is cli.Cli {
   out as "--out FOLDER", report as "--report FILE", expiry as "--expiry DATE"
 }
+
+AuditOptions is cli.Cli { report as "--report FILE" }
 
 type Failure = refused(Text) | not_saved(Text)
 
@@ -80,13 +90,15 @@ fn write(list_path: Path, out: Path, report_path: Path, expiry: Date?) -> Bool {
 }
 
 fn check_destinations(list_path: Path, out: Path, report_path: Path) {
-  if io.is_same_file(report_path, list_path) {
-    fail Failure.refused("the report would overwrite {list_path}")
-  }
-
+  protect_input(list_path, report_path)
   if io.is_within(report_path, out) {
     fail Failure.refused("the report is private, so it can't go in the manifests' folder")
   }
+}
+
+fn protect_input(input: Path, report_path: Path) {
+  is_same = io.is_same_file(report_path, input) catch e { fail Failure.refused(e.unquoted()) }
+  if is_same { fail Failure.refused("the report would overwrite {input}") }
 }
 
 // The folder appears whole or not at all. The report is saved while this run holds the folder's
@@ -122,10 +134,27 @@ fn save_report(path: Path, text: Str) {
   io.save_private(path, text) catch e { fail Failure.not_saved(e.unquoted()) }
 }
 
+// Returns whether the manifests are clean.
+fn audit(list_path: Path, manifests: [cli.File], report_path: Path) -> Bool {
+  protect_input(list_path, report_path)
+  for file in manifests { protect_input(file.path(), report_path) }
+  list = read_list(list_path)
+  papers = manifests.map(file => read_paper(file.path()))
+  found = clues.audit(list, papers) catch e { fail Failure.refused("{e}") }
+  save_report(report_path, report.of_audit(found))
+  found.is_clean()
+}
+
+fn read_paper(path: Path) -> Paper {
+  bytes = io.read(path) catch e { fail Failure.refused(e.unquoted()) }
+  Legacy.read(bytes) catch e { fail Failure.refused("{path}: line {e.line}: {e.reason}") }
+}
+
 fn run(command: Command) -> u8 {
   is_clean = match command {
     :write(list, options) =>
       write(list.path(), options.out.path(), options.report.path(), options.expiry)
+    :audit(list, manifests, options) => audit(list.path(), manifests, options.report.path())
   }
 
   if is_clean {

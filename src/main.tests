@@ -125,3 +125,64 @@ test "whatever fails, manifests are never left without their report" with scenar
     if read_file("out/S-1.man") is not none { expect saved("report.txt").contains("2 kits") }
   })
 }
+
+const example_list: [u8] = embed "../examples/packing-list.csv"
+const old_101: [u8] = embed "../examples/old/S-101.man"
+const old_102: [u8] = embed "../examples/old/S-102.man"
+
+test "the example's old manifests are what the old writer writes" {
+  all = PackingList.parse(example_list.utf8_lossy()).kits
+  written =
+    all.group_by(each => each.shipment).map((to, kits) => Legacy.write(to, kits).into_bytes())
+  expect written == [copy old_101, copy old_102]
+}
+
+fn with_example(scene: fn()) {
+  scenarios.run(main, autostart: false, () => {
+    write_file("list.csv", example_list)
+    write_file("a.man", old_101)
+    write_file("b.man", old_102)
+    scene()
+  })
+}
+
+test "an audit finds the clues in old manifests, and none in their replacements" with scenarios {
+  with_example(() => {
+    expect run_command("audit list.csv a.man b.man --report old.txt").exit_code == 1
+    expect saved("old.txt").contains(`12 of the 12 kits with "cebo" are placebo`)
+    expect run_command(write_command).exit_code == 0
+    expect run_command("audit list.csv out/S-101.man out/S-102.man --report new.txt")
+      == CommandResult { stdout: "No clues were found.\n" }
+    expect saved("new.txt").contains("Clues\n  None found.\n")
+  })
+}
+
+test "an audit finds an expiry that differs between two runs" with scenarios {
+  with_kits(mixed_kits(), () => {
+    for (name, assignment) in [("A", active()), ("P", placebo())] {
+      sent = mixed_kits().filter(each => each.assignment == assignment)
+      write_file("{name}.csv", csv_of(sent.map(each => kit(each.number, assignment))))
+      expect run_command("write {name}.csv --out {name} --report report.txt").exit_code == 1
+    }
+
+    expect run_command("audit list.csv A/S-1.man P/S-1.man --report report.txt").exit_code == 1
+    expect saved("report.txt").contains(`30 of the 30 kits with "2028-03-31" are placebo`)
+  })
+}
+
+test "an audit refuses manifests that it can't match with the list" with scenarios {
+  with_example(() => {
+    write_file("cut.man", old_101[..100])
+    write_file("other.csv", csv_of([kit(1, active())]))
+    expect run_command("audit list.csv cut.man --report r")
+      == refusal("cut.man: line 3: the manifest is cut short")
+    expect run_command("audit list.csv a.man a.man --report r")
+      == refusal("kit 1002 is on the manifests twice")
+    expect run_command("audit other.csv a.man --report r")
+      == refusal("kit 1002 isn't in the packing list")
+    expect run_command("audit list.csv a.man b.man --report b.man")
+      == refusal("the report would overwrite b.man")
+    expect run_command("audit list.csv --report r").exit_code == 2
+    expect read_file("r") is none
+  })
+}

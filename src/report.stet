@@ -15,6 +15,11 @@ pub fn of_rewrite(list: PackingList, printed: Date, before: Audit, after: Audit)
   ].join("\n")
 }
 
+// The report on manifests that were written earlier, by either writer.
+pub fn of_audit(audit: Audit) -> Text {
+  [heading(audit), section("Clues", audit), caution].join("\n")
+}
+
 const caution = """
   These tests try one field at a time, and can miss a pattern, most of all among few kits.
 
