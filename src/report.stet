@@ -1,5 +1,6 @@
 // Words the private report.
 import time { Date }
+import ./chance { Overlap }
 import ./clues { Audit, Clue, Field }
 import ./packing_list { PackingList }
 
@@ -78,10 +79,18 @@ fn describe(clue: Clue, audit: Audit) -> Text {
     :remainder(divisor, remainder) => "whose number leaves {remainder} when divided by {divisor}"
     :character(column, byte) => "with \"{Char(byte)}\" as character {column + 1}"
     :own_values(count) => "with one of {count} values"
-    :neighbors => return "The {overlap.members} {group} kits come in only {overlap.members - overlap.hits} unbroken runs."
+    :neighbors => return describe_runs(overlap, group)
   }
 
-  "{overlap.hits} of the {overlap.matches} kits {which} are {group}, against {overlap.members - overlap.hits} of the other {overlap.total - overlap.matches}.{doubt}"
+  inside = "{overlap.hits} of the {overlap.matches} kits {which}"
+  outside = "{overlap.members - overlap.hits} of the other {overlap.total - overlap.matches}"
+  "{inside} are {group}, against {outside}.{doubt}"
+}
+
+fn describe_runs(overlap: Overlap, group: Str) -> Text {
+  runs = (overlap.members - overlap.hits).with_noun("run", "runs")
+  usual = overlap.members * (overlap.total - overlap.members + 1) / overlap.total
+  "In this order, the {group} kits come in {runs}. Mixed kits would make about {usual}."
 }
 
 table remedy(field: Field) -> Str {

@@ -1,4 +1,3 @@
-import ./chance { Overlap }
 import ./clues { Group }
 import ./samples { active, date, kit, list_of, placebo }
 import ./separation { Finding, Pattern }
@@ -60,7 +59,8 @@ test "each pattern has its words" {
   expect words(:remainder(2, 1)).contains("kits whose number leaves 1 when divided by 2 are")
   expect words(:character(0, '7')).contains(`kits with "7" as character 1 are`)
   expect words(:own_values(3)).contains("kits with one of 3 values are")
-  expect words(:neighbors) == "The 20 placebo kits come in only 2 unbroken runs."
+  expect words(:neighbors)
+    == "In this order, the placebo kits come in 2 runs. Mixed kits would make about 12."
 }
 
 test "a report on one group says that nothing was tested, and warns of its own expiry" {
