@@ -1,0 +1,38 @@
+#!/bin/sh
+# Runs both commands on three shipments of the largest size, and tries the rules on the real files.
+set -eu
+
+# Prints a packing list. With an argument of 1, the first and last kits swap their assignments.
+packing_list() {
+  awk -v swap="$1" 'BEGIN {
+    print "shipment,site,kit,group,lot,expiry"
+    kits = 3 * 99999
+    for (i = 0; i < kits; i++) {
+      j = swap && (i == 0 || i == kits - 1) ? kits - 1 - i : i
+      secret = j < kits / 2 ? "active,AX-" (j % 7) ",2028-09-30" : "placebo,PB-1,2028-03-31"
+      printf "S-%d,SITE-%d,%d,%s\n", i % 3, i % 3, 99999999 - i, secret
+    }
+  }'
+}
+
+# The kits are numbered by group, so a clue remains.
+expect_clues() {
+  code=0
+  "$PROGRAM" "$@" || code=$?
+  test "$code" = 1
+}
+
+packing_list 0 > list.csv
+packing_list 1 > swapped.csv
+expect_clues write list.csv --out first --report report.txt
+expect_clues write swapped.csv --out second --report swapped.txt
+diff -r first second
+
+tail -n +2 list.csv | cut -d , -f 3 | sort > packed
+cat first/*.man | grep '^K' > rows
+cut -c 9-16 rows | sort | cmp - packed
+test "$(cut -c 18- rows | sort -u)" = 'L00000 20280331        '
+grep -q '^Kit number   CLUE         CLUE$' report.txt
+
+expect_clues audit list.csv first/*.man --report audit.txt
+grep -q '149998 of the 149998 kits up to "99850000" are placebo' audit.txt
