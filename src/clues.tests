@@ -22,6 +22,12 @@ test "each of the old writer's clues is found, and the new writer has none of th
   expect audit(list, new_papers(list)).is_clean()
 }
 
+test "the old writer's clues are found even with one kit of each group" {
+  list = list_of([kit(1, active()), kit(2, placebo())])
+  expect fields_with_clues(audit(list, old_papers(list))) == [:alias, :expiry, :padding]
+  expect audit(list, new_papers(list)).is_clean()
+}
+
 test "kits that were numbered by group are still a clue, and so is their order" {
   expect remaining(blocked_kits()) == [:row, :kit_number]
 }

@@ -30,14 +30,20 @@ pub type Pattern =
 pub data Finding { group: Size, pattern: Pattern, overlap: Overlap, is_beyond_luck: Bool }
 
 // Returns the strongest pattern for each group that has one. A pattern counts if luck can't explain
-// it, or if it fits exactly a group of two or more, which is all that a short list can show.
+// it, or if it fits exactly one group, which is all that a short list can show.
 pub fn find(cells: [Cell], kind: Kind, group_sizes: [Size]) -> List<Finding> {
   require group_sizes.all(size => size > 0)
 
   values = distinct_values(cells)
   if values.size < 2 { return [] }
 
-  var search = Search { total: cells.size, group_sizes, best: List.filled(group_sizes.size, none) }
+  var search = Search {
+    kind,
+    total: cells.size,
+    group_sizes,
+    best: List.filled(group_sizes.size, none),
+  }
+
   search.try_values(values)
   if kind.is_ordered {
     search.try_ranges(values, value => :up_to(value.text))
@@ -101,7 +107,13 @@ fn own_values(values: [Value], group_sizes: [Size]) -> List<Size?> {
 
 data Candidate { pattern: Pattern, overlap: Overlap, ln_chance: F64 }
 
-type Search { total: Size, group_sizes: [Size], best: List<Candidate?>, patterns_tried: Int = 0 }
+type Search {
+  kind: Kind,
+  total: Size,
+  group_sizes: [Size],
+  best: List<Candidate?>,
+  patterns_tried: Int = 0,
+}
 
 fn Search.try_values(edit self, values: [Value]) {
   @patterns_tried += values.size
@@ -182,14 +194,16 @@ fn Search.consider(edit self, group: Size, hits: Size, matches: Size, pattern: f
   if not overlap.is_above_average() { return }
 
   // The sum's first term is quick to get, and rules out most patterns.
-  if not is_separated(overlap) and overlap.ln_chance_of_exactly() > @ln_luck_limit() { return }
+  if not @is_separated(overlap) and overlap.ln_chance_of_exactly() > @ln_luck_limit() { return }
   ln_chance = overlap.ln_chance_of_at_least()
   if @best[group] is some(best) and best.ln_chance <= ln_chance { return }
   @best[group] = Candidate { pattern: pattern(), overlap, ln_chance }
 }
 
-// A lone kit is "separated" by its own number, which tells nobody anything.
-fn is_separated(overlap: Overlap) -> Bool { overlap.is_perfect() and overlap.members >= 2 }
+// A lone kit always has a number of its own, which tells nobody anything. Its own padding does.
+fn Search.is_separated(self, overlap: Overlap) -> Bool {
+  overlap.is_perfect() and (overlap.members >= 2 or not @kind.is_counted)
+}
 
 // Bonferroni's correction: the more patterns are tried, the rarer each has to be.
 fn Search.ln_luck_limit(self) -> F64 {
@@ -200,7 +214,7 @@ fn Search.findings(self, own_value_counts: [Size?]) -> List<Finding> {
   var findings = List<Finding>()
   for group, candidate in @best {
     is_beyond_luck = candidate is some(best) and best.ln_chance <= @ln_luck_limit()
-    if candidate is some(best) and is_separated(best.overlap) {
+    if candidate is some(best) and @is_separated(best.overlap) {
       findings.push(Finding { group, pattern: best.pattern, overlap: best.overlap, is_beyond_luck })
     } else if own_value_counts[group] is some(count) {
       members = @group_sizes[group]
