@@ -83,9 +83,8 @@ fn write(list_path: Path, out: Path, report_path: Path, expiry: Date?) -> Bool {
   }
 
   save(out, accepted, report_path, report.of_rewrite(list, planned[0].expiry, before, after))
-  Console.print(
-    "Wrote {accepted.size.with_noun("manifest", "manifests")} of {list.kits.size.with_noun("kit", "kits")}."
-  )
+  files = accepted.size.with_noun("manifest", "manifests")
+  Console.print("Wrote {files} of {list.kits.size.with_noun("kit", "kits")}.")
   after.is_clean()
 }
 

@@ -103,6 +103,7 @@ fn arrange(unsorted: [Box], expiry: Date) -> List<Manifest> {
   all
 }
 
+// std's lemma about groups is for sums, so these restate a count as a sum of ones.
 spec fn ones(box: Box, number: KitNumber) -> Int {
   if box.number == number { 1 } else { 0 }
 }
