@@ -16,5 +16,20 @@
 2. Every kit is listed exactly once, on its own shipment's manifest.
 3. No kit's printed expiry is later than its real one.
 4. The old reader accepts every manifest that's written.
-5. The report is private: only its owner can read it, and it's never among the manifests.
+5. The report is private: only its owner can read it, and it's never saved in the new folder
+   of manifests.
 6. A run that fails never leaves some manifests without the rest, or manifests without a report.
+
+## Other rules
+- The packing list's columns may come in any order. Other columns, blank rows and spaces around a
+  cell are ignored, and kit 007 is kit 7.
+- A trial may have any number of groups. Names that differ only in case are one group.
+- The order of the packing list's lines never affects a manifest.
+- Today's date isn't consulted, so a printed expiry that has already passed isn't refused. The report
+  gives the date and the lot that expires first.
+- A report replaces an earlier file of its name, unless that's one of the run's inputs. A run that's
+  cut short may leave its report without manifests, and can be run again.
+- A report gives one finding for each field and group: a perfect split, or else the strongest.
+- An audit counts only the kits on the manifests that it's given. It refuses a manifest that the old
+  reader rejects, and a kit that's on them twice or isn't in the packing list. It looks for clues,
+  and doesn't check their shipments or expiries against the list.
