@@ -48,9 +48,10 @@ list is sometimes flagged, and a pattern of another kind, or across two fields, 
 
 ## How sure it is
 
-**Proved,** from the parsed packing list to each manifest's text:
+**Proved,** of the code that turns a parsed packing list into the manifests' text:
 - Swapping two kits' groups, lots and real expiries, even between shipments, changes no byte.
-- Every kit has exactly one row, on a manifest for its own shipment and site, and no other kit has one.
+- Every kit has exactly one row, among its own shipment's, and there are no other rows. That the
+  header names that shipment and its site is checked on every run.
 - No printed expiry is later than any kit's real one. It's the date that you chose, or else the
   earliest real one, and a chosen date is refused only if it's too late.
 
