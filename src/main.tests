@@ -186,3 +186,80 @@ test "an audit refuses manifests that it can't match with the list" with scenari
     expect read_file("r") is none
   })
 }
+
+const warning = "The groups may still be told apart. Read the report before you send anything.\n"
+
+// Writes the example's manifests, with more lines on its packing list.
+fn write_example_with(lines: [Text]) -> CommandResult {
+  write_file("list.csv", concat([example_list, lines.join("\n")]))
+  run_command(write_command)
+}
+
+fn placebo_line(start: Str) -> Text { "{start},placebo,PB-0417,2028-03-31" }
+
+fn active_line(start: Str) -> Text { "{start},active,AX-2291,2028-09-30" }
+
+fn york_placebos() -> List<Text> {
+  [987, 994, 1000, 1031, 1040, 1052].map(number => placebo_line("S-103,YORK,{number}"))
+}
+
+test "a shipment of nothing but placebo is reported, and so is its site" with scenarios {
+  found = """
+      Shipment
+        Shipment S-103 has only placebo: 6 kits.
+        Remedy: send a mix of the groups in each shipment.
+      Site
+        Site YORK has only placebo: 6 kits.
+        Remedy: send a mix of the groups in each shipment.
+
+    """
+  with_example(() => {
+    expect write_example_with(york_placebos())
+      == CommandResult { exit_code: 1, stdout: "Wrote 3 manifests of 30 kits.\n{warning}" }
+    text = saved("report.txt")
+    expect text.contains("Shipment     possible     possible\nSite         possible     possible\n")
+    expect text.contains("Remaining clues\n{found}\n")
+    expect text.contains("What the old writer would have shown\n{found}")
+
+    expect run_command("audit list.csv out/S-101.man out/S-102.man out/S-103.man --report a.txt")
+      == CommandResult { exit_code: 1, stdout: warning }
+    expect saved("a.txt").contains("Clues\n{found}\n")
+    expect run_command("audit list.csv out/S-101.man out/S-102.man --report a.txt")
+      == CommandResult { stdout: "No clues were found.\n" }
+  })
+}
+
+test "two kits of one group are reported, though their site gets a mix" with scenarios {
+  with_example(() => {
+    lines = [active_line("S-103,LEEDS,994"), "S-103,LEEDS,1031,Active,AX-2291,2028-09-30"]
+    expect write_example_with(lines)
+      == CommandResult { exit_code: 1, stdout: "Wrote 3 manifests of 26 kits.\n{warning}" }
+    expect saved("report.txt").contains("    Shipment S-103 has only active: 2 kits.\n")
+    expect saved("report.txt").contains("Site         none found   none found\n")
+  })
+}
+
+test "a site's shipments are counted together" with scenarios {
+  with_example(() => {
+    expect write_example_with([placebo_line("S-103,YORK,994"), placebo_line("S-104,YORK,1031")])
+      == CommandResult { exit_code: 1, stdout: "Wrote 4 manifests of 26 kits.\n{warning}" }
+    expect saved("report.txt").contains("    Site YORK has only placebo: 2 kits.\n")
+    expect saved("report.txt").contains("Shipment     none found   none found\n")
+  })
+}
+
+test "one kit of another group makes a mix, and a single kit isn't reported" with scenarios {
+  var nearly_all = york_placebos()
+  nearly_all[3] = active_line("S-103,YORK,1031")
+  cases: List<(List<Text>, Text)> = [
+    (nearly_all, "3 manifests of 30"),
+    ([placebo_line("S-103,YORK,994"), active_line("S-104,YORK,1031")], "4 manifests of 26"),
+    ([placebo_line("S-103,YORK,994")], "3 manifests of 25"),
+  ]
+
+  (lines, written) = each(cases)
+  with_example(() => {
+    expect write_example_with(lines)
+      == CommandResult { stdout: "Wrote {written} kits.\nNo clues were found.\n" }
+  })
+}
