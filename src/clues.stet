@@ -1,6 +1,6 @@
 // Tests every field that staff can see on some manifests against the secret groups.
 import unicode
-import ./kits { KitNumber }
+import ./kits { KitNumber, Shipment }
 import ./legacy { Legacy, Paper }
 import ./packing_list { PackingList }
 import ./separation { Cell, Finding, Kind }
@@ -49,6 +49,11 @@ pub Mismatch is Shown {
 }
 
 pub fn audit(list: PackingList, papers: [Paper]) -> Audit {
+  // Manifests aren't called clean if unblinding one kit unblinds its whole shipment or site.
+  claim if succeeds and result.is_clean() {
+    every field: Field, name: Text, group: Text { not has_only(list, papers, field, name, group) }
+  }
+
   (groups, row_groups) = groups_of_rows(list, papers)
   var clues = List<Clue>()
   for field in Field.all {
@@ -65,6 +70,29 @@ pub fn audit(list: PackingList, papers: [Paper]) -> Audit {
   }
 
   Audit { groups, clues }
+}
+
+// Whether the shipment or site of this name gets two or more kits, and all of them are in `group`.
+spec fn has_only(list: PackingList, papers: [Paper], field: Field, name: Str, group: Str) -> Bool {
+  kits_sent(papers, field, name) >= 2 and every paper in papers {
+    if goes_to(paper.shipment, field, name) {
+      every row in paper.rows { is_in_group(list, row.number, group) }
+    }
+  }
+}
+
+spec fn kits_sent(papers: [Paper], field: Field, name: Str) -> Int {
+  papers.filter(paper => goes_to(paper.shipment, field, name)).sum(paper => paper.rows.size)
+}
+
+spec fn goes_to(shipment: Shipment, field: Field, name: Str) -> Bool {
+  (field is :shipment and shipment.name == name) or (field is :site and shipment.site == name)
+}
+
+spec fn is_in_group(list: PackingList, number: KitNumber, group: Str) -> Bool {
+  any kit in list.kits {
+    kit.number == number and unicode.name_key(kit.assignment.group) == group
+  }
 }
 
 // Whether the tests could run, and found nothing. One group alone has none to be compared with.

@@ -2,8 +2,8 @@
 import server/scenarios {
   CommandResult, check_all_or_nothing, check_concurrent, read_file, run_command, write_file,
 }
-import ./kits { Kit }
-import ./samples { Pick, active, blocked_kits, csv_of, kit, kits_of, mixed_kits, placebo }
+import ./kits { Assignment, Kit, Label, Name, Shipment }
+import ./samples { Choice, Pick, active, blocked_kits, csv_of, kit, kits_of, mixed_kits, placebo }
 
 const write_command = "write list.csv --out out --report report.txt"
 
@@ -261,5 +261,98 @@ test "one kit of another group makes a mix, and a single kit isn't reported" wit
   with_example(() => {
     expect write_example_with(lines)
       == CommandResult { stdout: "Wrote {written} kits.\nNo clues were found.\n" }
+  })
+}
+
+// A manifest to generate. With so few names and groups, they're often shared.
+data Parcel { shipment: Choice, site: Choice, groups: GroupPicks }
+type GroupPicks = List<Choice> where 1 <= it.size <= 6
+type Parcels = List<Parcel> where 1 <= it.size <= 8
+
+// Gives each parcel's kits. Their numbers are scattered, so that those are seldom a clue too.
+fn kits_in(parcels: [Parcel]) -> List<List<Kit>> {
+  names: List<Name> = ["B", "A1", "A-2", "A"]
+  groups: List<Label> = ["placebo", "active", "Placebo", "low dose"]
+  var number = 1
+  parcels.map(parcel => parcel.groups.map(group => {
+    number = number * 7919 % 99_991
+    Kit {
+      number,
+      shipment: Shipment { name: names[parcel.shipment], site: names[parcel.site] },
+      assignment: Assignment { ..placebo(), group: groups[group] },
+    }
+  }))
+}
+
+// Works out the report's lines about shipments and sites of one group, with none of its code.
+fn model_lines(sent: [Kit]) -> List<Text> {
+  if group_names(sent).size == 1 { return [] }
+  model_lines_for("Shipment", sent, each => each.shipment.name)
+    + model_lines_for("Site", sent, each => each.shipment.site)
+}
+
+fn model_lines_for(title: Str, sent: [Kit], name_of: fn(Kit) -> Text) -> List<Text> {
+  Set.of(sent.map(each => name_of(each))).keys().sorted().filter_map(name => {
+    there = sent.filter(each => name_of(each) == name)
+    if there.size < 2 or group_names(there).size > 1 { return none }
+    "    {title} {name} has only {group_names(there)[0]}: {there.size} kits."
+  })
+}
+
+fn group_names(all: [Kit]) -> List<Text> {
+  Set.of(all.map(each => each.assignment.group.lower_ascii())).keys()
+}
+
+fn one_group_lines(report_text: Str) -> List<Text> {
+  report_text.lines().filter(line => line.contains(" has only ")).map(line => "{line}")
+}
+
+test "write names each shipment and site of one group, in the report alone" (
+  parcels: Parcels,
+  sites: [Choice; 4],
+) with scenarios {
+  // A packing list gives a shipment one site.
+  sent = kits_in(parcels.map(each => Parcel { ..each, site: sites[each.shipment] })).join([])
+  expected = model_lines(sent)
+  with_kits(sent, () => {
+    result = run_command(write_command)
+    text = saved("report.txt")
+    expect one_group_lines(text) == expected + expected  // for the new writer, and for the old
+    if expected.is_empty() { return }
+
+    shipments = Set.of(sent.map(each => each.shipment.name))
+    written = "Wrote {shipments.size.with_noun("manifest")} of {sent.size} kits.\n"
+    expect result == CommandResult { exit_code: 1, stdout: written + warning }
+    for line in expected {
+      title = line.words().first() else panic("a line has words")
+      verdicts = text.lines().first_where(row => row.starts_with(title)) else panic("no such row")
+      expect verdicts.words().list()[1..].all(verdict => verdict is "possible" | "CLUE")
+    }
+  })
+}
+
+test "audit names each shipment and site of one group, by the manifests that it's given" (
+  parcels: Parcels,
+  unsent: Parcel,
+) with scenarios {
+  all = kits_in(parcels + [unsent])
+  given = all[..parcels.size]
+  expected = model_lines(given.join([]))
+
+  // The list puts every kit in one shipment, which no header agrees with.
+  with_kits(all.join([]).map(each => kit(each.number, each.assignment)), () => {
+    var command = "audit list.csv --report report.txt"
+    for at, sent in given {
+      numbers = sent.map(each => each.number)
+      planned = Manifest { shipment: sent[0].shipment, kits: numbers, expiry: placebo().expiry }
+      write_file("{at}.man", planned.text())
+      command += " {at}.man"
+    }
+
+    result = run_command(command)
+    expect one_group_lines(saved("report.txt")) == expected
+    if not expected.is_empty() {
+      expect result == CommandResult { exit_code: 1, stdout: warning }
+    }
   })
 }
