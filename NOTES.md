@@ -19,6 +19,9 @@
 5. The report is private: only its owner can read it, and it's never saved in the new folder
    of manifests.
 6. A run that fails never leaves some manifests without the rest, or manifests without a report.
+7. When the kits are of several groups, the report names every shipment and site that has two or
+   more kits, all of one group, and the run isn't called clean.
+8. Only the private report says which shipments and sites those are, or what their group is.
 
 ## Other rules
 - The packing list's columns may come in any order. Other columns, blank rows and spaces around a
@@ -30,6 +33,10 @@
 - A report replaces an earlier file of its name, unless that's one of the run's inputs. A run that's
   cut short may leave its report without manifests, and can be run again.
 - A report gives one finding for each field and group: a perfect split, or else the strongest.
+  The lines for shipments or sites of one group come after the field's findings, in order of name.
+  Names are ordered as text, so S-10 is before S-2, and counts have commas, as in "1,200 kits".
 - An audit counts only the kits on the manifests that it's given. It refuses a manifest that the old
   reader rejects, and a kit that's on them twice or isn't in the packing list. It looks for clues,
   and doesn't check their shipments or expiries against the list.
+- An audit takes shipments and sites from the manifests' headers. Manifests that have the same
+  shipment name count as one shipment, even if their sites differ.

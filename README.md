@@ -46,6 +46,12 @@ One is a `CLUE` if Fisher's exact test, corrected for the number of patterns tri
 1 in 100 for that field. A perfect split of too few kits for that is `possible`. So a well-mixed
 list is sometimes flagged, and a pattern of another kind, or across two fields, can be missed.
 
+A shipment or a site whose kits are all in one group is reported however likely that is by luck,
+since unblinding one kit there unblinds them all: `Site YORK has only placebo: 6 kits.` That makes
+its field at least `possible`. A site's shipments are counted together, and an audit goes by the
+manifests that it's given. **A shipment or a site with a single kit isn't reported by this rule,**
+and none is if all the kits are in one group.
+
 ## How sure it is
 
 **Proved,** of the code that turns a parsed packing list into the manifests' text:
@@ -55,11 +61,18 @@ list is sometimes flagged, and a pattern of another kind, or across two fields, 
 - No printed expiry is later than any kit's real one. It's the date that you chose, or else the
   earliest real one, and a chosen date is refused only if it's too late.
 
+**Proved,** of the code that tests manifests as the old reader has read them:
+- If their kits are of several groups, it finds every shipment and site that has two or more kits,
+  all of one group, and doesn't call the manifests clean.
+- Each one that it finds is such a shipment or site, with the right group and count.
+
 **Checked on every run:** before anything is saved, the old reader accepts each new manifest and
 reads back the intended shipment, site, kits and expiry.
 
-**Only tested:** reading the CSV, the C code (which runs in a sandbox), finding clues, the report's
-words, and saving. That includes the report's being private to its owner, and the manifests'
-appearing all together, with their report, despite a crash or a second run.
+**Only tested:** reading the CSV, the C code (which runs in a sandbox), finding the other clues, the
+report's words and order, the exit code, and saving. That includes the report's having a line for
+each shipment and site that was found, nothing else's naming them or their group, the report's being
+private to its owner, and the manifests' appearing all together, with their report, despite a crash
+or a second run.
 
 A million kits take about 10 seconds and 750 MB.

@@ -44,7 +44,7 @@ test "a site that gets only placebo is still a clue" {
 test "one group, however it's spelled, can't be tested and isn't called clean" {
   list = list_of([kit(1, placebo()), kit(2, Assignment { ..placebo(), group: "PLACEBO" })])
   found = audit(list, new_papers(list))
-  expect found == Audit { groups: [Group { name: "placebo", kits: 2 }], clues: [] }
+  expect found == Audit { groups: [Group { name: "placebo", kits: 2 }], clues: [], unmixed: [] }
   expect not found.is_clean()
 }
 

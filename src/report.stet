@@ -1,7 +1,7 @@
 // Words the private report.
 import time { Date }
 import ./chance { Overlap }
-import ./clues { Audit, Clue, Field }
+import ./clues { Audit, Clue, Field, Unmixed }
 import ./packing_list { PackingList }
 
 // The report of a run that wrote manifests, with what the old writer would have shown.
@@ -46,7 +46,7 @@ fn comparison(before: Audit, after: Audit) -> Text {
 fn verdict(audit: Audit, field: Field) -> Str {
   found = audit.clues.filter(clue => clue.field == field)
   if audit.groups.size < 2 { return "untested" }
-  if found.is_empty() { return "none found" }
+  if found.is_empty() and not audit.unmixed.any(each => each.field == field) { return "none found" }
   if found.any(clue => clue.finding.is_beyond_luck) { "CLUE" } else { "possible" }
 }
 
@@ -56,11 +56,13 @@ fn section(title: Str, audit: Audit) -> Text {
     return text + "  Nothing could be tested, since all the kits are in one group.\n"
   }
 
-  if audit.clues.is_empty() { text.add("  None found.\n") }
-  for run in audit.clues.chunks_by(clue => clue.field) {
-    field = run[0].field
+  if audit.is_clean() { text.add("  None found.\n") }
+  for field in Field.all {
+    lines = audit.clues.filter(clue => clue.field == field).map(clue => describe(clue, audit))
+      + audit.unmixed.filter(each => each.field == field).map(each => describe_unmixed(each))
+    if lines.is_empty() { continue }
     text.add("  {field.title}\n")
-    for clue in run { text.add("    {describe(clue, audit)}\n") }
+    for line in lines { text.add("    {line}\n") }
     text.add("    Remedy: {remedy(field)}\n")
   }
 
@@ -91,6 +93,11 @@ fn describe_runs(overlap: Overlap, group: Str) -> Text {
   runs = (overlap.members - overlap.hits).with_noun("run", "runs")
   usual = overlap.members * (overlap.total - overlap.members + 1) / overlap.total
   "In this order, the {group} kits come in {runs}. Mixed kits would make about {usual}."
+}
+
+fn describe_unmixed(unmixed: Unmixed) -> Text {
+  kits = unmixed.kits.with_noun("kit", "kits")
+  "{unmixed.field.title} {unmixed.name} has only {unmixed.group}: {kits}."
 }
 
 table remedy(field: Field) -> Str {

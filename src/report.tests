@@ -6,6 +6,7 @@ fn audit_with(take found: List<Clue>) -> Audit {
   Audit {
     groups: [Group { name: "active", kits: 30 }, Group { name: "placebo", kits: 20 }],
     clues: found,
+    unmixed: [],
   }
 }
 
@@ -52,6 +53,34 @@ test "a report compares the writers, and gives each clue's counts and remedy" {
     """
 }
 
+test "shipments and sites of one group follow the field's other clues, and leave a CLUE" {
+  audit = Audit {
+    ..audit_with([clue(:shipment, :value("S-2")), clue(:padding, :value("cebo"))]),
+    unmixed: [
+      Unmixed { field: :shipment, name: "S-1", group: "active", kits: 2 },
+      Unmixed { field: :shipment, name: "S-3", group: "placebo", kits: 2 },
+      Unmixed { field: :site, name: "YORK", group: "active", kits: 2 },
+    ],
+  }
+
+  expect verdict(audit, :shipment) == "CLUE" and verdict(audit, :site) == "possible"
+  expect section("Clues", audit) == """
+    Clues
+      Shipment
+        18 of the 19 kits with "S-2" are placebo, against 2 of the other 31.
+        Shipment S-1 has only active: 2 kits.
+        Shipment S-3 has only placebo: 2 kits.
+        Remedy: send a mix of the groups in each shipment.
+      Site
+        Site YORK has only active: 2 kits.
+        Remedy: send a mix of the groups in each shipment.
+      Padding
+        18 of the 19 kits with "cebo" are placebo, against 2 of the other 31.
+        Remedy: use the new writer, with the same --expiry for each run.
+
+    """
+}
+
 fn words(take pattern: Pattern) -> Text { describe(clue(:row, pattern), audit_with([])) }
 
 test "each pattern has its words" {
@@ -64,7 +93,7 @@ test "each pattern has its words" {
 }
 
 test "a report on one group says that nothing was tested, and warns of its own expiry" {
-  alone = Audit { groups: [Group { name: "placebo", kits: 1 }], clues: [] }
+  alone = Audit { groups: [Group { name: "placebo", kits: 1 }], clues: [], unmixed: [] }
   text = of_rewrite(list_of([kit(1, placebo())]), date("2028-03-31"), alone, alone)
   expect text.contains("Expiry       untested     untested\n")
   expect text.contains("Remaining clues\n  Nothing could be tested")

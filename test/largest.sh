@@ -36,3 +36,9 @@ grep -q '^Kit number   CLUE         CLUE$' report.txt
 
 expect_clues audit list.csv first/*.man --report audit.txt
 grep -q '149998 of the 149998 kits up to "99850000" are placebo' audit.txt
+
+# The same manifests, if S-0 held nothing but placebo.
+sed '/^S-0,/s/active/placebo/' list.csv > unmixed.csv
+expect_clues audit unmixed.csv first/*.man --report audit.txt
+test "$(grep 'has only' audit.txt)" = '    Shipment S-0 has only placebo: 99,999 kits.
+    Site SITE-0 has only placebo: 99,999 kits.'
