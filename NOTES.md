@@ -1,18 +1,13 @@
 # Notes
 
 ## Open questions about the spec
-- **What is a kit's "secret assignment"?** Its group alone would be too little, since its lot and
-  its real expiry tell the group too. So it's taken to be all three, and the two kits that swap may
-  be in different shipments. That forces one expiry on a whole packing list, which costs shelf life.
-- **May kits be renumbered?** It's assumed not, because the number is on the box. So numbers that
-  give a group away, and shipments or sites that get only one group, are reported and not changed.
-- **Should manifests be written while clues remain?** They are, since the spec asks for both
-  manifests and a report of remaining clues. The exit code tells a script to hold them.
-- **Does a site need a real lot number, as for a recall?** It's assumed not. Every new row has the
-  same alias, so a recall has to go by kit numbers, from the packing list.
+- **In an audit, are two manifests with the same shipment name one shipment?** They're taken to be,
+  even if their sites differ. So if two runs both used S-1, one for placebo alone and one for active
+  kits, S-1 counts as a mix. A site that got only one of them is still reported.
 
 ## Rules that must always hold
-1. Swapping two kits' secret assignments never changes a byte of any manifest.
+1. Swapping two kits' secret assignments never changes a byte of any manifest. An assignment is the
+   group, lot and real expiry, and may be swapped between shipments.
 2. Every kit is listed exactly once, on its own shipment's manifest.
 3. No kit's printed expiry is later than its real one.
 4. The old reader accepts every manifest that's written.
@@ -22,6 +17,10 @@
 7. When the kits are of several groups, the report names every shipment and site that has two or
    more kits, all of one group, and the run isn't called clean.
 8. Only the private report says which shipments and sites those are, or what their group is.
+9. Kits are never renumbered. Numbers that give a group away are reported.
+10. Manifests are written while clues remain. The exit code tells a script to hold them.
+11. No manifest tells one lot from another. A run's rows all have one alias and one expiry, so a
+    recall has to go by kit numbers, from the packing list. Separate runs need the same `--expiry`.
 
 ## Other rules
 - The packing list's columns may come in any order. Other columns, blank rows and spaces around a
@@ -38,5 +37,4 @@
 - An audit counts only the kits on the manifests that it's given. It refuses a manifest that the old
   reader rejects, and a kit that's on them twice or isn't in the packing list. It looks for clues,
   and doesn't check their shipments or expiries against the list.
-- An audit takes shipments and sites from the manifests' headers. Manifests that have the same
-  shipment name count as one shipment, even if their sites differ.
+- An audit takes shipments and sites from the manifests' headers.
