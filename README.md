@@ -70,9 +70,9 @@ and none is if all the kits are in one group.
 reads back the intended shipment, site, kits and expiry.
 
 **Only tested:** reading the CSV, the C code (which runs in a sandbox), finding the other clues, the
-report's words and order, the exit code, and saving. That includes the report's having a line for
-each shipment and site that was found, nothing else's naming them or their group, the report's being
-private to its owner, and the manifests' appearing all together, with their report, despite a crash
-or a second run.
+report's words and order, the exit code, and saving. That includes the report's being private to its
+owner, and the manifests' appearing all together, with their report, despite a crash or a second
+run. It's also only tested that each shipment or site of one group that's found gets its line in the
+report, and isn't pointed out anywhere else.
 
 A million kits take about 10 seconds and 750 MB.
