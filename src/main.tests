@@ -1,6 +1,8 @@
 // These tests run the real main on a simulated machine.
+import random
 import server/scenarios {
-  CommandResult, check_all_or_nothing, check_concurrent, read_file, run_command, write_file,
+  CommandResult, check_all_or_nothing, check_concurrent, main_host, read_file, run_command,
+  write_file,
 }
 import ./kits { Assignment, Kit, Label, Name, Shipment }
 import ./samples { Choice, Pick, active, blocked_kits, csv_of, kit, kits_of, mixed_kits, placebo }
@@ -36,39 +38,63 @@ test "kits that are numbered by group get manifests too, and exit code 1" with s
   })
 }
 
-// Works out a manifest from the format's description, with none of the program's code.
-fn model_manifest(all: [Kit], name: Str) -> Text {
-  expiry = all.map(each => "{each.assignment.expiry}".replace("-", "")).sorted()[0]
-  numbers = all.filter(each => each.shipment.name == name).map(each => each.number).sorted()
-  var text = "H KITMAN1 {name.pad_end(12)} LEEDS".pad_end(40) + "\n"
-  for at, number in numbers {
-    text += "K {(at + 1).zero_pad(5)} {number.zero_pad(8)} L00000 {expiry}".pad_end(40) + "\n"
-  }
+// Works out each manifest from the format's description, with none of the program's code.
+fn model_folder(all: [Kit], expiry: Date) -> Map<Text, Text> {
+  digits = "{expiry}".replace("-", "")
+  Map.of(all, first => {
+    to = first.shipment
+    numbers = all.filter(each => each.shipment.name == to.name).map(each => each.number).sorted()
+    var text = "H KITMAN1 {to.name.pad_end(12)} {to.site}".pad_end(40) + "\n"
+    for at, number in numbers {
+      text += "K {(at + 1).zero_pad(5)} {number.zero_pad(8)} L00000 {digits}".pad_end(40) + "\n"
+    }
 
-  total = text.bytes.sum(byte => Int(byte))
-  text + "T {numbers.size.zero_pad(5)} {total.zero_pad(10)}".pad_end(40) + "\n"
+    total = text.bytes.sum(byte => Int(byte))
+    text += "T {numbers.size.zero_pad(5)} {total.zero_pad(10)}".pad_end(40) + "\n"
+    ("{to.name}.man", text)
+  })
 }
 
-test "the saved files match a model, before and after a swap" (
+// Every file in a folder, by name.
+fn saved_folder(folder: Str) -> Map<Text, Text> {
+  paths = main_host().edit_disk(disk => disk.files.keys())
+  names = paths.filter_map(path => path.strip_prefix("{folder}/").map(name => "{name}"))
+  Map.of(names, name => (name, saved("{folder}/{name}")))
+}
+
+test "the saved files match a model, before and after a swap and a shuffle" (
   first: Pick,
   rest: List<Pick>,
   i: u8,
   j: u8,
+  seed: u32,
+  early: Choice?,
 ) with scenarios {
   all = kits_of([first] + rest)
   (left, right) = (Int(i) % all.size, Int(j) % all.size)
   var swapped = copy all
   swapped[left].assignment = all[right].assignment
   swapped[right].assignment = all[left].assignment
+  var shuffled = copy swapped, rng = random.new(seed)
+  rng.shuffle(edit shuffled)
+
+  // A chosen date is a year early, a day early, just in time or a day late.
+  earliest = all.map(each => each.assignment.expiry).sorted()[0]
+  chosen = if early is some(at) { earliest.plus_days([-365, -1, 0, 1][at]) } else { none }
+  option = if chosen is some(date) { " --expiry {date}" } else { "" }
+  printed = chosen else earliest
   with_kits(all, () => {
     write_file("swapped.csv", csv_of(swapped))
-    expect run_command(write_command).stderr == ""
-    expect run_command("write swapped.csv --out swapped --report report.txt").stderr == ""
-    for name in ["S-0", "S-1", "S-2", "S-3"] {
-      is_sent = all.any(each => each.shipment.name == name)
-      expected = if is_sent { some(model_manifest(all, name)) } else { none }
-      expect read_file("out/{name}.man") == expected
-      expect read_file("swapped/{name}.man") == expected
+    write_file("shuffled.csv", csv_of(shuffled))
+    for name in ["list", "swapped", "shuffled"] {
+      result = run_command("write {name}.csv --out {name} --report {name}.txt{option}")
+      if printed > earliest {
+        expect result.exit_code == 2 and result.stderr.contains("--expiry is too late")
+        expect saved_folder(name).is_empty() and read_file("{name}.txt") is none
+      } else {
+        expect result.stderr == ""
+        expect saved_folder(name) == model_folder(all, printed)
+      }
     }
   })
 }

@@ -37,16 +37,24 @@ pub fn list_of(all: [Kit]) -> PackingList { PackingList.parse(csv_of(all)) }
 pub data Pick { number: KitNumber, shipment: Choice, lot: Choice, expiry: Date }
 pub type Choice = Int where 0 <= it <= 3
 
+// Two of these share a site, and one has names that fill their columns.
+const destinations: List<Shipment> = [
+  Shipment { name: "S-0", site: "LEEDS" },
+  Shipment { name: "S-1", site: "YORK" },
+  Shipment { name: "S-10", site: "LEEDS" },
+  Shipment { name: "2028-SPRING2", site: "ST-MARYS-W12" },
+]
+
 // Keeps the first pick of each number.
 pub fn kits_of(picks: [Pick]) -> List<Kit> {
   var numbers = Set<KitNumber>()
   picks.filter(pick => numbers.add(pick.number)).map(pick => {
     group = if pick.lot < 2 { "active" } else { "placebo" }
-    kit(
-      pick.number,
-      Assignment { group, lot: "LOT-{pick.lot}", expiry: pick.expiry },
-      "S-{pick.shipment}",
-    )
+    Kit {
+      number: pick.number,
+      shipment: destinations[pick.shipment],
+      assignment: Assignment { group, lot: "LOT-{pick.lot}", expiry: pick.expiry },
+    }
   })
 }
 
