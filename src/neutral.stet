@@ -26,6 +26,13 @@ pub fn manifests(list: PackingList, chosen: Date?) -> List<Manifest>? {
     }
   }
 
+  // Rows go by kit number, and a shipment has one manifest.
+  claim if result is some(all) {
+    every each in all { is_rising(each.kits) }
+  }
+
+  claim if result is some(all) { has_no_shipment_twice(all) }
+
   // No manifest gives a later expiry than any kit's real one.
   claim if result is some(all) {
     every each in all {
@@ -47,11 +54,23 @@ pub fn manifests(list: PackingList, chosen: Date?) -> List<Manifest>? {
   earliest = earliest_expiry(list)
   expiry = chosen else earliest
   if expiry > earliest { return none }
-  arrange(boxes(list), expiry)
+  arrange(boxes_by_number(list), expiry)
 }
 
 spec fn times_listed(all: [Manifest], wanted: KitNumber) -> Int {
   all.sum(each => each.kits.count(number => number == wanted))
+}
+
+spec fn is_rising(numbers: [KitNumber]) -> Bool {
+  every later in 0..numbers.size {
+    every earlier in 0..later { numbers[earlier] < numbers[later] }
+  }
+}
+
+spec fn has_no_shipment_twice(all: [Manifest]) -> Bool {
+  every later in 0..all.size {
+    every earlier in 0..later { all[earlier].shipment != all[later].shipment }
+  }
 }
 
 // This is over the whole list and not each shipment, where a lone kit would show its lot's date.
@@ -67,17 +86,34 @@ fn boxes(list: PackingList) -> List<Box> {
 }
 
 // Rows go by kit number, since the packing list's own order is often by lot.
-fn arrange(unsorted: [Box], expiry: Date) -> List<Manifest> {
-  claim every each in result { each.expiry == expiry }
-  claim every number: KitNumber {
-    times_listed(result, number) == unsorted.count(box => box.number == number)
+fn boxes_by_number(list: PackingList) -> List<Box> {
+  claim is_permutation(result, boxes(list))
+  claim is_by_number(result)
+
+  boxes(list).sorted_by(box => box.number)
+}
+
+spec fn is_by_number(all: [Box]) -> Bool {
+  every later in 0..all.size {
+    every earlier in 0..later { all[earlier].number < all[later].number }
+  }
+}
+
+fn arrange(sorted: [Box], expiry: Date) -> List<Manifest> {
+  claim has_no_shipment_twice(result)
+  claim if is_by_number(sorted) {
+    every each in result { is_rising(each.kits) }
   }
 
-  claim every box in unsorted {
+  claim every each in result { each.expiry == expiry }
+  claim every number: KitNumber {
+    times_listed(result, number) == sorted.count(box => box.number == number)
+  }
+
+  claim every box in sorted {
     any each in result { each.shipment == box.shipment and each.kits.has(box.number) }
   }
 
-  sorted = unsorted.sorted_by(box => box.number)
   by_shipment = sorted.group_by(box => box.shipment)
   all = by_shipment.entry_list().map(entry => {
     Manifest { shipment: entry.key, kits: entry.value.map(box => box.number), expiry }
@@ -100,7 +136,19 @@ fn arrange(unsorted: [Box], expiry: Date) -> List<Manifest> {
     }
   }
 
+  prove every entry in by_shipment.entry_list() {
+    if is_by_number(sorted) { is_by_number(entry.value) }
+  } by {
+    filter_keeps_order(sorted, entry.key)
+  }
+
   all
+}
+
+proof fn filter_keeps_order(all: [Box], to: Shipment) {
+  claim if is_by_number(all) { is_by_number(all.filter(box => box.shipment == to)) }
+
+  if all.size > 0 { filter_keeps_order(all[..all.size - 1], to) }
 }
 
 // std's lemma about groups is for sums, so these restate a count as a sum of ones.
@@ -156,4 +204,18 @@ pub proof fn swap_changes_nothing(
   claim manifests(after, chosen) == manifests(before, chosen)
   claim manifests(after, chosen).map(all => all.map(each => each.text()))
     == manifests(before, chosen).map(all => all.map(each => each.text()))
+}
+
+// Nor does the order of the packing list's lines.
+pub proof fn order_changes_nothing(before: PackingList, after: PackingList, chosen: Date?) {
+  require is_permutation(before.kits, after.kits)
+  claim manifests(after, chosen) == manifests(before, chosen)
+  claim manifests(after, chosen).map(all => all.map(each => each.text()))
+    == manifests(before, chosen).map(all => all.map(each => each.text()))
+
+  prove earliest_expiry(after) == earliest_expiry(before)
+  prove is_permutation(boxes(before), boxes(after))
+  prove is_permutation(boxes_by_number(before), boxes_by_number(after))
+
+  permutation_sorted(boxes_by_number(before), boxes_by_number(after), (a, b) => a.number < b.number)
 }
