@@ -1,4 +1,5 @@
-import ./samples { active, kit, placebo }
+import random
+import ./samples { Pick, active, kit, kits_of, placebo }
 
 const header = "shipment,site,kit,group,lot,expiry\n"
 const first_line = "S-1,LEEDS,7,active,AX-2291,2028-09-30\n"
@@ -15,6 +16,87 @@ test "a spreadsheet's export is read, with its columns in any order" {
     + ",,,,,,\r\n"
     + "3,2028-03-31,\"PB-0417\",placebo,LEEDS,S-2,\r\n"
   expect PackingList.parse(text).kits == [kit(7, active()), kit(3, placebo(), "S-2")]
+}
+
+test "each kit is read from its own line, whatever the columns' order, quotes and spaces" (
+  first: Pick,
+  rest: List<Pick>,
+  seed: u32,
+) {
+  all = kits_of([first] + rest)
+  var rng = random.new(seed), order: List<Int> = [0, 1, 2, 3, 4, 5, 6]
+  rng.shuffle(edit order)
+  rows: List<List<Text>> = [["shipment", "site", "kit", "group", "lot", "expiry", "note"]]
+  cells = all.map(each => {
+    (to, secret) = (each.shipment, each.assignment)
+    row: List<Text> = [
+      to.name,
+      to.site,
+      "{each.number}",
+      secret.group,
+      secret.lot,
+      "{secret.expiry}",
+      "7",
+    ]
+    row
+  })
+
+  var text = ""
+  for row in rows + cells {
+    written = order.map(at => match rng.below(3) {
+      0 => "\"{row[at]}\""
+      1 => " {row[at]}\t"
+      else => row[at]
+    })
+
+    endings = ["\n", "\r\n", "\n\n", "\n, ,,,,,\n"]
+    text += written.join(",") + endings[rng.below(4)]
+  }
+
+  expect PackingList.parse(text).kits == all
+}
+
+test "a number or a date is read as a spreadsheet or a database writes it" {
+  number = each("7", "007", "+7", "7.0", "7.00")
+  suffix = each("", "Z", "+01:00", "-05:00", " 00:00:00", "T00:00:00", " 00:00:00.000")
+  expect PackingList.parse(header + "S-1,LEEDS,{number},active,AX-2291,2028-09-30{suffix}").kits
+    == [kit(7, active())]
+}
+
+test "a number or a date that could mean another one is refused" {
+  // 8.000 is eight thousand in much of Europe, and a spreadsheet rounds 12345678 to 1.23457E+07.
+  for number in ["8.000", "\"8,000\"", "8.5", "8.", "1.23457E+07", "0x10", "8 9"] {
+    expect refusal("S-1,LEEDS,{number},placebo,P,2028-03-31")
+      == "kit: must be a whole number, on line 3"
+  }
+
+  for expiry in ["04/03/2028", "2028-03", "46843", "2028-03-311", "2028-04-01T00:00:00+14:00"] {
+    expect refusal("S-1,LEEDS,8,placebo,P,{expiry}")
+      == "expiry: must be a date, such as 2026-01-02, on line 3"
+  }
+}
+
+test "a refusal says what the cell has to be" {
+  expect refusal("S-2,york,8,placebo,P,2028-03-31")
+    == "site: has to be 1 to 12 capitals, digits or hyphens, on line 3"
+  expect refusal("S-2,YORK,,placebo,P,2028-03-31")
+    == "kit: is empty, but must be a whole number, on line 3"
+  expect refusal("S-2,YORK,-1,placebo,P,2028-03-31")
+    == "kit: has to be a number of at most 8 digits, on line 3"
+  expect refusal("S-2,YORK,8,placebo, ,2028-03-31")
+    == "lot: can't be blank or have a control character, on line 3"
+}
+
+fn header_refusal(names: Str, cells: Str) -> Text {
+  _ = PackingList.parse("{names}\nS-1,LEEDS,7,active,AX-2291,{cells}") catch e { return "{e}" }
+  "accepted"
+}
+
+test "a column can't be missing, or be there twice" {
+  expect header_refusal("shipment,site,kit,group,lot,Expiry", "2028-09-30")
+    .starts_with("expiry: there's no column with this name (no field matches 'Expiry')")
+  expect header_refusal("shipment,site,kit,group,lot, expiry,expiry", "2028-09-30,2027-01-31")
+    .starts_with("expiry: appears twice")
 }
 
 test "a list with no kits is refused" {
