@@ -3,17 +3,17 @@ import time { Date }
 
 pub const max_kits_per_shipment = 99_999
 
-pub type KitNumber = Int where 0 <= it <= 99_999_999, "has to be a number of at most 8 digits"
+pub type KitNumber = Int where 0 <= it <= 99_999_999
 
 // The name of a shipment or a site.
-pub type Name = Text where is_name(it), "has to be 1 to 12 capitals, digits or hyphens"
+pub type Name = Text where is_name(it)
 
 fn is_name(text: Str) -> Bool {
   1 <= text.size <= 12 and text.bytes.all(c => c is 'A'..='Z' | '0'..='9' | '-')
 }
 
 // A group's name or a lot's code. The old writer takes it as a C string, so it has no zero byte.
-pub type Label = Text where is_label(it), "can't be blank or have a control character"
+pub type Label = Text where is_label(it)
 
 fn is_label(text: Str) -> Bool {
   not text.is_blank() and text.bytes.all(c => c >= ' ' and c != 127)

@@ -65,12 +65,24 @@ test "a number or a date is read as a spreadsheet or a database writes it" {
 
 test "a number or a date that could mean another one is refused" {
   // 8.000 is eight thousand in much of Europe, and a spreadsheet rounds 12345678 to 1.23457E+07.
-  for number in ["8.000", "\"8,000\"", "8.5", "8.", "1.23457E+07", "0x10", "8 9"] {
+  for number in ["8.000", "\"8,000\"", "8.5", "8.", ".0", "1.23457E+07", "0x10", "8 9"] {
     expect refusal("S-1,LEEDS,{number},placebo,P,2028-03-31")
       == "kit: must be a whole number, on line 3"
   }
 
-  for expiry in ["04/03/2028", "2028-03", "46843", "2028-03-311", "2028-04-01T00:00:00+14:00"] {
+  not_days: List<Text> = [
+    "04/03/2028",
+    "2028-03",
+    "46843",
+    "2028-03-311",
+    "2028-03-3é",
+    "2028-03-31+24:00",
+    "2028-03-31 12:00:00",
+    "2028-03-31 00:00:00.5",
+    "2028-04-01T00:00:00+14:00",
+  ]
+
+  for expiry in not_days {
     expect refusal("S-1,LEEDS,8,placebo,P,{expiry}")
       == "expiry: must be a date, such as 2026-01-02, on line 3"
   }
@@ -94,9 +106,9 @@ fn header_refusal(names: Str, cells: Str) -> Text {
 
 test "a column can't be missing, or be there twice" {
   expect header_refusal("shipment,site,kit,group,lot,Expiry", "2028-09-30")
-    .starts_with("expiry: there's no column with this name (no field matches 'Expiry')")
+    == "expiry: there's no column with this name (no field matches 'Expiry'), on line 1"
   expect header_refusal("shipment,site,kit,group,lot, expiry,expiry", "2028-09-30,2027-01-31")
-    .starts_with("expiry: appears twice")
+    == "expiry: appears twice, on line 1"
 }
 
 test "a list with no kits is refused" {
