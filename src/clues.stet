@@ -37,6 +37,7 @@ pub data Clue { field: Field, finding: Finding }
 // A shipment or a site, as `field` says, whose kits are all in one group. It counts however likely
 // that is by luck, since unblinding one kit there unblinds them all.
 pub data Unmixed { field: Field, name: Name, group: Text, kits: Int }
+  where field is :shipment | :site
 
 // A finding's group is a position in `groups`, which has those that are on the manifests.
 pub data Audit { groups: List<Group>, clues: List<Clue>, unmixed: List<Unmixed> }

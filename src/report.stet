@@ -6,6 +6,8 @@ import ./packing_list { PackingList }
 
 // The report of a run that wrote manifests, with what the old writer would have shown.
 pub fn of_rewrite(list: PackingList, printed: Date, before: Audit, after: Audit) -> Text {
+  claim names_each_unmixed(result, after)
+
   [
     heading(after),
     comparison(before, after),
@@ -18,7 +20,22 @@ pub fn of_rewrite(list: PackingList, printed: Date, before: Audit, after: Audit)
 
 // The report on manifests that were written earlier, by either writer.
 pub fn of_audit(audit: Audit) -> Text {
+  claim names_each_unmixed(result, audit)
+
   [heading(audit), section("Clues", audit), caution].join("\n")
+}
+
+// Whether `text` has a line for each shipment and site of one group that the audit found.
+spec fn names_each_unmixed(text: [u8], audit: Audit) -> Bool {
+  audit.groups.size < 2 or every each in audit.unmixed {
+    text.contains(unmixed_line(each.field, each.name, each.group, each.kits))
+  }
+}
+
+pub spec fn unmixed_line(field: Field, name: [u8], group: [u8], kits: Int) -> [u8] {
+  title = if field is :site { "Site " } else { "Shipment " }
+  count = decimal_with_commas(kits) + if kits == 1 { " kit" } else { " kits" }
+  "    " + title + name + " has only " + group + ": " + count + ".\n"
 }
 
 const caution = """
@@ -51,22 +68,33 @@ fn verdict(audit: Audit, field: Field) -> Str {
 }
 
 fn section(title: Str, audit: Audit) -> Text {
+  claim names_each_unmixed(result, audit)
+
   var text = "{title}\n"
   if audit.groups.size < 2 {
     return text + "  Nothing could be tested, since all the kits are in one group.\n"
   }
 
   if audit.is_clean() { text.add("  None found.\n") }
-  for field in Field.all {
-    lines = audit.clues.filter(clue => clue.field == field).map(clue => describe(clue, audit))
-      + audit.unmixed.filter(each => each.field == field).map(each => describe_unmixed(each))
-    if lines.is_empty() { continue }
-    text.add("  {field.title}\n")
-    for line in lines { text.add("    {line}\n") }
-    text.add("    Remedy: {remedy(field)}\n")
+  parts = Field.all.map(field => findings_in(field, audit))
+  proof join_keeps_parts(parts.map(part => part.bytes), "")
+  text + parts.join("")
+}
+
+// What was found in one field, with its remedy. It's empty if nothing was.
+fn findings_in(field: Field, audit: Audit) -> Text {
+  claim every each in audit.unmixed {
+    if each.field == field {
+      result.contains(unmixed_line(field, each.name, each.group, each.kits))
+    }
   }
 
-  text
+  lines = audit.clues.filter(clue => clue.field == field).map(clue => describe(clue, audit))
+    + audit.unmixed.filter(each => each.field == field).map(each => describe_unmixed(each))
+  if lines.is_empty() { return "" }
+  indented = lines.map(line => "    {line}\n")
+  proof join_keeps_parts(indented.map(part => part.bytes), "")
+  "  {field.title}\n{indented.join("")}    Remedy: {remedy(field)}\n"
 }
 
 fn describe(clue: Clue, audit: Audit) -> Text {
@@ -96,6 +124,9 @@ fn describe_runs(overlap: Overlap, group: Str) -> Text {
 }
 
 fn describe_unmixed(unmixed: Unmixed) -> Text {
+  claim "    " + result + "\n"
+    == unmixed_line(unmixed.field, unmixed.name, unmixed.group, unmixed.kits)
+
   kits = unmixed.kits.with_noun("kit", "kits")
   "{unmixed.field.title} {unmixed.name} has only {unmixed.group}: {kits}."
 }
@@ -120,4 +151,8 @@ fn expiry_note(list: PackingList, printed: Date) -> Text {
   }
 
   text
+}
+
+proof fn join_keeps_parts(parts: [[u8]], separator: [u8]) {
+  claim every part in parts { parts.join(separator).contains(part) }
 }
