@@ -79,6 +79,8 @@ pub fn audit(list: PackingList, papers: [Paper]) -> Audit {
     }
   }
 
+  claim if succeeds and result.groups.size < 2 { result.unmixed.is_empty() }
+
   names = group_names(list)
   (groups, row_groups) = groups_of_rows(names, papers)
   unmixed: List<Unmixed> = if groups.size < 2 {
@@ -105,13 +107,19 @@ pub fn audit(list: PackingList, papers: [Paper]) -> Audit {
 }
 
 // Whether the shipment or site of this name gets two or more kits, and all of them are in `group`.
-spec fn has_only(names: GroupNames, papers: [Paper], field: Field, name: Str, group: Str) -> Bool {
+pub spec fn has_only(
+  names: GroupNames,
+  papers: [Paper],
+  field: Field,
+  name: Str,
+  group: Str,
+) -> Bool {
   kits_sent(papers, field, name) >= 2 and every paper in papers {
     if goes_to(paper.shipment, field, name) { is_all_in(names, paper, group) }
   }
 }
 
-spec fn kits_sent(papers: [Paper], field: Field, name: Str) -> Int {
+pub spec fn kits_sent(papers: [Paper], field: Field, name: Str) -> Int {
   papers.filter(paper => goes_to(paper.shipment, field, name)).sum(paper => paper.rows.size)
 }
 
@@ -119,7 +127,7 @@ spec fn goes_to(shipment: Shipment, field: Field, name: Str) -> Bool {
   (field is :shipment and shipment.name == name) or (field is :site and shipment.site == name)
 }
 
-spec fn is_all_in(names: GroupNames, paper: Paper, group: Str) -> Bool {
+pub spec fn is_all_in(names: GroupNames, paper: Paper, group: Str) -> Bool {
   every row in paper.rows { names.get(row.number) == group }
 }
 
@@ -135,9 +143,9 @@ pub fn Audit.is_clean(self) -> Bool {
 }
 
 // The name of each kit's group. "Placebo" is "placebo".
-type GroupNames = Map<KitNumber, Text>
+pub type GroupNames = Map<KitNumber, Text>
 
-fn group_names(list: PackingList) -> GroupNames {
+pub fn group_names(list: PackingList) -> GroupNames {
   claim every kit in list.kits {
     result.get(kit.number) == unicode.name_key(kit.assignment.group)
   }

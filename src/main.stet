@@ -6,7 +6,7 @@ import file_trees
 import io
 import system
 import time { Date }
-import ./clues
+import ./clues { Field, GroupNames, has_only, is_all_in, kits_sent }
 import ./legacy { Legacy, Paper }
 import ./manifest { Manifest }
 import ./neutral
@@ -62,6 +62,14 @@ fn accept(planned: Manifest) -> Accepted {
 
 // Returns whether the manifests are clean.
 fn write(list_path: Path, out: Path, report_path: Path, expiry: Date?) -> Bool {
+  claim if succeeds {
+    any read_list(_) returned list {
+      any save(_, accepted, _, report_text) returned _ {
+        is_candid(result, report_text, clues.group_names(list), accepted.map(each => each.paper))
+      }
+    }
+  }
+
   check_destinations(list_path, out, report_path) catch io.Error(e) {
     fail Failure.refused(e.unquoted())
   }
@@ -82,10 +90,24 @@ fn write(list_path: Path, out: Path, report_path: Path, expiry: Date?) -> Bool {
     panic("a writer didn't follow the packing list: {e}")
   }
 
-  save(out, accepted, report_path, report.of_rewrite(list, planned[0].expiry, before, after))
+  text = report.of_rewrite(list, planned[0].expiry, before, after)
+  prove is_candid(after.is_clean(), text, clues.group_names(list), accepted.map(each => each.paper))
+  save(out, accepted, report_path, text)
   files = accepted.size.with_noun("manifest", "manifests")
   Console.print("Wrote {files} of {list.kits.size.with_noun("kit", "kits")}.")
   after.is_clean()
+}
+
+// Whether a run owns up to each shipment and site on `papers` that has only one group: it isn't
+// called clean, and the report has its line, unless there's no other group at all.
+spec fn is_candid(is_clean: Bool, report_text: Str, names: GroupNames, papers: [Paper]) -> Bool {
+  every field: Field, name: Text, group: Text {
+    if has_only(names, papers, field, name, group) {
+      line = report.unmixed_line(field, name, group, kits_sent(papers, field, name))
+      not is_clean
+        and (report_text.contains(line) or every paper in papers { is_all_in(names, paper, group) })
+    }
+  }
 }
 
 fn check_destinations(list_path: Path, out: Path, report_path: Path) {
@@ -135,13 +157,32 @@ fn save_report(path: Path, text: Str) {
 
 // Returns whether the manifests are clean.
 fn audit(list_path: Path, manifests: [cli.File], report_path: Path) -> Bool {
+  claim if succeeds {
+    any read_list(_) returned list {
+      any read_papers(given) returned papers {
+        any save_report(_, report_text) returned _ {
+          identical(given, manifests)
+            and is_candid(result, report_text, clues.group_names(list), papers)
+        }
+      }
+    }
+  }
+
   protect_input(list_path, report_path)
   for file in manifests { protect_input(file.path(), report_path) }
   list = read_list(list_path)
-  papers = manifests.map(file => read_paper(file.path()))
+  papers = read_papers(manifests)
   found = clues.audit(list, papers) catch e { fail Failure.refused("{e}") }
-  save_report(report_path, report.of_audit(found))
+  text = report.of_audit(found)
+  prove is_candid(found.is_clean(), text, clues.group_names(list), papers)
+  save_report(report_path, text)
   found.is_clean()
+}
+
+fn read_papers(files: [cli.File]) -> List<Paper> {
+  claim if succeeds { result.size == files.size }
+
+  files.map(file => read_paper(file.path()))
 }
 
 fn read_paper(path: Path) -> Paper {
@@ -170,6 +211,12 @@ fn report_error(exit_code: u8, message: Str) -> u8 {
 }
 
 fn main() -> u8 {
+  // A script can trust the exit code: 0 is for clean manifests, and 1 for ones that it should hold.
+  claim if write returned true or audit returned true { result == 0 }
+  claim if write returned false or audit returned false { result == 1 }
+  claim if write failed _ or audit failed _ { result >= 2 }
+  claim write returned _ or audit returned _ or result >= 2 or cli.read failed _
+
   options = cli.read<Options>("kit-manifest") catch e { return cli.report(e) }
   run(options.command) catch failure {
     match failure {

@@ -26,7 +26,7 @@ pub fn of_audit(audit: Audit) -> Text {
 }
 
 // Whether `text` has a line for each shipment and site of one group that the audit found.
-spec fn names_each_unmixed(text: [u8], audit: Audit) -> Bool {
+pub spec fn names_each_unmixed(text: [u8], audit: Audit) -> Bool {
   audit.groups.size < 2 or every each in audit.unmixed {
     text.contains(unmixed_line(each.field, each.name, each.group, each.kits))
   }
