@@ -13,6 +13,9 @@ import ./neutral
 import ./packing_list { PackingList }
 import ./report
 
+// Only manifests and a private report are ever written.
+claim never uses files except [files.read, save, save_report]
+
 // Writes kit manifests that don't show which kits hold placebo.
 data Options { command: Command }
 
@@ -43,6 +46,13 @@ AuditOptions is cli.Cli { report as "--report FILE" }
 type Failure = refused(Text) | not_saved(Text)
 
 fn read_list(path: Path) -> PackingList {
+  claim if succeeds {
+    any io.read_text(from, _) returned text {
+      identical(from, path)
+        and any PackingList.parse(given) returned list { given == text and list == result }
+    }
+  }
+
   text = io.read_text(path) catch e { fail Failure.refused(e.unquoted()) }
   PackingList.parse(text) catch e { fail Failure.refused("{path}: {e}") }
 }
@@ -51,6 +61,9 @@ fn read_list(path: Path) -> PackingList {
 data Accepted { text: Text, paper: Paper }
 
 fn accept(planned: Manifest) -> Accepted {
+  claim is_for(result, planned)
+  claim any Legacy.read(text) returned paper { text == result.text.bytes and paper == result.paper }
+
   text = planned.text()
   paper = Legacy.read(text) catch e { panic("the old reader rejects a new manifest: {e.reason}") }
   is_same = paper.shipment == planned.shipment
@@ -60,8 +73,34 @@ fn accept(planned: Manifest) -> Accepted {
   Accepted { text, paper }
 }
 
+spec fn is_for(accepted: Accepted, planned: Manifest) -> Bool {
+  accepted.text == manifest.laid_out(planned)
+    and accepted.paper.shipment == planned.shipment
+    and accepted.paper.rows.map(row => row.number) == planned.kits
+}
+
 // Returns whether the manifests are clean.
 fn write(list_path: Path, out: Path, report_path: Path, expiry: Date?) -> Bool {
+  // What's saved is every manifest that was planned for this list and date, and no other.
+  claim save.calls.size <= 1
+  claim before save(_, accepted, _, _) {
+    any read_list(from) returned list {
+      any neutral.manifests(given, chosen) returned some(planned) {
+        identical(from, list_path)
+          and given == list
+          and chosen == expiry
+          and accepted.size == planned.size
+          and every at in 0..planned.size { is_for(accepted[at], planned[at]) }
+      }
+    }
+  }
+
+  // The report is kept out of the manifests' folder.
+  claim before save(folder, _, _, _) { identical(folder, out) }
+  claim before save_report(path, _) {
+    identical(path, report_path) and io.is_within(report_path, out) returned false
+  }
+
   claim if succeeds {
     any read_list(_) returned list {
       any save(_, accepted, _, report_text) returned _ {
@@ -125,6 +164,18 @@ fn protect_input(input: Path, report_path: Path) {
 // The folder appears whole or not at all. The report is saved while this run holds the folder's
 // name, so the manifests never lack a report, or get that of a run that lost the race for it.
 fn save(out: Path, accepted: [Accepted], report_path: Path, report_text: Str) {
+  claim never uses files except [
+    files.read,
+    file_trees.save_tree_with,
+    file_trees.TreeWriter.add_file,
+    save_report,
+  ]
+  claim before file_trees.TreeWriter.add_file(_, name, _, _) {
+    any each in accepted { name == "{each.paper.shipment.name}.man" }
+  }
+
+  claim if succeeds { save_report(report_path, report_text) returned _ }
+
   tree = system.TreeOptions {
     max_total_bytes: Size.largest(),
     max_entries: Size.largest(),
@@ -152,6 +203,9 @@ fn folder_exists(folder: Path) -> Failure {
 }
 
 fn save_report(path: Path, text: Str) {
+  claim never uses files except [io.save_private]
+  claim if succeeds { io.save_private(path, text) returned _ }
+
   io.save_private(path, text) catch e { fail Failure.not_saved(e.unquoted()) }
 }
 

@@ -38,7 +38,7 @@ pub fn Manifest.text(self) -> Text {
 
 // Every byte of a manifest, from the picture in legacy/kitman.h. It shares no constant with the
 // code.
-spec fn laid_out(manifest: Manifest) -> [u8] {
+pub spec fn laid_out(manifest: Manifest) -> [u8] {
   body = up_to_row(manifest, manifest.kits.size)
   total = body.sum(byte => Int(byte))
   body
