@@ -1,6 +1,8 @@
 import ./kits { Assignment, Kit, Shipment }
+import ./legacy { Row }
 import ./neutral
-import ./samples { active, blocked_kits, kit, list_of, mixed_kits, placebo }
+import ./separation { Pattern }
+import ./samples { active, blocked_kits, date, kit, list_of, mixed_kits, placebo }
 
 fn new_papers(list: PackingList) -> List<Paper> {
   all = neutral.manifests(list, none) else panic("no date was chosen")
@@ -39,6 +41,64 @@ test "a site that gets only placebo is still a clue" {
   })
 
   expect remaining(all).has(each(Field.shipment, Field.site, Field.kit_count))
+}
+
+// What picks out the placebo kits in each field, if they're those with even numbers.
+fn placebo_patterns(papers: [Paper]) -> List<(Field, Pattern)> {
+  numbers = papers.flat_map(paper => paper.rows.map(row => row.number))
+  list =
+    list_of(numbers.map(number => kit(number, if number % 2 == 0 { placebo() } else { active() })))
+  found = audit(list, papers)
+  found.clues
+    .filter(clue => found.groups[clue.finding.group].name == "placebo")
+    .map(clue => (clue.field, clue.finding.pattern))
+}
+
+test "each field is searched for its own values, and for patterns of its own kind" {
+  // The second and fourth manifests hold the placebo.
+  manifests: List<(Name, Name, Size, Text, Text, Text)> = [
+    ("S-1", "D", 20, "L00001", "2028-01-31", "ive    "),
+    ("S-3", "B", 22, "L00007", "2028-03-31", "cebo   "),
+    ("S-2", "C", 21, "L00002", "2028-02-29", "ive    "),
+    ("S-4", "A", 23, "L00007", "2028-04-30", "cebo   "),
+  ]
+
+  var papers = List<Paper>()
+  for at, (name, site, kits, alias, expiry, padding) in manifests {
+    rows = List.filled_by(kits, row => Row {
+      number: 4 * row + at + 1,
+      alias,
+      expiry: date(expiry),
+      padding,
+    })
+
+    papers.push(Paper { shipment: Shipment { name, site }, rows })
+  }
+
+  expect placebo_patterns(papers) == [
+    (:shipment, :from("S-3         ")),
+    (:site, :up_to("B           ")),
+    (:kit_count, :from("00022")),
+    (:row, :neighbors),
+    (:kit_number, :remainder(2, 0)),
+    (:alias, :value("L00007")),
+    (:expiry, :from("2028-03-31")),
+    (:padding, :value("cebo   ")),
+  ]
+}
+
+test "a row is known by the number that's printed on it" {
+  papers = [[2, 4, 1, 3], [6, 8, 5, 7]].map(numbers => Paper {
+    shipment: Shipment { name: "S-1", site: "LEEDS" },
+    rows: numbers.map(number => Row {
+      number,
+      alias: "L00000",
+      expiry: placebo().expiry,
+      padding: "       ",
+    }),
+  })
+
+  expect placebo_patterns(papers) == [(:row, :up_to("00002")), (:kit_number, :remainder(2, 0))]
 }
 
 test "one group, however it's spelled, can't be tested and isn't called clean" {

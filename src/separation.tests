@@ -54,6 +54,12 @@ test "groups that take turns are found" {
     == [:remainder(3, 0), :remainder(3, 1), :remainder(3, 2)]
 }
 
+test "remainders are tried up to 12" {
+  divisor = each(2..=12)
+  findings = search_numbers(300, number => if number % divisor == 1 { 0 } else { 1 })
+  expect strong_patterns(findings)[0] == :remainder(divisor, 1)
+}
+
 test "a group that one digit marks is found" {
   findings = search_numbers(1000, number => if number / 10 % 10 == 7 { 0 } else { 1 })
   expect strong_patterns(findings)[0] == :character(6, '7')
