@@ -106,6 +106,7 @@ test "--expiry sets the date, unless a kit expires before it" with scenarios {
     expect read_file("report.txt") is none
     expect run_command("{write_command} --expiry 2027-12-31").exit_code == 0
     expect saved("out/S-1.man").count(" 20271231 ") == 2
+    expect saved("report.txt").contains("Every row says 2027-12-31,")
   })
 }
 
@@ -114,6 +115,9 @@ test "a bad list or destination is refused, and nothing is written" with scenari
     write_file("twice.csv", csv_of([kit(1, active()), kit(1, placebo())]))
     expect run_command("write twice.csv --out out --report report.txt")
       == refusal("twice.csv: line 3: kit 1 is listed twice")
+    write_file("empty.csv", csv_of([]))
+    expect run_command("write empty.csv --out out --report report.txt")
+      == refusal("empty.csv: there are no kits")
     expect run_command("write none.csv --out out --report report.txt")
       == refusal("none.csv: no such file or folder")
     expect run_command("write list.csv --out out --report ./list.csv")
@@ -130,6 +134,24 @@ test "no manifest appears if the report can't be saved" with scenarios {
   with_kits(mixed_kits(), () => {
     expect run_command("write list.csv --out out --report missing/report.txt").exit_code == 3
     expect read_file("out/S-1.man") is none
+  })
+}
+
+test "no report appears if the folder can't be made" with scenarios {
+  with_kits(mixed_kits(), () => {
+    expect run_command("write list.csv --out missing/out --report report.txt").exit_code == 3
+    expect read_file("report.txt") is none
+  })
+}
+
+test "a second run for a folder leaves its manifests and their report alone" with scenarios {
+  with_kits(mixed_kits(), () => {
+    expect run_command(write_command).exit_code == 0
+    (manifests, report_text) = (saved_folder("out"), saved("report.txt"))
+    write_file("list.csv", csv_of([kit(1, active(), "S-9"), kit(2, placebo(), "S-9")]))
+    expect run_command(write_command)
+      == refusal("out already exists, and --out has to be a new folder")
+    expect saved_folder("out") == manifests and saved("report.txt") == report_text
   })
 }
 
@@ -208,6 +230,10 @@ test "an audit refuses manifests that it can't match with the list" with scenari
       == refusal("kit 1002 isn't in the packing list")
     expect run_command("audit list.csv a.man b.man --report b.man")
       == refusal("the report would overwrite b.man")
+    expect run_command("audit list.csv a.man b.man --report list.csv")
+      == refusal("the report would overwrite list.csv")
+    expect run_command("audit list.csv a.man none.man --report r")
+      == refusal("none.man: no such file or folder")
     expect run_command("audit list.csv --report r").exit_code == 2
     expect read_file("r") is none
   })

@@ -12,6 +12,10 @@ test "$(ls -l report.txt | cut -c 1-10)" = '-rw-------'
 test "$(ls -l outbox/S-101.man | cut -c 1-10)" = '-rw-r--r--'
 grep -q '^Padding      CLUE         none found$' report.txt
 
+echo old > audit.txt
+"$PROGRAM" audit "$examples/packing-list.csv" outbox/*.man --report audit.txt
+test "$(ls -l audit.txt | cut -c 1-10)" = '-rw-------'
+
 # A link doesn't get the report into the manifests' folder, or over the packing list.
 cp "$examples/packing-list.csv" list.csv
 ln -s list.csv to-list
