@@ -36,23 +36,22 @@ pub BadList is Shown {
 data Load { shipment: Shipment, kits: Int = 0 }
 
 pub fn PackingList.parse(text: Str) -> PackingList {
-  // Each row that isn't blank gives one kit, in order, and the kit is just what that row says.
-  spec table = csv.table_of(csv.without_bom(text, true), ',')
+  // The first row that isn't blank has the headings. Each later one gives one kit, in order, and
+  // the kit is just what that row says.
+  spec rows = filled_rows(csv.without_bom(text, true))
   claim if succeeds {
-    table.size > 0 and are_read_from(result.kits, table[0], filled(table[1..]))
+    rows.size > 0 and are_read_from(result.kits, rows[0], rows[1..])
   }
 
-  var reader = csv.named_reader(text, ',')
-  if reader.names.is_empty() { fail BadList.no_kits }
-  columns = Columns.find(reader.names, reader.line)
+  var reader = csv.reader(text, ',')
+  if not next_filled_row(edit reader) { fail BadList.no_kits }
+  columns = Columns.find(reader.row, reader.line)
+  width = reader.row.size
   var kits = List<Kit>(), numbers = Set<KitNumber>(), loads = Map<Name, Load>()
-  proof csv.table_splits_at_first_record(reader.names, csv.without_bom(text, true), ',')
-  prove table.size > 0 and table[0] == bytes_of(reader.names)
-  spec var done = 1
-  while reader.next() {
-    invariant reader.separator_byte() == ',' and not reader.is_exact()
-    invariant 1 <= done <= table.size and csv.table_of(reader.remaining(), ',') == table[done..]
-    invariant are_read_from(kits, table[0], filled(table[1..done]))
+  while next_filled_row(edit reader) {
+    invariant is_plain(reader)
+    invariant kits.size < rows.size and filled_rows(reader.remaining()) == rows[kits.size + 1..]
+    invariant are_read_from(kits, rows[0], rows[1..kits.size + 1])
     invariant every kit in kits {
       loads.get(kit.shipment.name) is some(load) and load.shipment == kit.shipment
     }
@@ -61,13 +60,13 @@ pub fn PackingList.parse(text: Str) -> PackingList {
       kits.count(kit => kit.number == number) == if numbers.has(number) { 1 } else { 0 }
     }
 
-    prove done < table.size and table[done] == bytes_of(reader.row)
-    prove table[1..done + 1] == table[1..done] + [table[done]]
-    prove is_blank(table[done]) == reader.row.all(cell => cell.is_blank())
-    spec done += 1
-    if reader.row.all(cell => cell.is_blank()) { continue }
+    if reader.row.size != width {
+      fail csv.ParseError { line: reader.line, kind: :wrong_cell_count }
+    }
+
     kit = columns.kit_in(reader.row, reader.line)
-    prove is_read_from(kit, table[0], table[done - 1])
+    prove kits.size + 1 < rows.size and rows[kits.size + 1] == bytes_of(reader.row)
+    prove is_read_from(kit, rows[0], rows[kits.size + 1])
     if not numbers.add(kit.number) { fail BadList.repeated_kit(reader.line, kit.number) }
 
     edit load = loads.get_or_insert(kit.shipment.name, Load { shipment: kit.shipment })
@@ -81,11 +80,38 @@ pub fn PackingList.parse(text: Str) -> PackingList {
   PackingList { kits }
 }
 
+// Moves to the next row that isn't blank, or returns false if there's none.
+fn next_filled_row(edit reader: csv.Reader) -> Bool {
+  proved require is_plain(reader)
+  claim is_plain(reader)
+  spec before = filled_rows((old reader).remaining())
+  claim if succeeds and result {
+    before == [bytes_of(reader.row)] + filled_rows(reader.remaining())
+  }
+
+  claim if succeeds and not result { before.size == 0 }
+
+  while reader.next() {
+    invariant is_plain(reader) and filled_rows(reader.remaining()) == before
+
+    prove is_blank(bytes_of(reader.row)) == reader.row.all(cell => cell.is_blank())
+    if not reader.row.all(cell => cell.is_blank()) { return true }
+  }
+
+  false
+}
+
+spec fn is_plain(reader: csv.Reader) -> Bool {
+  reader.separator_byte() == ',' and not reader.is_exact()
+}
+
 spec fn are_read_from(kits: [Kit], headings: [[u8]], rows: [[[u8]]]) -> Bool {
   kits.size == rows.size and every at in 0..rows.size { is_read_from(kits[at], headings, rows[at]) }
 }
 
-spec fn filled(rows: [[[u8]]]) -> [[[u8]]] { rows.filter(row => not is_blank(row)) }
+spec fn filled_rows(text: [u8]) -> [[[u8]]] {
+  csv.table_of(text, ',').filter(row => not is_blank(row))
+}
 
 spec fn is_blank(row: [[u8]]) -> Bool {
   every cell in row {

@@ -56,6 +56,21 @@ test "each kit is read from its own line, whatever the columns' order, quotes an
   expect PackingList.parse(text).kits == all
 }
 
+test "a blank row is skipped wherever it is, and however many cells it has" {
+  blank = each(" \n", "\t\r\n", ",,\n", ",,,,,\n", ",,,,,,,,\n")
+  expect PackingList.parse(blank + header + blank + first_line + blank).kits == [kit(7, active())]
+}
+
+test "other columns are ignored, even if they share a name" {
+  expect header_refusal("shipment,site,kit,group,lot,expiry,note,note", "2028-09-30,a,b")
+    == "accepted"
+}
+
+test "a row that has a cell too few or too many is refused" {
+  expect refusal(each("S-1,LEEDS,8,placebo,2028-03-31", "S-1,LEEDS,8,placebo,P,2028-03-31,"))
+    == "a row has a different number of cells than the header, on line 3"
+}
+
 test "a number or a date is read as a spreadsheet or a database writes it" {
   number = each("7", "007", "+7", "7.0", "7.00")
   suffix = each("", "Z", "+01:00", "-05:00", " 00:00:00", "T00:00:00", " 00:00:00.000")
