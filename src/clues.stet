@@ -79,6 +79,7 @@ pub fn audit(list: PackingList, papers: [Paper]) -> Audit {
     }
   }
 
+  // The report has no room for them where it says that nothing could be tested.
   claim if succeeds and result.groups.size < 2 { result.unmixed.is_empty() }
 
   names = group_names(list)

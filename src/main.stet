@@ -101,6 +101,7 @@ fn write(list_path: Path, out: Path, report_path: Path, expiry: Date?) -> Bool {
     identical(path, report_path) and io.is_within(report_path, out) returned false
   }
 
+  // A shipment or a site of one group is in the report that's saved, and in the answer.
   claim if succeeds {
     any read_list(_) returned list {
       any save(_, accepted, _, report_text) returned _ {
@@ -211,6 +212,7 @@ fn save_report(path: Path, text: Str) {
 
 // Returns whether the manifests are clean.
 fn audit(list_path: Path, manifests: [cli.File], report_path: Path) -> Bool {
+  // A shipment or a site of one group is in the report that's saved, and in the answer.
   claim if succeeds {
     any read_list(_) returned list {
       any read_papers(given) returned papers {

@@ -85,8 +85,6 @@ fn header(to: Shipment) -> Text {
   claim result == header_bytes(to) and result.size == line_size
 
   prove to.name.char_count() == to.name.size
-  prove to.name.pad_end(12) == name_bytes(to.name)
-  prove spaces(17 - to.site.size) == spaces(12 - to.site.size) + spaces(5)
   line("H KITMAN1 {to.name.pad_end(12)} {to.site}")
 }
 

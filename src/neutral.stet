@@ -204,6 +204,12 @@ pub proof fn swap_changes_nothing(
   claim manifests(after, chosen) == manifests(before, chosen)
   claim manifests(after, chosen).map(all => all.map(each => each.text()))
     == manifests(before, chosen).map(all => all.map(each => each.text()))
+
+  // The manifests are made from the boxes and the earliest date alone.
+  prove boxes(after) == boxes(before)
+
+  // The list has the same dates as before, in another order.
+  prove earliest_expiry(after) == earliest_expiry(before)
 }
 
 // Nor does the order of the packing list's lines.
@@ -213,8 +219,10 @@ pub proof fn order_changes_nothing(before: PackingList, after: PackingList, chos
   claim manifests(after, chosen).map(all => all.map(each => each.text()))
     == manifests(before, chosen).map(all => all.map(each => each.text()))
 
+  // The earliest date is the same.
   prove earliest_expiry(after) == earliest_expiry(before)
-  prove is_permutation(boxes(before), boxes(after))
+
+  // So are the boxes, and since no two have the same number, they only sort one way.
   prove is_permutation(boxes_by_number(before), boxes_by_number(after))
 
   permutation_sorted(boxes_by_number(before), boxes_by_number(after), (a, b) => a.number < b.number)

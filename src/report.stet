@@ -77,7 +77,6 @@ fn section(title: Str, audit: Audit) -> Text {
 
   if audit.is_clean() { text.add("  None found.\n") }
   parts = Field.all.map(field => findings_in(field, audit))
-  proof join_keeps_parts(parts.map(part => part.bytes), "")
   text + parts.join("")
 }
 
