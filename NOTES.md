@@ -24,11 +24,13 @@
 
 ## Other rules
 - The packing list's columns may come in any order. Other columns, blank rows and spaces around a
-  cell are ignored, and kit 007 is kit 7.
+  cell are ignored, and kit 007 is kit 7. Any other row needs as many cells as there are headings.
+- A kit number may have a sign or a fraction of zeros, as in 7.0, but 7.000 is refused, since it may
+  mean 7,000. An expiry may be followed by 00:00:00 or by a time zone, but not by both.
 - A trial may have any number of groups. Names that differ only in case are one group.
 - The order of the packing list's lines never affects a manifest.
-- Today's date isn't consulted, so a printed expiry that has already passed isn't refused. The report
-  gives the date and the lot that expires first.
+- Today's date isn't consulted, so a printed expiry that has already passed isn't refused. The
+  report gives the date and the lot that expires first.
 - A report replaces an earlier file of its name, unless that's one of the run's inputs. A run that's
   cut short may leave its report without manifests, and can be run again.
 - A report gives one finding for each field and group: a perfect split, or else the strongest.

@@ -54,25 +54,50 @@ and none is if all the kits are in one group.
 
 ## How sure it is
 
-**Proved,** of the code that turns a parsed packing list into the manifests' text:
-- Swapping two kits' groups, lots and real expiries, even between shipments, changes no byte.
-- Every kit has exactly one row, among its own shipment's, and there are no other rows. That the
-  header names that shipment and its site is checked on every run.
+**Proved,** of a packing list that's accepted:
+- Each row that isn't blank gives one kit, with the shipment, site, number, group, lot and expiry
+  that it has under those headings. No row is dropped, and there are no other kits.
+- No two kits have the same number, and a shipment has one site.
+
+**Proved,** of the manifests that are made from it:
+- Swapping two kits' groups, lots and real expiries, even between shipments, changes no byte. Nor
+  does putting the kits in another order.
+- Every kit has exactly one row, on its own shipment's manifest, and there are no other rows. A
+  shipment has one manifest, and its rows go by kit number.
 - No printed expiry is later than any kit's real one. It's the date that you chose, or else the
   earliest real one, and a chosen date is refused only if it's too late.
+- Every byte is as legacy/kitman.h lays it out: the header with its shipment and site, the row
+  numbers, the alias L00000, blank padding, and the trailer's count and total.
 
-**Proved,** of the code that tests manifests as the old reader has read them:
-- If their kits are of several groups, it finds every shipment and site that has two or more kits,
-  all of one group, and doesn't call the manifests clean.
-- Each one that it finds is such a shipment or site, with the right group and count.
+**Proved,** of the commands:
+- `write` hands just those manifests to the code that saves them, and names each file after a
+  shipment of theirs. It checks that the report's path isn't inside their folder before it saves
+  one.
+- The report is saved by the call that makes a private file. Only that and the code that saves the
+  manifests can write to the disk.
+- If a shipment or a site on the manifests has two or more kits, all of one group, a run that
+  finishes exits with 1. The report that it saved has a line with the right name, group and count,
+  unless all the kits are in that group. Each one that the audit finds is such a shipment or site.
+- A command that finishes exits with 0 if it calls the manifests clean, and otherwise with 1. One
+  that's refused or can't save exits with 2 or more.
+
+The proofs say nothing about a run that panics or is killed. They trust Stet's libraries, which
+split the CSV and say which group names are the same. The one about shipments and sites of one group
+goes by the manifests as the old reader has read them.
 
 **Checked on every run:** before anything is saved, the old reader accepts each new manifest and
 reads back the intended shipment, site, kits and expiry.
 
-**Only tested:** reading the CSV, the C code (which runs in a sandbox), finding the other clues, the
-report's words and order, the exit code, and saving. That includes the report's being private to its
-owner, and the manifests' appearing all together, with their report, despite a crash or a second
-run. It's also only tested that each shipment or site of one group that's found gets its line in the
-report, and isn't pointed out anywhere else.
+**Only tested:**
+- That a good list is accepted, the limit of 99,999 kits, and the words of a refusal.
+- Reading the command line and the manifests that `audit` is given.
+- The C code, which runs in a sandbox.
+- Finding the other clues, and that well-mixed kits are called clean.
+- The rest of the report's words and its order, that it has no other line about a shipment or site
+  of one group, and that nothing printed points one out.
+- Whether a failure exits with 2 or with 3.
+- Saving: that each manifest gets its own file with its own text, that the report is private to its
+  owner, and that the manifests appear all together, with their report, despite a crash or a second
+  run.
 
 A million kits take about 10 seconds and 750 MB.
