@@ -239,6 +239,15 @@ test "an audit refuses manifests that it can't match with the list" with scenari
   })
 }
 
+test "a report doesn't replace a manifest that the run wasn't given" with scenarios {
+  // The first is what a shell makes of `--report *.man`, when the report's name is left out.
+  command = each("audit list.csv --report a.man b.man", "write list.csv --out out --report a.man")
+  with_example(() => {
+    expect run_command(command) == refusal("the report would overwrite the manifest a.man")
+    expect saved("a.man") == old_101 and saved_folder("out").is_empty()
+  })
+}
+
 const warning = "The groups may still be told apart. Read the report before you send anything.\n"
 
 // Writes the example's manifests, with more lines on its packing list.
