@@ -1,4 +1,5 @@
 // These tests run the real main on a simulated machine.
+import file_details
 import random
 import server/scenarios {
   CommandResult, check_all_or_nothing, check_concurrent, main_host, read_file, run_command,
@@ -245,6 +246,53 @@ test "a report doesn't replace a manifest that the run wasn't given" with scenar
   with_example(() => {
     expect run_command(command) == refusal("the report would overwrite the manifest a.man")
     expect saved("a.man") == old_101 and saved_folder("out").is_empty()
+  })
+}
+
+// A command to generate. `report` picks any file that's there by then, or a new one.
+data Step { is_audit: Bool, report: u8, is_through_link: Bool }
+type Steps = List<Step> where 1 <= it.size <= 4
+
+fn make_link(target: Str, name: Str) {
+  main_host().edit_disk(disk => {
+    with Fs, Disk, FileInfo, FileControl = edit disk {
+      file_details.make_symlink_below(io.Folder.open_to_edit("."), name, target)
+    }
+  })
+}
+
+// Every file that the old reader accepts, by path.
+fn manifests_on_disk() -> Map<Text, Text> {
+  var found = Map<Text, Text>()
+  for path in main_host().edit_disk(disk => disk.files.keys()) {
+    _ = Legacy.read(saved(path)) catch _ { continue }
+    found[path] = saved(path)
+  }
+
+  found
+}
+
+test "no run changes a manifest that's there, and any other report is saved" (steps: Steps)
+    with scenarios {
+  with_example(() => {
+    write_file("renamed.txt", old_102)
+    write_file("empty.txt", "")
+    for at, step in steps {
+      before = manifests_on_disk()
+      paths = main_host().edit_disk(disk => disk.files.keys()).sorted() + ["{at}.txt"]
+      target = paths[Int(step.report) % paths.size]
+      link = "link-{at}"
+      if step.is_through_link { make_link(target, link) }
+      start = if step.is_audit { "audit list.csv a.man" } else { "write list.csv --out out-{at}" }
+      result = run_command("{start} --report {if step.is_through_link { link } else { target }}")
+
+      for path, text in before { expect saved(path) == text }
+      if before.has(target) or target == "list.csv" {
+        expect result.exit_code == 2 and manifests_on_disk() == before
+      } else {
+        expect result.stderr == "" and saved(target).starts_with("PRIVATE")
+      }
+    }
   })
 }
 
