@@ -31,8 +31,9 @@
 - The order of the packing list's lines never affects a manifest.
 - Today's date isn't consulted, so a printed expiry that has already passed isn't refused. The
   report gives the date and the lot that expires first.
-- A report replaces an earlier file of its name, unless that's one of the run's inputs. A run that's
-  cut short may leave its report without manifests, and can be run again.
+- A report replaces an earlier file of its name, unless that's one of the run's inputs, begins as a
+  manifest does, or can't be read to find out. A run that's cut short may leave its report without
+  manifests, and can be run again.
 - A report gives one finding for each field and group: a perfect split, or else the strongest.
   The lines for shipments or sites of one group come after the field's findings, in order of name.
   Names are ordered as text, so S-10 is before S-2, and counts have commas, as in "1,200 kits".

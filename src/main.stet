@@ -204,10 +204,24 @@ fn folder_exists(folder: Path) -> Failure {
 }
 
 fn save_report(path: Path, text: Str) {
-  claim never uses files except [io.save_private]
+  claim never uses files except [files.read, io.save_private]
   claim if succeeds { io.save_private(path, text) returned _ }
 
-  io.save_private(path, text) catch e { fail Failure.not_saved(e.unquoted()) }
+  {
+    check_replaceable(path)
+    io.save_private(path, text)
+  } catch io.Error(e) {
+    fail Failure.not_saved(e.unquoted())
+  }
+}
+
+// A report in a manifest's place would be sent to the site instead of it.
+fn check_replaceable(report_path: Path) {
+  stat = io.stat(report_path) else return
+  start = manifest.signature
+  if stat.kind is :file and io.open(report_path).read_exact(0, start.size) == start.bytes {
+    fail Failure.refused("the report would overwrite the manifest {report_path}")
+  }
 }
 
 // Returns whether the manifests are clean.

@@ -2,6 +2,9 @@
 import time { Date }
 import ./kits { KitNumber, Shipment, max_kits_per_shipment }
 
+// How every manifest begins, whichever writer made it.
+pub const signature = "H KITMAN1 "
+
 // The old reader needs an alias, so every row has this one. The old writer never uses it.
 const neutral_alias = "L00000"
 const neutral_padding = "       "
@@ -85,7 +88,7 @@ fn header(to: Shipment) -> Text {
   claim result == header_bytes(to) and result.size == line_size
 
   prove to.name.char_count() == to.name.size
-  line("H KITMAN1 {to.name.pad_end(12)} {to.site}")
+  line("{signature}{to.name.pad_end(12)} {to.site}")
 }
 
 fn row(position: Int, number: KitNumber, expiry: Date) -> Text {
