@@ -25,3 +25,8 @@ for report in to-list to-second/report.txt; do
   test ! -e second
 done
 cmp list.csv "$examples/packing-list.csv"
+
+# The report isn't printed, where it would end up in a log that anyone can read.
+if "$PROGRAM" write list.csv --out second --report /dev/stdout > log.txt; then exit 1; fi
+test ! -s log.txt
+test ! -e second
