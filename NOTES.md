@@ -34,6 +34,7 @@
 - A report replaces an earlier file of its name, unless that's one of the run's inputs, begins as a
   manifest does, or can't be read to find out. A run that's cut short may leave its report without
   manifests, and can be run again.
+- A report can't be sent to a stream or a device, such as /dev/stdout or /dev/null.
 - A report gives one finding for each field and group: a perfect split, or else the strongest.
   The lines for shipments or sites of one group come after the field's findings, in order of name.
   Names are ordered as text, so S-10 is before S-2, and counts have commas, as in "1,200 kits".

@@ -208,20 +208,31 @@ fn save_report(path: Path, text: Str) {
   claim if succeeds { io.save_private(path, text) returned _ }
 
   {
-    check_replaceable(path)
+    check_report_place(path)
     io.save_private(path, text)
   } catch io.Error(e) {
     fail Failure.not_saved(e.unquoted())
   }
 }
 
-// A report in a manifest's place would be sent to the site instead of it.
-fn check_replaceable(report_path: Path) {
-  stat = io.stat(report_path) else return
-  start = manifest.signature
-  if stat.kind is :file and io.open(report_path).read_exact(0, start.size) == start.bytes {
-    fail Failure.refused("the report would overwrite the manifest {report_path}")
+// Refuses a place where the report wouldn't stay private.
+fn check_report_place(path: Path) {
+  kind = io.stat(path)?.kind
+  if is_in_dev("{path}") or kind is some(:char_device | :block_device) {
+    fail Failure.refused("the report is private, so it has to go in a file, and not to {path}")
   }
+
+  // In a manifest's place, it would be sent to the site.
+  start = manifest.signature
+  if kind is some(:file) and io.open(path).read_exact(0, start.size) == start.bytes {
+    fail Failure.refused("the report would overwrite the manifest {path}")
+  }
+}
+
+// io.save_private writes straight to such a path, and makes no private file. Its kind doesn't show
+// that, since /dev/stdout is a plain file when it's redirected to a log.
+fn is_in_dev(path: Str) -> Bool {
+  path.starts_with("/dev/") and not path.starts_with("/dev/shm/")
 }
 
 // Returns whether the manifests are clean.
