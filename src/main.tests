@@ -131,6 +131,21 @@ test "a bad list or destination is refused, and nothing is written" with scenari
   })
 }
 
+test "a refusal doesn't say which kit expires first" with scenarios {
+  with_kits([kit(1, active()), kit(2, placebo())], () => {
+    expect run_command("{write_command} --expiry 2028-04-01")
+      == refusal("--expiry is too late: the list's earliest is 2028-03-31")
+  })
+}
+
+test "a list with no headings is refused without printing its first kit" with scenarios {
+  with_kits([], () => {
+    write_file("list.csv", "1001,placebo,PB-0417,2028-03-31,S-1,LEEDS\n")
+    expect run_command(write_command)
+      == refusal("list.csv: shipment: there's no column with this name, on line 1")
+  })
+}
+
 test "no manifest appears if the report can't be saved" with scenarios {
   with_kits(mixed_kits(), () => {
     expect run_command("write list.csv --out out --report missing/report.txt").exit_code == 3
