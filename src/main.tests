@@ -146,6 +146,58 @@ test "a list with no headings is refused without printing its first kit" with sc
   })
 }
 
+type Mistake =
+  | late_expiry
+  | no_headings
+  | wrong_heading(u8)
+  | wrong_separator
+  | repeated_kit
+  | unclosed_quote
+  | extra_cell
+
+// The packing list with its columns in a drawn order, and with the mistake if that's in the list.
+fn list_with(mistake: Mistake, all: [Kit], seed: u32) -> Text {
+  var rng = random.new(seed), order: List<Int> = [0, 1, 2, 3, 4, 5]
+  rng.shuffle(edit order)
+  var rows = csv_of(all).lines().map(line => {
+    cells = line.split(',').list()
+    order.map(at => "{cells[at]}")
+  })
+
+  match mistake {
+    :late_expiry => {}
+    :no_headings | :wrong_separator => _ = rows.remove(0)
+    :wrong_heading(at) => rows[0][Int(at) % 6] = "other"
+    :repeated_kit => rows.push(rows[1])
+    :unclosed_quote => rows[1][0] = "\"{rows[1][0]}"
+    :extra_cell => rows[1].push("x")
+  }
+
+  rows.map(row => row.join(if mistake is :wrong_separator { ";" } else { "," })).join("\n")
+}
+
+test "a refusal says the same, whichever kits have which assignments" (
+  first: Pick,
+  rest: List<Pick>,
+  mistake: Mistake,
+  seed: u32,
+) with scenarios {
+  // Each kit takes the next one's assignment.
+  all = kits_of([first] + rest)
+  moved = List.filled_by(all.size, at => Kit {
+    ..all[at],
+    assignment: all[(at + 1) % all.size].assignment,
+  })
+
+  if all.all(each => "{each.assignment.expiry}" == "9999-12-31") { return }  // No date is too late.
+  with_kits([], () => {
+    write_file("list.csv", list_with(mistake, all, seed))
+    before = run_command("{write_command} --expiry 9999-12-31")
+    write_file("list.csv", list_with(mistake, moved, seed))
+    expect before.exit_code == 2 and run_command("{write_command} --expiry 9999-12-31") == before
+  })
+}
+
 test "no manifest appears if the report can't be saved" with scenarios {
   with_kits(mixed_kits(), () => {
     expect run_command("write list.csv --out out --report missing/report.txt").exit_code == 3
