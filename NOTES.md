@@ -17,6 +17,7 @@
 7. When the kits are of several groups, the report names every shipment and site that has two or
    more kits, all of one group, and the run isn't called clean.
 8. Only the private report says which shipments and sites those are, or what their group is.
+   Nothing that's printed, even a refusal, says which kit has which group, lot or real expiry.
 9. Kits are never renumbered. Numbers that give a group away are reported.
 10. Manifests are written while clues remain. The exit code tells a script to hold them.
 11. No manifest tells one lot from another. A run's rows all have one alias and one expiry, so a

@@ -30,17 +30,14 @@ fn column(name: Str, headings: [Text], line: Int) -> Size {
   if names.count(each => each == name) > 1 { fail refusal(name, line, "appears twice") }
   names.find_where(each => each == name) else fail RecordError {
     ..refusal(name, line, "there's no column with this name"),
-    hint: unused_headings(names),
+    hint: near_miss(name, names),
   }
 }
 
-// One of these may be a misspelling of the heading that's missing.
-fn unused_headings(names: [Str]) -> Text {
-  unused =
-    names.filter(name => name is not "shipment" | "site" | "kit" | "group" | "lot" | "expiry")
-  if unused.is_empty() { return "" }
-  more = if unused.size > 3 { " or some more" } else { "" }
-  "no field matches {unused.first_items(3).map(name => "'{name}'").join(" or ")}{more}"
+// No other cell is quoted, since in a list with no headings this row holds a kit's secret.
+fn near_miss(name: Str, names: [Str]) -> Text {
+  found = names.first_where(each => each.equals_no_case_ascii(name)) else return ""
+  "no field matches '{found}'"
 }
 
 pub fn Columns.kit_in(self, row: [Text], line: Int) -> Kit {

@@ -116,10 +116,9 @@ fn write(list_path: Path, out: Path, report_path: Path, expiry: Date?) -> Bool {
 
   list = read_list(list_path)
   planned = neutral.manifests(list, expiry) else {
-    first = list.first_to_expire()
-    fail Failure.refused(
-      "--expiry is too late: kit {first.number} expires on {first.assignment.expiry}"
-    )
+    // Which kit has that date is a secret, but the date is what a manifest would have shown.
+    earliest = list.first_to_expire().assignment.expiry
+    fail Failure.refused("--expiry is too late: the list's earliest is {earliest}")
   }
 
   accepted = planned.map(each => accept(each))

@@ -103,7 +103,7 @@ test "the saved files match a model, before and after a swap and a shuffle" (
 test "--expiry sets the date, unless a kit expires before it" with scenarios {
   with_kits([kit(1, active()), kit(2, placebo())], () => {
     expect run_command("{write_command} --expiry 2028-04-01")
-      == refusal("--expiry is too late: kit 2 expires on 2028-03-31")
+      == refusal("--expiry is too late: the list's earliest is 2028-03-31")
     expect read_file("report.txt") is none
     expect run_command("{write_command} --expiry 2027-12-31").exit_code == 0
     expect saved("out/S-1.man").count(" 20271231 ") == 2
@@ -128,13 +128,6 @@ test "a bad list or destination is refused, and nothing is written" with scenari
     expect run_command("write list.csv --out twice.csv --report report.txt")
       == refusal("twice.csv already exists, and --out has to be a new folder")
     expect read_file("report.txt") is none and read_file("out/S-1.man") is none
-  })
-}
-
-test "a refusal doesn't say which kit expires first" with scenarios {
-  with_kits([kit(1, active()), kit(2, placebo())], () => {
-    expect run_command("{write_command} --expiry 2028-04-01")
-      == refusal("--expiry is too late: the list's earliest is 2028-03-31")
   })
 }
 
