@@ -120,3 +120,14 @@ test "manifests have to agree with the packing list" {
   expect audit(list_of([kit(2, placebo())]), papers) fails Mismatch.unknown_kit(1)
   expect audit(list, papers + papers) fails Mismatch.repeated_kit(1)
 }
+
+test "shipments that are listed by group aren't a clue in the rows" {
+  // Nearly every kit is alone in its shipment, and so in row 1.
+  all = mixed_kits().map(each => {
+    name: Name = "S-{min(each.number, 1059)}"
+    kit(each.number, each.assignment, name)
+  })
+
+  list = list_of(all.sorted_by(each => each.assignment.group))
+  expect fields_with_clues(audit(list, old_papers(list))) == [:alias, :expiry, :padding]
+}
