@@ -1,3 +1,4 @@
+import random
 import ./kits { Assignment, Kit, Shipment }
 import ./legacy { Row }
 import ./neutral
@@ -130,4 +131,23 @@ test "shipments that are listed by group aren't a clue in the rows" {
 
   list = list_of(all.sorted_by(each => each.assignment.group))
   expect fields_with_clues(audit(list, old_papers(list))) == [:alias, :expiry, :padding]
+}
+
+type ShipmentSizes = List<SmallSize> where 1 <= it.size <= 8
+type SmallSize = Int where 1 <= it <= 4
+
+test "an audit finds the same in any order of the manifests" (sizes: ShipmentSizes, seed: u32) {
+  // The sizes repeat, and so do some names, as they may across runs.
+  var rng = random.new(seed), all = mixed_kits(), papers = List<Paper>()
+  rng.shuffle(edit all)
+  list = list_of(all)
+  while not all.is_empty() {
+    sent = all.split_off(max(all.size - sizes[papers.size % sizes.size], 0))
+    papers.push(Legacy.read(Legacy.write(samples.shipment("S-{rng.below(40)}"), sent)))
+  }
+
+  found = audit(list, papers)
+  expect audit(list, papers.sorted_by(paper => paper.rows[0].alias)) == found
+  rng.shuffle(edit papers)
+  expect audit(list, papers) == found
 }
