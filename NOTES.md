@@ -42,4 +42,5 @@
 - An audit counts only the kits on the manifests that it's given. It refuses a manifest that the old
   reader rejects, and a kit that's on them twice or isn't in the packing list. It looks for clues,
   and doesn't check their shipments or expiries against the list.
-- An audit takes shipments and sites from the manifests' headers.
+- An audit takes shipments and sites from the manifests' headers. The order in which manifests are
+  given changes no finding: rows are searched for runs in order of shipment name.

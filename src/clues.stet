@@ -90,12 +90,16 @@ pub fn audit(list: PackingList, papers: [Paper]) -> Audit {
     find_unmixed(names, papers, :shipment) + find_unmixed(names, papers, :site)
   }
 
+  // A run of rows goes on into the next manifest, so their order has to be one that staff can see.
+  order = List
+    .filled_by(papers.size, at => at)
+    .sorted_by(at => (papers[at].shipment.name[..], papers[at].rows[0].number))
   var clues = List<Clue>()
   for field in Field.all {
     var cells = List<Cell>()
-    for paper in papers {
-      for at in 0..paper.rows.size {
-        cells.push(Cell { text: field.shown(paper, at), group: row_groups[cells.size] })
+    for paper_at in order {
+      for at, group in row_groups[paper_at] {
+        cells.push(Cell { text: field.shown(papers[paper_at], at), group })
       }
     }
 
@@ -154,8 +158,8 @@ pub fn group_names(list: PackingList) -> GroupNames {
   Map.of(list.kits, kit => (kit.number, unicode.name_key(kit.assignment.group)))
 }
 
-// Returns the groups by name, and each row's position among them.
-fn groups_of_rows(names: GroupNames, papers: [Paper]) -> (List<Group>, List<Size>) {
+// Returns the groups by name, and for each paper, its rows' positions among them.
+fn groups_of_rows(names: GroupNames, papers: [Paper]) -> (List<Group>, List<List<Size>>) {
   claim if succeeds {
     every paper in papers {
       every row in paper.rows {
@@ -164,7 +168,7 @@ fn groups_of_rows(names: GroupNames, papers: [Paper]) -> (List<Group>, List<Size
     }
   }
 
-  var seen = Set<KitNumber>(), sizes = Map<Text, Int>(), row_names = List<Text>()
+  var seen = Set<KitNumber>(), sizes = Map<Text, Int>()
   for at, paper in papers {
     invariant every done in papers[..at] {
       every row in done.rows { names.get(row.number) is some(name) and sizes.has(name) }
@@ -182,12 +186,16 @@ fn groups_of_rows(names: GroupNames, papers: [Paper]) -> (List<Group>, List<Size
       name = names.get(row.number) else fail Mismatch.unknown_kit(row.number)
       if not seen.add(row.number) { fail Mismatch.repeated_kit(row.number) }
       sizes.increment(name)
-      row_names.push(name)
     }
   }
 
   groups = sizes.keys().sorted().map(name => Group { name, kits: sizes[name] })
-  (groups, row_names.map(name => groups.partition_point(group => group.name < name)))
+  positions: List<List<Size>> = papers.map(paper => paper.rows.map(row => {
+    name = names[row.number]
+    groups.partition_point(group => group.name < name)
+  }))
+
+  (groups, positions)
 }
 
 // What a shipment or a site gets. `only_group` is none if that's a mix.
