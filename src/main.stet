@@ -110,6 +110,17 @@ fn write(list_path: Path, out: Path, report_path: Path, expiry: Date?) -> Bool {
     }
   }
 
+  // The answer is yes just when the saved manifests could be tested, and nothing was found.
+  claim if succeeds {
+    any read_list(_) returned list {
+      any save(_, accepted, _, _) returned _ {
+        any clues.audit(given, papers) returned found {
+          given == list and papers == accepted.map(each => each.paper) and result == is_clear(found)
+        }
+      }
+    }
+  }
+
   check_destinations(list_path, out, report_path) catch io.Error(e) {
     fail Failure.refused(e.unquoted())
   }
@@ -147,6 +158,10 @@ spec fn is_candid(is_clean: Bool, report_text: Str, names: GroupNames, papers: [
         and (report_text.contains(line) or every paper in papers { is_all_in(names, paper, group) })
     }
   }
+}
+
+spec fn is_clear(found: clues.Audit) -> Bool {
+  found.groups.size >= 2 and found.clues.size == 0 and found.unmixed.size == 0
 }
 
 fn check_destinations(list_path: Path, out: Path, report_path: Path) {
@@ -248,6 +263,23 @@ fn audit(list_path: Path, manifests: [cli.File], report_path: Path) -> Bool {
     }
   }
 
+  // The answer is yes just when the manifests could be tested, and nothing was found.
+  claim if succeeds {
+    any read_list(_) returned list {
+      any read_papers(_) returned papers {
+        any clues.audit(given, tested) returned found {
+          given == list and tested == papers and result == is_clear(found)
+        }
+      }
+    }
+  }
+
+  // It goes by the list that it's given, and writes nothing but one report, where it's told to.
+  claim before read_list(from) { identical(from, list_path) }
+  claim before save_report(path, _) { identical(path, report_path) }
+  claim save_report.calls.size <= 1
+  claim never uses files except [files.read, save_report]
+
   protect_input(list_path, report_path)
   for file in manifests { protect_input(file.path(), report_path) }
   list = read_list(list_path)
@@ -271,6 +303,9 @@ fn read_paper(path: Path) -> Paper {
 }
 
 fn run(command: Command) -> u8 {
+  // A chosen date is never dropped, since two runs' dates could then tell their lots apart.
+  claim before write(_, _, _, expiry) { command is :write(_, options) and expiry == options.expiry }
+
   is_clean = match command {
     :write(list, options) =>
       write(list.path(), options.out.path(), options.report.path(), options.expiry)
