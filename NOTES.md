@@ -3,7 +3,21 @@
 ## Open questions about the spec
 - **In an audit, are two manifests with the same shipment name one shipment?** They're taken to be,
   even if their sites differ. So if two runs both used S-1, one for placebo alone and one for active
-  kits, S-1 counts as a mix. A site that got only one of them is still reported.
+  kits, S-1 counts as a mix, and the audit can exit with 0. A site that got only one of them is
+  still reported. The alternative is to count each manifest as a shipment.
+- **May a report be saved beside manifests?** Only a run's own new folder is refused, so
+  `--report outbox/audit.txt` is saved (mode 0600), and goes out if its owner sends the whole
+  folder. Refusing any folder with a manifest would also refuse a working folder that holds copies.
+- **Should an audit also check manifests against the list?** It only looks for clues, so it exits
+  with 0 though a printed expiry is later than the real one, or a kit is missing or misdirected.
+- **May a cell of the packing list span lines?** It may, as in any CSV. So two stray quotes in an
+  unused column, such as ditto marks, make the lines between them one cell, and those kits get no
+  row. Only the count that's printed shows it. Refusing would also refuse a note of several lines.
+- **Should a lot that's in two groups be refused?** It isn't. So a misspelled group, such as
+  "placbo", is another group, and makes a shipment of nothing but placebo count as a mix. The
+  report's heading lists the groups.
+- **Should a printed expiry that has already passed be refused?** It isn't, since today's date isn't
+  consulted. So one expired kit, or a slip in `--expiry`, puts a past date on every row.
 
 ## Rules that must always hold
 1. Swapping two kits' secret assignments never changes a byte of any manifest. An assignment is the
@@ -30,8 +44,7 @@
   mean 7,000. An expiry may be followed by 00:00:00 or by a time zone, but not by both.
 - A trial may have any number of groups. Names that differ only in case are one group.
 - The order of the packing list's lines never affects a manifest.
-- Today's date isn't consulted, so a printed expiry that has already passed isn't refused. The
-  report gives the date and the lot that expires first.
+- The report gives the printed expiry, and the lot that expires first, with its date.
 - A report replaces an earlier file of its name, unless that's one of the run's inputs, begins as a
   manifest does, or can't be read to find out. A run that's cut short may leave its report without
   manifests, and can be run again.
@@ -40,7 +53,6 @@
   The lines for shipments or sites of one group come after the field's findings, in order of name.
   Names are ordered as text, so S-10 is before S-2, and counts have commas, as in "1,200 kits".
 - An audit counts only the kits on the manifests that it's given. It refuses a manifest that the old
-  reader rejects, and a kit that's on them twice or isn't in the packing list. It looks for clues,
-  and doesn't check their shipments or expiries against the list.
+  reader rejects, and a kit that's on them twice or isn't in the packing list.
 - An audit takes shipments and sites from the manifests' headers. The order in which manifests are
   given changes no finding: rows are searched for runs in order of shipment name.

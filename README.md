@@ -37,6 +37,7 @@ The packing list is a CSV file with these columns, and has nothing about patient
 | 1 | Everything was saved, but there are clues, or only one group to test. Read the report |
 | 2 | The input was refused, and nothing was saved |
 | 3 | Saving failed |
+| 101, 141 | A panic, or standard output couldn't be written. Everything may have been saved, so `audit` the folder if it's there |
 
 ## How clues are found
 
@@ -73,31 +74,33 @@ and none is if all the kits are in one group.
 - `write` hands just those manifests to the code that saves them, and names each file after a
   shipment of theirs. It checks that the report's path isn't inside their folder before it saves
   one.
-- The report is saved by the call that makes a private file. Only that and the code that saves the
-  manifests can write to the disk.
+- The report is saved by the library's call for private files. Only that and the code that saves
+  the manifests can write to the disk, and `audit` saves just one report, at the path it's given.
 - If a shipment or a site on the manifests has two or more kits, all of one group, a run that
   finishes exits with 1. The report that it saved has a line with the right name, group and count,
   unless all the kits are in that group. Each one that the audit finds is such a shipment or site.
-- A command that finishes exits with 0 if it calls the manifests clean, and otherwise with 1. One
-  that's refused or can't save exits with 2 or more.
+- A command that finishes exits with 0 if its search of the manifests found several groups and no
+  clue, and otherwise with 1. One that's refused or can't save exits with 2 or more.
 
-The proofs say nothing about a run that panics or is killed. They trust Stet's libraries, which
-split the CSV and say which group names are the same. The one about shipments and sites of one group
-goes by the manifests as the old reader has read them.
+The proofs say nothing about a run that panics, is killed or loses its standard output. They trust
+Stet's libraries, which split the CSV and say which group names are the same. So lines between a
+cell's opening and closing quotes are part of that cell, and aren't rows. The proof about shipments
+and sites of one group goes by the manifests as the old reader has read them.
 
 **Checked on every run:** before anything is saved, the old reader accepts each new manifest and
 reads back the intended shipment, site, kits and expiry.
 
 **Only tested:**
-- That a good list is accepted, the limit of 99,999 kits, and the words of a refusal.
+- That a good list is accepted, the limit of 99,999 kits, the words of a refusal, and that they give
+  no kit's secret away.
 - Reading the command line and the manifests that `audit` is given.
 - The C code, which runs in a sandbox.
-- Finding the other clues, and that well-mixed kits are called clean.
+- Finding the other clues, in any order of the manifests, and that well-mixed kits are called clean.
 - The rest of the report's words and its order, that it has no other line about a shipment or site
   of one group, and that nothing printed points one out.
 - Whether a failure exits with 2 or with 3.
 - Saving: that each manifest gets its own file with its own text, that the report is private to its
-  owner, and that the manifests appear all together, with their report, despite a crash or a second
-  run.
+  owner and never replaces an input or a manifest, and that the manifests appear all together, with
+  their report, despite a crash or a second run.
 
-A million kits take about 10 seconds and 750 MB.
+A million kits take 10 to 15 seconds and 750 MB.
