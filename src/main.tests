@@ -525,3 +525,32 @@ test "audit names each shipment and site of one group, by the manifests that it'
     }
   })
 }
+
+// The example's list with a column of notes, which are given by line number.
+fn example_with_notes(notes: [(Int, Text)]) -> Text {
+  by_line = Map.of_pairs([(1, "note")] + notes)
+  var text = ""
+  for at, line in example_list.utf8_lossy().lines() {
+    text.add("{line},{by_line.get(at + 1) else ""}\n")
+  }
+
+  text
+}
+
+test "ditto marks don't make the kits between them vanish" with scenarios {
+  command = each(write_command, "audit list.csv a.man b.man --report report.txt")
+  with_example(() => {
+    write_file("list.csv", example_with_notes([(3, "fragile"), (4, `"`), (7, "cold"), (8, `"`)]))
+    expect run_command(command)
+      == refusal("list.csv: line 4: a cell runs past the end of its line. Is there a stray quote?")
+    expect read_file("report.txt") is none and saved_folder("out").is_empty()
+  })
+}
+
+test "a quoted note on one line may have commas and doubled quotes" with scenarios {
+  with_example(() => {
+    write_file("list.csv", example_with_notes([(3, `"fragile, keep cold"`), (4, `"5"" box"`)]))
+    expect run_command(write_command)
+      == CommandResult { stdout: "Wrote 2 manifests of 24 kits.\nNo clues were found.\n" }
+  })
+}
