@@ -43,6 +43,9 @@ pub fn PackingList.parse(text: Str) -> PackingList {
     rows.size > 0 and are_read_from(result.kits, rows[0], rows[1..])
   }
 
+  // A row is one line, so no kit's line can hide inside another row's cell.
+  claim if succeeds { has_one_line_cells(csv.without_bom(text, true)) }
+
   var reader = csv.reader(text, ',')
   if not next_filled_row(edit reader) { fail BadList.no_kits }
   columns = Columns.find(reader.row, reader.line)
@@ -111,6 +114,14 @@ spec fn are_read_from(kits: [Kit], headings: [[u8]], rows: [[[u8]]]) -> Bool {
 
 spec fn filled_rows(text: [u8]) -> [[[u8]]] {
   csv.table_of(text, ',').filter(row => not is_blank(row))
+}
+
+spec fn has_one_line_cells(text: [u8]) -> Bool {
+  every row in csv.table_of(text, ',') { is_one_line(row) }
+}
+
+spec fn is_one_line(row: [[u8]]) -> Bool {
+  every cell in row { not cell.has('\n') }
 }
 
 spec fn is_blank(row: [[u8]]) -> Bool {

@@ -4,11 +4,13 @@ import ./samples { Pick, active, kit, kits_of, placebo }
 const header = "shipment,site,kit,group,lot,expiry\n"
 const first_line = "S-1,LEEDS,7,active,AX-2291,2028-09-30\n"
 
-// Returns the message for a list that has these lines after a good one.
-fn refusal(lines: Str) -> Text {
-  _ = PackingList.parse(header + first_line + lines) catch e { return "{e}" }
+fn message_for(list: Str) -> Text {
+  _ = PackingList.parse(list) catch e { return "{e}" }
   "accepted"
 }
+
+// Returns the message for a list that has these lines after a good one.
+fn refusal(lines: Str) -> Text { message_for(header + first_line + lines) }
 
 test "a spreadsheet's export is read, with its columns in any order" {
   text = "\u{feff}kit,expiry,lot,group,site,shipment,shelf\r\n"
@@ -115,8 +117,7 @@ test "a refusal says what the cell has to be" {
 }
 
 fn header_refusal(names: Str, cells: Str) -> Text {
-  _ = PackingList.parse("{names}\nS-1,LEEDS,7,active,AX-2291,{cells}") catch e { return "{e}" }
-  "accepted"
+  message_for("{names}\nS-1,LEEDS,7,active,AX-2291,{cells}")
 }
 
 test "a column can't be missing, or be there twice" {
@@ -167,4 +168,59 @@ test "a damaged list is read or refused, and never crashes" (position: u16, new_
   if new_byte is some(byte) { bytes[at] = byte } else { bytes.truncate(at) }
   list = PackingList.parse(bytes.utf8_lossy()) catch _ { return }
   expect 1 <= list.kits.size <= 2
+}
+
+// What someone may type in an unused column. `opens` is whether it leaves a quoted cell open.
+table Note | typed: Str        | opens: Bool | is_valid: Bool {
+  empty    | ""                | false       | true
+  words    | "keep cold"       | false       | true
+  quoted   | `"fragile, cold"` | false       | true
+  doubled  | `"5"" box"`       | false       | true
+  ditto    | `"`               | true        | false
+  begun    | `"5"" box, and`   | true        | false
+  two_line | "\"keep\ncold\""  | true        | false
+  blank    | "\"\r\n\""        | true        | false
+  inches   | `5"`              | false       | false
+}
+
+// A line of a list, which has a kit, or nothing but its note.
+data Line { has_kit: Bool, note: Note, ends_in_cr_lf: Bool }
+
+fn Line.written(self, others: Str, note_at: Size) -> Text {
+  var cells = others.trim().split(',').map(cell => "{cell}")
+  cells.insert(note_at, @note.typed)
+  cells.join(",") + if @ends_in_cr_lf { "\r\n" } else { "\n" }
+}
+
+test "every line is one kit, or else the list is refused at its first stray quote" (
+  headings: Line,
+  lines: List<Line>,
+  column: u8,
+) {
+  note_at = Int(column) % 7
+  var text = headings.written(header, note_at), all = List<Kit>()
+  for line in lines {
+    if line.has_kit {
+      all.push(kit(all.size, active()))
+      text += line.written(first_line.replace(",7,", ",{all.size - 1},"), note_at)
+    } else {
+      // A proper note on its own would be a row with no shipment, so that line is left blank.
+      text += if line.note.is_valid { ",,\n" } else { line.written(",,,,,", note_at) }
+    }
+  }
+
+  notes = [headings.note] + lines.map(line => line.note)
+  if notes.find_where(note => not note.is_valid) is some(at) {
+    expected = if notes[at].opens {
+      "line {at + 1}: a cell runs past the end of its line. Is there a stray quote?"
+    } else {
+      "an unquoted cell contains a quote, on line {at + 1} "
+    }
+
+    expect message_for(text).starts_with(expected)
+  } else if all.is_empty() {
+    expect PackingList.parse(text) fails BadList.no_kits
+  } else {
+    expect PackingList.parse(text).kits == all
+  }
 }
