@@ -10,9 +10,6 @@
   folder. Refusing any folder with a manifest would also refuse a working folder that holds copies.
 - **Should an audit also check manifests against the list?** It only looks for clues, so it exits
   with 0 though a printed expiry is later than the real one, or a kit is missing or misdirected.
-- **May a cell of the packing list span lines?** It may, as in any CSV. So two stray quotes in an
-  unused column, such as ditto marks, make the lines between them one cell, and those kits get no
-  row. Only the count that's printed shows it. Refusing would also refuse a note of several lines.
 - **Should a lot that's in two groups be refused?** It isn't. So a misspelled group, such as
   "placbo", is another group, and makes a shipment of nothing but placebo count as a mix. The
   report's heading lists the groups.
@@ -22,7 +19,8 @@
 ## Rules that must always hold
 1. Swapping two kits' secret assignments never changes a byte of any manifest. An assignment is the
    group, lot and real expiry, and may be swapped between shipments.
-2. Every kit is listed exactly once, on its own shipment's manifest.
+2. Every kit is listed exactly once, on its own shipment's manifest. In an accepted list, every line
+   but the headings and blank rows is one kit.
 3. No kit's printed expiry is later than its real one.
 4. The old reader accepts every manifest that's written.
 5. The report is private: only its owner can read it, and it's never saved in the new folder
@@ -40,6 +38,8 @@
 ## Other rules
 - The packing list's columns may come in any order. Other columns, blank rows and spaces around a
   cell are ignored, and kit 007 is kit 7. Any other row needs as many cells as there are headings.
+- A list with several faults is refused for the first. A quote that's never closed counts as a cell
+  that runs past its line. Lines end in LF or CR LF, so a lone CR inside quotes is part of its cell.
 - A kit number may have a sign or a fraction of zeros, as in 7.0, but 7.000 is refused, since it may
   mean 7,000. An expiry may be followed by 00:00:00 or by a time zone, but not by both.
 - A trial may have any number of groups. Names that differ only in case are one group.

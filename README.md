@@ -31,6 +31,10 @@ The packing list is a CSV file with these columns, and has nothing about patient
 | kit | The number on the box, of up to 8 digits |
 | group, lot, expiry | The kit's secret assignment, such as `placebo,PB-0417,2028-03-31` |
 
+Each kit has one line. A list is refused if any cell runs over more than one, even a heading or a
+note, since stray quotes such as ditto marks would hide the kits between them. The message gives the
+line where that cell begins. A quoted cell on one line may have commas and doubled quotes.
+
 | Exit code | Means |
 |-|-|
 | 0 | No clues were found |
@@ -58,6 +62,7 @@ and none is if all the kits are in one group.
 **Proved,** of a packing list that's accepted:
 - Each row that isn't blank gives one kit, with the shipment, site, number, group, lot and expiry
   that it has under those headings. No row is dropped, and there are no other kits.
+- No cell has a line break, so no row can swallow the lines after it.
 - No two kits have the same number, and a shipment has one site.
 
 **Proved,** of the manifests that are made from it:
@@ -83,9 +88,8 @@ and none is if all the kits are in one group.
   clue, and otherwise with 1. One that's refused or can't save exits with 2 or more.
 
 The proofs say nothing about a run that panics, is killed or loses its standard output. They trust
-Stet's libraries, which split the CSV and say which group names are the same. So lines between a
-cell's opening and closing quotes are part of that cell, and aren't rows. The proof about shipments
-and sites of one group goes by the manifests as the old reader has read them.
+Stet's libraries, which split the CSV and say which group names are the same. The proof about
+shipments and sites of one group goes by the manifests as the old reader has read them.
 
 **Checked on every run:** before anything is saved, the old reader accepts each new manifest and
 reads back the intended shipment, site, kits and expiry.

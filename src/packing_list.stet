@@ -16,6 +16,7 @@ pub type PackingList { pub readonly kits: List<Kit> }
 
 pub type BadList =
   | no_kits
+  | spanning_cell(line: Int)
   | repeated_kit(line: Int, KitNumber)
   | second_site(line: Int, Shipment)
   | too_many_kits(line: Int, Shipment)
@@ -24,6 +25,8 @@ pub BadList is Shown {
   fn text(self) -> LogLine {
     match self {
       :no_kits => "there are no kits"
+      :spanning_cell(line) =>
+        "line {line}: a cell runs past the end of its line. Is there a stray quote?"
       :repeated_kit(line, number) => "line {line}: kit {number} is listed twice"
       :second_site(line, shipment) =>
         "line {line}: shipment {shipment.name} already goes to {shipment.site}"
@@ -53,6 +56,8 @@ pub fn PackingList.parse(text: Str) -> PackingList {
   var kits = List<Kit>(), numbers = Set<KitNumber>(), loads = Map<Name, Load>()
   while next_filled_row(edit reader) {
     invariant is_plain(reader)
+    invariant has_one_line_cells(reader.remaining())
+      == has_one_line_cells(csv.without_bom(text, true))
     invariant kits.size < rows.size and filled_rows(reader.remaining()) == rows[kits.size + 1..]
     invariant are_read_from(kits, rows[0], rows[1..kits.size + 1])
     invariant every kit in kits {
@@ -93,15 +98,33 @@ fn next_filled_row(edit reader: csv.Reader) -> Bool {
   }
 
   claim if succeeds and not result { before.size == 0 }
+  spec are_one_line = has_one_line_cells((old reader).remaining())
+  claim if succeeds {
+    are_one_line == (not result or has_one_line_cells(reader.remaining()))
+  }
 
-  while reader.next() {
+  while next_row(edit reader) {
     invariant is_plain(reader) and filled_rows(reader.remaining()) == before
+    invariant has_one_line_cells(reader.remaining()) == are_one_line
 
     prove is_blank(bytes_of(reader.row)) == reader.row.all(cell => cell.is_blank())
     if not reader.row.all(cell => cell.is_blank()) { return true }
   }
 
   false
+}
+
+// Reads a row, which has to be on one line. If it isn't, then the first cell that runs over begins
+// on the row's first line, which is `reader.line`.
+fn next_row(edit reader: csv.Reader) -> Bool {
+  has_row = reader.next() catch e {
+    // A stray quote may only upset the reader at a later quote, or at the end of the list.
+    if e.line > reader.line or e.kind is :unclosed_quote { fail BadList.spanning_cell(reader.line) }
+    fail e
+  }
+
+  if has_row and reader.row.any(cell => cell.has('\n')) { fail BadList.spanning_cell(reader.line) }
+  has_row
 }
 
 spec fn is_plain(reader: csv.Reader) -> Bool {
