@@ -554,3 +554,57 @@ test "a quoted note on one line may have commas and doubled quotes" with scenari
       == CommandResult { stdout: "Wrote 2 manifests of 24 kits.\nNo clues were found.\n" }
   })
 }
+
+// Audits the example's manifests with those of two more runs, which both used the name S-103. The
+// audit's list calls February's shipment S-104.
+fn audit_with_reused_name(january: [Text], february: [Text]) -> CommandResult {
+  expect run_command(write_command).exit_code == 0
+  for (folder, lines) in [("jan", january), ("feb", february)] {
+    write_file("run.csv", csv_of([]) + lines.join("\n").replace("S-104", "S-103"))
+    expect run_command(
+      "write run.csv --out {folder} --report report.txt --expiry 2028-03-31"
+    ).stderr == ""
+  }
+
+  write_file("list.csv", concat([example_list, (january + february).join("\n")]))
+  run_command(
+    "audit list.csv out/S-101.man out/S-102.man jan/S-103.man feb/S-103.man --report audit.txt"
+  )
+}
+
+test "a box of placebo is reported, though a box of active kits has its name" with scenarios {
+  january = [987, 1031, 1040].map(number => placebo_line("S-103,LEEDS,{number}"))
+  february = [994, 1000, 1052].map(number => active_line("S-104,LEEDS,{number}"))
+  with_example(() => {
+    expect audit_with_reused_name(january, february)
+      == CommandResult { exit_code: 1, stdout: warning }
+    expect one_group_lines(saved("audit.txt")) == [
+      "    Shipment S-103 has only active: 3 kits.",
+      "    Shipment S-103 has only placebo: 3 kits.",
+    ]
+  })
+}
+
+test "manifests that share a name are clean if each is a mix, or has one kit" with scenarios {
+  cases: List<(List<Text>, List<Text>)> = [
+    (
+      [
+        placebo_line("S-103,LEEDS,987"),
+        active_line("S-103,LEEDS,1000"),
+        placebo_line("S-103,LEEDS,1040"),
+      ],
+      [
+        active_line("S-104,LEEDS,994"),
+        placebo_line("S-104,LEEDS,1031"),
+        active_line("S-104,LEEDS,1052"),
+      ],
+    ),
+    ([placebo_line("S-103,LEEDS,994")], [placebo_line("S-104,OSLO,1031")]),
+  ]
+
+  (january, february) = each(cases)
+  with_example(() => {
+    expect audit_with_reused_name(january, february)
+      == CommandResult { stdout: "No clues were found.\n" }
+  })
+}
