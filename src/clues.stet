@@ -54,6 +54,13 @@ pub Mismatch is Shown {
 }
 
 pub fn audit(list: PackingList, papers: [Paper]) -> Audit {
+  // Whatever its header says, no box of two or more kits that are all of one group is called clean.
+  claim if succeeds and result.is_clean() {
+    every paper in papers {
+      every group: Text { paper.rows.size < 2 or not is_all_in(group_names(list), paper, group) }
+    }
+  }
+
   // Manifests aren't called clean if unblinding one kit unblinds its whole shipment or site.
   claim if succeeds and result.is_clean() {
     every field: Field, name: Text, group: Text {

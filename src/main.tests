@@ -454,18 +454,20 @@ fn kits_in(parcels: [Parcel]) -> List<List<Kit>> {
 }
 
 // Works out the report's lines about shipments and sites of one group, with none of its code.
-fn model_lines(sent: [Kit]) -> List<Text> {
+// Each box has the kits of one manifest.
+fn model_lines(boxes: [List<Kit>]) -> List<Text> {
+  sent = boxes.join([])
   if group_names(sent).size == 1 { return [] }
-  model_lines_for("Shipment", sent, each => each.shipment.name)
-    + model_lines_for("Site", sent, each => each.shipment.site)
+  model_lines_for("Shipment", boxes, to => to.name)
+    + model_lines_for("Site", sent.group_by(each => each.shipment.site).values(), to => to.site)
 }
 
-fn model_lines_for(title: Str, sent: [Kit], name_of: fn(Kit) -> Text) -> List<Text> {
-  Set.of(sent.map(each => name_of(each))).keys().sorted().filter_map(name => {
-    there = sent.filter(each => name_of(each) == name)
-    if there.size < 2 or group_names(there).size > 1 { return none }
-    "    {title} {name} has only {group_names(there)[0]}: {there.size} kits."
-  })
+fn model_lines_for(title: Str, loads: [List<Kit>], name_of: fn(Shipment) -> Text) -> List<Text> {
+  loads
+    .filter(load => load.size >= 2 and group_names(load).size == 1)
+    .map(load => (name_of(load[0].shipment), group_names(load)[0], load.size))
+    .sorted()
+    .map(((name, group, kits)) => "    {title} {name} has only {group}: {kits} kits.")
 }
 
 fn group_names(all: [Kit]) -> List<Text> {
@@ -482,7 +484,7 @@ test "write names each shipment and site of one group, in the report alone" (
 ) with scenarios {
   // A packing list gives a shipment one site.
   sent = kits_in(parcels.map(each => Parcel { ..each, site: sites[each.shipment] })).join([])
-  expected = model_lines(sent)
+  expected = model_lines(sent.group_by(each => each.shipment.name).values())
   with_kits(sent, () => {
     result = run_command(write_command)
     text = saved("report.txt")
@@ -506,7 +508,7 @@ test "audit names each shipment and site of one group, by the manifests that it'
 ) with scenarios {
   all = kits_in(parcels + [unsent])
   given = all[..parcels.size]
-  expected = model_lines(given.join([]))
+  expected = model_lines(given)
 
   // The list puts every kit in one shipment, which no header agrees with.
   with_kits(all.join([]).map(each => kit(each.number, each.assignment)), () => {
