@@ -1,10 +1,6 @@
 # Notes
 
 ## Open questions about the spec
-- **In an audit, are two manifests with the same shipment name one shipment?** They're taken to be,
-  even if their sites differ. So if two runs both used S-1, one for placebo alone and one for active
-  kits, S-1 counts as a mix, and the audit can exit with 0. A site that got only one of them is
-  still reported. The alternative is to count each manifest as a shipment.
 - **May a report be saved beside manifests?** Only a run's own new folder is refused, so
   `--report outbox/audit.txt` is saved (mode 0600), and goes out if its owner sends the whole
   folder. Refusing any folder with a manifest would also refuse a working folder that holds copies.
@@ -27,7 +23,8 @@
    of manifests.
 6. A run that fails never leaves some manifests without the rest, or manifests without a report.
 7. When the kits are of several groups, the report names every shipment and site that has two or
-   more kits, all of one group, and the run isn't called clean.
+   more kits, all of one group, and the run isn't called clean. Each manifest is a shipment of its
+   own, whatever its name.
 8. Only the private report says which shipments and sites those are, or what their group is.
    Nothing that's printed, even a refusal, says which kit has which group, lot or real expiry.
 9. Kits are never renumbered. Numbers that give a group away are reported.
@@ -50,8 +47,9 @@
   manifests, and can be run again.
 - A report can't be sent to a stream or a device, such as /dev/stdout or /dev/null.
 - A report gives one finding for each field and group: a perfect split, or else the strongest.
-  The lines for shipments or sites of one group come after the field's findings, in order of name.
-  Names are ordered as text, so S-10 is before S-2, and counts have commas, as in "1,200 kits".
+  The lines for shipments or sites of one group come after the field's findings, in order of name,
+  then of group, and then of count, smallest first. Names are ordered as text, so S-10 is before
+  S-2, and counts have commas, as in "1,200 kits".
 - An audit counts only the kits on the manifests that it's given. It refuses a manifest that the old
   reader rejects, and a kit that's on them twice or isn't in the packing list.
 - An audit takes shipments and sites from the manifests' headers. The order in which manifests are

@@ -53,9 +53,10 @@ list is sometimes flagged, and a pattern of another kind, or across two fields, 
 
 A shipment or a site whose kits are all in one group is reported however likely that is by luck,
 since unblinding one kit there unblinds them all: `Site YORK has only placebo: 6 kits.` That makes
-its field at least `possible`. A site's shipments are counted together, and an audit goes by the
-manifests that it's given. **A shipment or a site with a single kit isn't reported by this rule,**
-and none is if all the kits are in one group.
+its field at least `possible`. Each manifest travels with its own box, so it's a shipment of its own
+and gets its own line, even if another has its name. A site's shipments are counted together, and an
+audit goes by the manifests that it's given. **A shipment or a site with a single kit isn't reported
+by this rule,** and none is if all the kits are in one group.
 
 ## How sure it is
 
@@ -81,9 +82,9 @@ and none is if all the kits are in one group.
   one.
 - The report is saved by the library's call for private files. Only that and the code that saves
   the manifests can write to the disk, and `audit` saves just one report, at the path it's given.
-- If a shipment or a site on the manifests has two or more kits, all of one group, a run that
+- If a manifest, or a site's manifests together, have two or more kits, all of one group, a run that
   finishes exits with 1. The report that it saved has a line with the right name, group and count,
-  unless all the kits are in that group. Each one that the audit finds is such a shipment or site.
+  unless all the kits are in that group. Each one that the audit finds is such a manifest or site.
 - A command that finishes exits with 0 if its search of the manifests found several groups and no
   clue, and otherwise with 1. One that's refused or can't save exits with 2 or more.
 
@@ -100,8 +101,9 @@ reads back the intended shipment, site, kits and expiry.
 - Reading the command line and the manifests that `audit` is given.
 - The C code, which runs in a sandbox.
 - Finding the other clues, in any order of the manifests, and that well-mixed kits are called clean.
-- The rest of the report's words and its order, that it has no other line about a shipment or site
-  of one group, and that nothing printed points one out.
+- The rest of the report's words and its order, that two manifests whose lines read the same get one
+  each, that it has no other line about a shipment or site of one group, and that nothing printed
+  points one out.
 - Whether a failure exits with 2 or with 3.
 - Saving: that each manifest gets its own file with its own text, that the report is private to its
   owner and never replaces an input or a manifest, and that the manifests appear all together, with

@@ -1,6 +1,6 @@
 // Tests every field that staff can see on some manifests against the secret groups.
 import unicode
-import ./kits { KitNumber, Name, Shipment }
+import ./kits { KitNumber, Name }
 import ./legacy { Legacy, Paper }
 import ./packing_list { PackingList }
 import ./separation { Cell, Finding, Kind }
@@ -35,7 +35,8 @@ pub data Group { name: Text, kits: Size }
 pub data Clue { field: Field, finding: Finding }
 
 // A shipment or a site, as `field` says, whose kits are all in one group. It counts however likely
-// that is by luck, since unblinding one kit there unblinds them all.
+// that is by luck, since unblinding one kit there unblinds them all. Each manifest travels with its
+// own box, so it's a shipment of its own, whatever its name.
 pub data Unmixed { field: Field, name: Name, group: Text, kits: Int }
   where field is :shipment | :site
 
@@ -57,22 +58,24 @@ pub fn audit(list: PackingList, papers: [Paper]) -> Audit {
   // Whatever its header says, no box of two or more kits that are all of one group is called clean.
   claim if succeeds and result.is_clean() {
     every paper in papers {
-      every group: Text { paper.rows.size < 2 or not is_all_in(group_names(list), paper, group) }
+      every group: Text {
+        paper.rows.size < 2 or not is_all_in(group_names(list), paper, group)
+      }
     }
   }
 
   // Manifests aren't called clean if unblinding one kit unblinds its whole shipment or site.
   claim if succeeds and result.is_clean() {
-    every field: Field, name: Text, group: Text {
-      not has_only(group_names(list), papers, field, name, group)
+    every field: Field, name: Text, group: Text, kits: Int {
+      not has_only(group_names(list), papers, field, name, group, kits)
     }
   }
 
   // Each such shipment and site is listed, unless all the kits on the manifests are in its group.
   claim if succeeds {
-    every field: Field, name: Text, group: Text {
-      if has_only(group_names(list), papers, field, name, group) {
-        is_listed(result.unmixed, field, name, group)
+    every field: Field, name: Text, group: Text, kits: Int {
+      if has_only(group_names(list), papers, field, name, group, kits) {
+        is_listed(result.unmixed, field, name, group, kits)
           or every paper in papers { is_all_in(group_names(list), paper, group) }
       }
     }
@@ -81,8 +84,7 @@ pub fn audit(list: PackingList, papers: [Paper]) -> Audit {
   // Nothing else is, and the counts are right.
   claim if succeeds {
     every each in result.unmixed {
-      has_only(group_names(list), papers, each.field, each.name, each.group)
-        and each.kits == kits_sent(papers, each.field, each.name)
+      has_only(group_names(list), papers, each.field, each.name, each.group, each.kits)
     }
   }
 
@@ -92,9 +94,14 @@ pub fn audit(list: PackingList, papers: [Paper]) -> Audit {
   names = group_names(list)
   (groups, row_groups) = groups_of_rows(names, papers)
   unmixed: List<Unmixed> = if groups.size < 2 {
+    // Nothing is listed, since the one group has all the kits.
+    prove every paper in papers {
+      paper.rows.is_empty() or (groups.size == 1 and is_all_in(names, paper, groups[0].name))
+    }
+
     []
   } else {
-    find_unmixed(names, papers, :shipment) + find_unmixed(names, papers, :site)
+    unmixed_shipments(names, papers) + unmixed_sites(names, papers)
   }
 
   // A run of rows goes on into the next manifest, so their order has to be one that staff can see.
@@ -118,34 +125,47 @@ pub fn audit(list: PackingList, papers: [Paper]) -> Audit {
   Audit { groups, clues, unmixed }
 }
 
-// Whether the shipment or site of this name gets two or more kits, and all of them are in `group`.
+// Whether a shipment or a site of this name gets just `kits` kits, which is two or more, and all of
+// them are in `group`. A shipment is one manifest, and a site gets all those that name it.
 pub spec fn has_only(
   names: GroupNames,
   papers: [Paper],
   field: Field,
   name: Str,
   group: Str,
+  kits: Int,
 ) -> Bool {
-  kits_sent(papers, field, name) >= 2 and every paper in papers {
-    if goes_to(paper.shipment, field, name) { is_all_in(names, paper, group) }
+  // So some kit on the manifests is in that group.
+  claim if result {
+    any paper in papers { paper.rows.size > 0 and names.get(paper.rows[0].number) == group }
+  }
+
+  kits >= 2 and match field {
+    :shipment => any paper in papers {
+      paper.shipment.name == name and paper.rows.size == kits and is_all_in(names, paper, group)
+    }
+    :site => kits_sent(papers, name) == kits and is_all_sent_in(names, papers, name, group)
+    else => false
   }
 }
 
-pub spec fn kits_sent(papers: [Paper], field: Field, name: Str) -> Int {
-  papers.filter(paper => goes_to(paper.shipment, field, name)).sum(paper => paper.rows.size)
+spec fn kits_sent(papers: [Paper], site: Str) -> Int {
+  papers.filter(paper => paper.shipment.site == site).sum(paper => paper.rows.size)
 }
 
-spec fn goes_to(shipment: Shipment, field: Field, name: Str) -> Bool {
-  (field is :shipment and shipment.name == name) or (field is :site and shipment.site == name)
+spec fn is_all_sent_in(names: GroupNames, papers: [Paper], site: Str, group: Str) -> Bool {
+  every paper in papers {
+    if paper.shipment.site == site { is_all_in(names, paper, group) }
+  }
 }
 
 pub spec fn is_all_in(names: GroupNames, paper: Paper, group: Str) -> Bool {
   every row in paper.rows { names.get(row.number) == group }
 }
 
-spec fn is_listed(found: [Unmixed], field: Field, name: Str, group: Str) -> Bool {
+spec fn is_listed(found: [Unmixed], field: Field, name: Str, group: Str, kits: Int) -> Bool {
   any each in found {
-    each.field == field and each.name == name and each.group == group
+    each.field == field and each.name == name and each.group == group and each.kits == kits
   }
 }
 
@@ -205,58 +225,68 @@ fn groups_of_rows(names: GroupNames, papers: [Paper]) -> (List<Group>, List<List
   (groups, positions)
 }
 
-// What a shipment or a site gets. `only_group` is none if that's a mix.
-data Load { kits: Int, only_group: Text? }
-
-// Returns the shipments or the sites of one group, in order of name. Manifests whose headers have
-// the same name are counted together.
-fn find_unmixed(names: GroupNames, papers: [Paper], field: Field) -> List<Unmixed> {
-  require field is :shipment | :site
-  claim every name: Text, group: Text {
-    if has_only(names, papers, field, name, group) { is_listed(result, field, name, group) }
+// Returns the manifests of one group, in order of name, then of group and then of count.
+fn unmixed_shipments(names: GroupNames, papers: [Paper]) -> List<Unmixed> {
+  claim every name: Text, group: Text, kits: Int {
+    if has_only(names, papers, :shipment, name, group, kits) {
+      is_listed(result, :shipment, name, group, kits)
+    }
   }
 
   claim every each in result {
-    has_only(names, papers, each.field, each.name, each.group)
-      and each.kits == kits_sent(papers, each.field, each.name)
+    has_only(names, papers, each.field, each.name, each.group, each.kits)
+  }
+
+  found = papers.filter_map(paper => {
+    if paper.rows.size < 2 { return none }
+    group = try only_group(names, paper)
+    Unmixed { field: :shipment, name: paper.shipment.name, group, kits: paper.rows.size }
+  })
+
+  found.sorted_by(each => (each.name[..], each.group[..], each.kits))
+}
+
+// What a site gets. `only_group` is none if that's a mix.
+data Load { kits: Int, only_group: Text? }
+
+// Returns the sites of one group, in order of name. A site's manifests are counted together.
+fn unmixed_sites(names: GroupNames, papers: [Paper]) -> List<Unmixed> {
+  claim every name: Text, group: Text, kits: Int {
+    if has_only(names, papers, :site, name, group, kits) {
+      is_listed(result, :site, name, group, kits)
+    }
+  }
+
+  claim every each in result {
+    has_only(names, papers, each.field, each.name, each.group, each.kits)
   }
 
   var loads = Map<Name, Load>()
   for at, paper in papers {
     invariant every name: Text {
-      kits_sent(papers[..at], field, name)
-        == if loads.get(name) is some(load) { load.kits } else { 0 }
+      kits_sent(papers[..at], name) == if loads.get(name) is some(load) { load.kits } else { 0 }
     }
 
-    invariant every done in papers[..at] { loads.has(field.name_in(done)) }
+    invariant every done in papers[..at] { loads.has(done.shipment.site) }
 
     invariant every name, load in loads {
       every group: Text {
-        (load.only_group == group) == every done in papers[..at] {
-          if goes_to(done.shipment, field, name) { is_all_in(names, done, group) }
-        }
+        (load.only_group == group) == is_all_sent_in(names, papers[..at], name, group)
       }
     }
 
-    name = field.name_in(paper)
     group = only_group(names, paper)
-    edit load = loads.get_or_insert(name, Load { kits: 0, only_group: group })
+    edit load = loads.get_or_insert(paper.shipment.site, Load { kits: 0, only_group: group })
     load.kits += paper.rows.size
     if load.only_group != group { load.only_group = none }
   }
 
   found = loads.filter_map((name, load) => {
     if load.kits < 2 { return none }
-    Unmixed { field, name, group: try load.only_group, kits: load.kits }
+    Unmixed { field: :site, name, group: try load.only_group, kits: load.kits }
   })
 
   found.sorted_by(each => each.name)
-}
-
-fn Field.name_in(self, paper: Paper) -> Name {
-  require self is :shipment | :site
-
-  if self is :site { paper.shipment.site } else { paper.shipment.name }
 }
 
 fn only_group(names: GroupNames, paper: Paper) -> Text? {

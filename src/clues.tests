@@ -151,3 +151,16 @@ test "an audit finds the same in any order of the manifests" (sizes: ShipmentSiz
   rng.shuffle(edit papers)
   expect audit(list, papers) == found
 }
+
+test "manifests with one name are each listed, by group and then by count" {
+  boxes = [(placebo(), 10), (placebo(), 2), (active(), 10), (placebo(), 1), (placebo(), 2)]
+  var all = List<Kit>(), papers = List<Paper>()
+  for (assignment, size) in boxes {
+    sent = List.filled_by(size, at => kit(all.size + at, assignment))
+    papers.push(Legacy.read(Legacy.write(samples.shipment("S-1"), sent)))
+    all += sent
+  }
+
+  expect audit(list_of(all), papers).unmixed.map(each => "{each.name} {each.group} {each.kits}")
+    == ["S-1 active 10", "S-1 placebo 2", "S-1 placebo 2", "S-1 placebo 10"]
+}

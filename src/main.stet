@@ -6,7 +6,7 @@ import file_trees
 import io
 import system
 import time { Date }
-import ./clues { Field, GroupNames, has_only, is_all_in, kits_sent }
+import ./clues { Field, GroupNames, has_only, is_all_in }
 import ./legacy { Legacy, Paper }
 import ./manifest { Manifest }
 import ./neutral
@@ -151,9 +151,9 @@ fn write(list_path: Path, out: Path, report_path: Path, expiry: Date?) -> Bool {
 // Whether a run owns up to each shipment and site on `papers` that has only one group: it isn't
 // called clean, and the report has its line, unless there's no other group at all.
 spec fn is_candid(is_clean: Bool, report_text: Str, names: GroupNames, papers: [Paper]) -> Bool {
-  every field: Field, name: Text, group: Text {
-    if has_only(names, papers, field, name, group) {
-      line = report.unmixed_line(field, name, group, kits_sent(papers, field, name))
+  every field: Field, name: Text, group: Text, kits: Int {
+    if has_only(names, papers, field, name, group, kits) {
+      line = report.unmixed_line(field, name, group, kits)
       not is_clean
         and (report_text.contains(line) or every paper in papers { is_all_in(names, paper, group) })
     }
