@@ -249,15 +249,15 @@ test "the example's old manifests are what the old writer writes" {
 fn with_example(scene: fn()) {
   scenarios.run(main, autostart: false, () => {
     write_file("list.csv", example_list)
-    write_file("a.man", old_101)
-    write_file("b.man", old_102)
+    write_file("old/a.man", old_101)
+    write_file("old/b.man", old_102)
     scene()
   })
 }
 
 test "an audit finds the clues in old manifests, and none in their replacements" with scenarios {
   with_example(() => {
-    expect run_command("audit list.csv a.man b.man --report old.txt").exit_code == 1
+    expect run_command("audit list.csv old/a.man old/b.man --report old.txt").exit_code == 1
     expect saved("old.txt").contains(`12 of the 12 kits with "cebo" are placebo`)
     expect run_command(write_command).exit_code == 0
     expect run_command("audit list.csv out/S-101.man out/S-102.man --report new.txt")
@@ -281,20 +281,20 @@ test "an audit finds an expiry that differs between two runs" with scenarios {
 
 test "an audit refuses manifests that it can't match with the list" with scenarios {
   with_example(() => {
-    write_file("cut.man", old_101[..100])
+    write_file("old/cut.man", old_101[..100])
     write_file("other.csv", csv_of([kit(1, active())]))
-    expect run_command("audit list.csv cut.man --report r")
-      == refusal("cut.man: line 3: the manifest is cut short")
-    expect run_command("audit list.csv a.man a.man --report r")
+    expect run_command("audit list.csv old/cut.man --report r")
+      == refusal("old/cut.man: line 3: the manifest is cut short")
+    expect run_command("audit list.csv old/a.man old/a.man --report r")
       == refusal("kit 1002 is on the manifests twice")
-    expect run_command("audit other.csv a.man --report r")
+    expect run_command("audit other.csv old/a.man --report r")
       == refusal("kit 1002 isn't in the packing list")
-    expect run_command("audit list.csv a.man b.man --report b.man")
-      == refusal("the report would overwrite b.man")
-    expect run_command("audit list.csv a.man b.man --report list.csv")
+    expect run_command("audit list.csv old/a.man old/b.man --report old/b.man")
+      == refusal("the report would overwrite old/b.man")
+    expect run_command("audit list.csv old/a.man old/b.man --report list.csv")
       == refusal("the report would overwrite list.csv")
-    expect run_command("audit list.csv a.man none.man --report r")
-      == refusal("none.man: no such file or folder")
+    expect run_command("audit list.csv old/a.man old/none.man --report r")
+      == refusal("old/none.man: no such file or folder")
     expect run_command("audit list.csv --report r").exit_code == 2
     expect read_file("r") is none
   })
@@ -302,10 +302,13 @@ test "an audit refuses manifests that it can't match with the list" with scenari
 
 test "a report doesn't replace a manifest that the run wasn't given" with scenarios {
   // The first is what a shell makes of `--report *.man`, when the report's name is left out.
-  command = each("audit list.csv --report a.man b.man", "write list.csv --out out --report a.man")
+  command = each(
+    "audit list.csv --report old/a.man old/b.man",
+    "write list.csv --out out --report old/a.man",
+  )
   with_example(() => {
-    expect run_command(command) == refusal("the report would overwrite the manifest a.man")
-    expect saved("a.man") == old_101 and saved_folder("out").is_empty()
+    expect run_command(command) == refusal("the report would overwrite the manifest old/a.man")
+    expect saved("old/a.man") == old_101 and saved_folder("out").is_empty()
   })
 }
 
@@ -343,7 +346,12 @@ test "no run changes a manifest that's there, and any other report is saved" (st
       target = paths[Int(step.report) % paths.size]
       link = "link-{at}"
       if step.is_through_link { make_link(target, link) }
-      start = if step.is_audit { "audit list.csv a.man" } else { "write list.csv --out out-{at}" }
+      start = if step.is_audit {
+        "audit list.csv old/a.man"
+      } else {
+        "write list.csv --out out-{at}"
+      }
+
       result = run_command("{start} --report {if step.is_through_link { link } else { target }}")
 
       for path, text in before { expect saved(path) == text }
@@ -516,8 +524,8 @@ test "audit names each shipment and site of one group, by the manifests that it'
     for at, sent in given {
       numbers = sent.map(each => each.number)
       planned = Manifest { shipment: sent[0].shipment, kits: numbers, expiry: placebo().expiry }
-      write_file("{at}.man", planned.text())
-      command += " {at}.man"
+      write_file("sent/{at}.man", planned.text())
+      command += " sent/{at}.man"
     }
 
     result = run_command(command)
@@ -540,7 +548,7 @@ fn example_with_notes(notes: [(Int, Text)]) -> Text {
 }
 
 test "ditto marks don't make the kits between them vanish" with scenarios {
-  command = each(write_command, "audit list.csv a.man b.man --report report.txt")
+  command = each(write_command, "audit list.csv old/a.man old/b.man --report report.txt")
   with_example(() => {
     write_file("list.csv", example_with_notes([(3, "fragile"), (4, `"`), (7, "cold"), (8, `"`)]))
     expect run_command(command)
