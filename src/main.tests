@@ -618,3 +618,22 @@ test "manifests that share a name are clean if each is a mix, or has one kit" wi
       == CommandResult { stdout: "No clues were found.\n" }
   })
 }
+
+const beside_manifests = "the report is private, so it can't go in a folder that has a .man file"
+
+test "a report isn't saved among the manifests of an earlier run" with scenarios {
+  command = each(
+    "audit list.csv out/S-101.man out/S-102.man --report out/audit.txt",
+    "write list.csv --out again --report out/../out/report.txt",
+  )
+  with_example(() => {
+    expect run_command(write_command).exit_code == 0
+    before = saved_folder("out")
+    expect run_command(command) == refusal(beside_manifests)
+    expect saved_folder("out") == before and saved_folder("again").is_empty()
+
+    // The folder above them is still a good place.
+    expect run_command("write list.csv --out again --report report.txt")
+      == CommandResult { stdout: "Wrote 2 manifests of 24 kits.\nNo clues were found.\n" }
+  })
+}
