@@ -319,7 +319,7 @@ type Steps = List<Step> where 1 <= it.size <= 4
 fn make_link(target: Str, name: Str) {
   main_host().edit_disk(disk => {
     with Fs, Disk, FileInfo, FileControl = edit disk {
-      file_details.make_symlink_below(io.Folder.open_to_edit("."), name, target)
+      file_details.make_symlink(system.any_path(target), system.any_path(name))
     }
   })
 }
@@ -635,5 +635,68 @@ test "a report isn't saved among the manifests of an earlier run" with scenarios
     // The folder above them is still a good place.
     expect run_command("write list.csv --out again --report report.txt")
       == CommandResult { stdout: "Wrote 2 manifests of 24 kits.\nNo clues were found.\n" }
+  })
+}
+
+// Something that a folder may hold, and whether it keeps a report out of that folder.
+table Content | path: Str            | bars_report: Bool {
+  manifest    | "S-1.man"            | true
+  hidden      | ".man"               | true
+  link        | "link.man"           | true
+  backup      | "S-1.man.bak"        | false
+  no_dot      | "human"              | false
+  beneath     | "outbox/S-1.man"     | false
+  folder      | "folder.man/S-1.man" | false
+  old_report  | "report.txt"         | false
+}
+
+type Folder = Int where 0 <= it <= 2
+const folders: List<Text> = [".", "a", "a/b"]
+
+type Spelling = plain | dotted | up_and_down | folder_link | up_from_link | link | two_links
+
+// Returns a path that leads to report.txt in `folder`, and makes any links that it needs.
+fn Spelling.path_in(self, folder: Str) -> Text {
+  write_file("{folder}/inner/empty", "")
+  write_file("links/empty", "")
+  make_link("../{folder}", "links/folder")
+  make_link("../{folder}/inner", "links/inner")
+  make_link("../{folder}/report.txt", "links/first")
+  make_link("first", "links/second")
+  match self {
+    :plain => "{folder}/report.txt".trim_prefix("./")
+    :dotted => "./{folder}/.//report.txt"
+    :up_and_down => "{folder}/inner/../report.txt"
+    :folder_link => "links/folder/report.txt"
+    :up_from_link => "links/inner/../report.txt"
+    :link => "links/first"
+    :two_links => "links/second"
+  }
+}
+
+test "a report is saved just if its folder has no .man file, however its path is spelled" (
+  contents: List<(Folder, Content)>,
+  chosen: Folder,
+  spelling: Spelling,
+  is_audit: Bool,
+) with scenarios {
+  with_example(() => {
+    report_path = spelling.path_in(folders[chosen])
+    write_file("a/b/empty", "")
+    for (folder, content) in Set.of(contents) {
+      path = "{folders[folder]}/{content.path}".trim_prefix("./")
+      if content is :link { make_link("empty", path) } else { write_file(path, "anything") }
+    }
+
+    before = main_host().edit_disk(disk => copy disk.files)
+    start = if is_audit { "audit list.csv old/a.man" } else { "write list.csv --out out" }
+    result = run_command("{start} --report {report_path}")
+    if contents.any(((folder, content)) => folder == chosen and content.bars_report) {
+      expect result == refusal(beside_manifests)
+      expect main_host().edit_disk(disk => copy disk.files) == before
+    } else {
+      expect result.stderr == ""
+      expect saved("{folders[chosen]}/report.txt".trim_prefix("./")).starts_with("PRIVATE")
+    }
   })
 }

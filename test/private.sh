@@ -25,7 +25,12 @@ try() (
     ln -s /dev/stdout to-stdout
     ln -s /dev/null to-null
     mkfifo pipe
-    mkdir folder
+    mkdir folder sent sent/beneath
+    touch sent/S-1.man
+    ln -s sent to-sent
+    ln -s sent/beneath to-beneath
+    ln -s "$PWD/sent/new.txt" into-sent
+    ln -s ../into-sent folder/into-sent
     case $output in
       file) run "$1" "$2" > log.txt 2> errors.txt ;;
       pipe) run "$1" "$2" 2>&1 | cat > log.txt ;;
@@ -42,7 +47,13 @@ try() (
 
 top=$PWD
 for command in write audit; do
-  for report in new.txt shared.txt hard-link to-shared; do try $command $report yes; done
+  for report in new.txt shared.txt hard-link to-shared sent/beneath/new.txt; do
+    try $command $report yes
+  done
+  for report in sent/new.txt sent/./new.txt sent/new.txt/. to-sent/new.txt to-beneath/../new.txt \
+    into-sent folder/into-sent; do
+    try $command $report no
+  done
   for report in /dev/stderr /dev/stdout /dev/fd/1 to-stdout /dev/null to-null pipe folder; do
     try $command $report no
   done
