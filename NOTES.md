@@ -1,9 +1,9 @@
 # Notes
 
 ## Open questions about the spec
-- **May a report be saved beside manifests?** Only a run's own new folder is refused, so
-  `--report outbox/audit.txt` is saved (mode 0600), and goes out if its owner sends the whole
-  folder. Refusing any folder with a manifest would also refuse a working folder that holds copies.
+- **Should a link among the manifests, to a report elsewhere, be refused?** It isn't, since only the
+  folder that the link leads to is looked at. But a tool that follows links as it packs the
+  manifests' folder, as `zip -r` does, would send the report too.
 - **Should an audit also check manifests against the list?** It only looks for clues, so it exits
   with 0 though a printed expiry is later than the real one, or a kit is missing or misdirected.
 - **Should a lot that's in two groups be refused?** It isn't. So a misspelled group, such as
@@ -20,7 +20,7 @@
 3. No kit's printed expiry is later than its real one.
 4. The old reader accepts every manifest that's written.
 5. The report is private: only its owner can read it, and it's never saved in the new folder
-   of manifests.
+   of manifests, or beside a `.man` file.
 6. A run that fails never leaves some manifests without the rest, or manifests without a report.
 7. When the kits are of several groups, the report names every shipment and site that has two or
    more kits, all of one group, and the run isn't called clean. Each manifest is a shipment of its
@@ -45,6 +45,8 @@
 - A report replaces an earlier file of its name, unless that's one of the run's inputs, begins as a
   manifest does, or can't be read to find out. A run that's cut short may leave its report without
   manifests, and can be run again.
+- Beside a report, anything named `*.man` counts as a file unless it's a folder, so even a broken link
+  does. The case has to match. A report that's itself named `*.man` bars later ones from its folder.
 - A report can't be sent to a stream or a device, such as /dev/stdout or /dev/null.
 - A report gives one finding for each field and group: a perfect split, or else the strongest.
   The lines for shipments or sites of one group come after the field's findings, in order of name,

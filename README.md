@@ -23,6 +23,11 @@ private report gives the clues that no manifest can hide, such as kits that were
 each the same `--expiry YYYY-MM-DD`,** or their dates may differ by lot. A date after any kit's real
 expiry is refused. `audit` tests manifests that already exist, from either writer or several runs.
 
+Both commands refuse to save the report in a folder that directly holds a file whose name ends in
+`.man`, even a working folder with copies. Links are followed. If the folder can't be listed, saving
+fails. **This goes only by the names in that one folder.** It doesn't see manifests that are
+renamed, in a folder above or beneath, or put there later.
+
 The packing list is a CSV file with these columns, and has nothing about patients:
 
 | Column | Holds |
@@ -82,6 +87,8 @@ by this rule,** and none is if all the kits are in one group.
   one.
 - The report is saved by the library's call for private files. Only that and the code that saves
   the manifests can write to the disk, and `audit` saves just one report, at the path it's given.
+- The report is only saved after a search of its folder has found no `.man` file. Working out which
+  folder that is, and the search itself, are only tested.
 - If a manifest, or a site's manifests together, have two or more kits, all of one group, a run that
   finishes exits with 1. The report that it saved has a line with the right name, group and count,
   unless all the kits are in that group. Each one that the audit finds is such a manifest or site.

@@ -2,6 +2,7 @@
 // kit-manifest audit LIST MANIFEST... --report FILE
 import cli
 import error
+import file_details
 import file_trees
 import io
 import system
@@ -173,7 +174,9 @@ fn check_destinations(list_path: Path, out: Path, report_path: Path) {
 
 fn protect_input(input: Path, report_path: Path) {
   is_same = io.is_same_file(report_path, input) catch e { fail Failure.refused(e.unquoted()) }
-  if is_same { fail Failure.refused("the report would overwrite {input}") }
+  if is_same {
+    fail Failure.refused("the report would overwrite {input}, so save it somewhere private")
+  }
 }
 
 // The folder appears whole or not at all. The report is saved while this run holds the folder's
@@ -221,6 +224,13 @@ fn save_report(path: Path, text: Str) {
   claim never uses files except [files.read, io.save_private]
   claim if succeeds { io.save_private(path, text) returned _ }
 
+  // It's only saved once the folder that it would land in has been found to have no .man file.
+  claim before io.save_private(saved, _) {
+    any folder_of(given) returned folder {
+      identical(given, saved) and has_man_file(folder) returned false
+    }
+  }
+
   {
     check_report_place(path)
     io.save_private(path, text)
@@ -236,11 +246,29 @@ fn check_report_place(path: Path) {
     fail Failure.refused("the report is private, so it has to go in a file, and not to {path}")
   }
 
-  // In a manifest's place, it would be sent to the site.
+  // A folder of manifests is sent whole.
+  if has_man_file(folder_of(path)) {
+    fail Failure.refused("the report is private, so it can't go in a folder that has a .man file")
+  }
+
+  // In a manifest's place, it would be sent to the site, whatever its name.
   start = manifest.signature
   if kind is some(:file) and io.open(path).read_exact(0, start.size) == start.bytes {
     fail Failure.refused("the report would overwrite the manifest {path}")
   }
+}
+
+// The folder in which a save to `path` would put its file, even if `path` is a link to no file yet.
+fn folder_of(path: Path) -> Path { file_details.resolve_link(path).parent() else "." }
+
+// Goes by the names directly in `folder`. Anything but a folder counts as a file, even a link.
+fn has_man_file(folder: Path) -> Bool {
+  for name in io.list_names(folder) {
+    if not name.ends_with(".man") { continue }
+    if file_details.metadata("{folder}/{name}", follow: false)?.kind != :folder { return true }
+  }
+
+  false
 }
 
 // io.save_private writes straight to such a path, and makes no private file. Its kind doesn't show

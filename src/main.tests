@@ -122,7 +122,7 @@ test "a bad list or destination is refused, and nothing is written" with scenari
     expect run_command("write none.csv --out out --report report.txt")
       == refusal("none.csv: no such file or folder")
     expect run_command("write list.csv --out out --report ./list.csv")
-      == refusal("the report would overwrite list.csv")
+      == refusal("the report would overwrite list.csv, so save it somewhere private")
     expect run_command("write list.csv --out out --report out/report.txt")
       == refusal("the report is private, so it can't go in the manifests' folder")
     expect run_command("write list.csv --out twice.csv --report report.txt")
@@ -290,9 +290,9 @@ test "an audit refuses manifests that it can't match with the list" with scenari
     expect run_command("audit other.csv old/a.man --report r")
       == refusal("kit 1002 isn't in the packing list")
     expect run_command("audit list.csv old/a.man old/b.man --report old/b.man")
-      == refusal("the report would overwrite old/b.man")
+      == refusal("the report would overwrite old/b.man, so save it somewhere private")
     expect run_command("audit list.csv old/a.man old/b.man --report list.csv")
-      == refusal("the report would overwrite list.csv")
+      == refusal("the report would overwrite list.csv, so save it somewhere private")
     expect run_command("audit list.csv old/a.man old/none.man --report r")
       == refusal("old/none.man: no such file or folder")
     expect run_command("audit list.csv --report r").exit_code == 2
@@ -301,14 +301,16 @@ test "an audit refuses manifests that it can't match with the list" with scenari
 }
 
 test "a report doesn't replace a manifest that the run wasn't given" with scenarios {
-  // The first is what a shell makes of `--report *.man`, when the report's name is left out.
-  command = each(
-    "audit list.csv --report old/a.man old/b.man",
-    "write list.csv --out out --report old/a.man",
+  // The audit is what a shell makes of `--report old/*.man`, when the report's name is left out.
+  (start, end) = each(("audit list.csv", " old/b.man"), ("write list.csv --out out", ""))
+  (path, message) = each(
+    ("old/a.man", beside_manifests),
+    ("renamed.txt", "the report would overwrite the manifest renamed.txt"),
   )
   with_example(() => {
-    expect run_command(command) == refusal("the report would overwrite the manifest old/a.man")
-    expect saved("old/a.man") == old_101 and saved_folder("out").is_empty()
+    write_file("renamed.txt", old_101)
+    expect run_command("{start} --report {path}{end}") == refusal(message)
+    expect saved(path) == old_101 and saved_folder("out").is_empty()
   })
 }
 
@@ -698,5 +700,19 @@ test "a report is saved just if its folder has no .man file, however its path is
       expect result.stderr == ""
       expect saved("{folders[chosen]}/report.txt".trim_prefix("./")).starts_with("PRIVATE")
     }
+  })
+}
+
+test "saving fails if the report's folder can't be listed" with scenarios {
+  start = each("audit list.csv old/a.man", "write list.csv --out out")
+  with_example(() => {
+    write_file("drop/S-1.man", old_101)
+    main_host().edit_disk(disk => {
+      with Fs, Disk, FileInfo, FileControl = edit disk { file_details.chmod("drop", 0o300) }
+    })
+
+    expect run_command("{start} --report drop/report.txt")
+      == CommandResult { exit_code: 3, stderr: "kit-manifest: drop: access is denied\n" }
+    expect read_file("drop/report.txt") is none and saved_folder("out").is_empty()
   })
 }

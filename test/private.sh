@@ -15,7 +15,8 @@ run() {
   echo "$code" > code
 }
 
-# Takes a command, the report's path, and whether the report can be saved there.
+# Takes a command, the report's path, and whether the report can be saved there: yes, no, or
+# `sent` if it's in a folder with a manifest.
 try() (
   for output in file pipe; do
     cd "$(mktemp -d "$top/case.XXXXXX")"
@@ -40,6 +41,7 @@ try() (
     case $3,$(cat code),$modes in
       yes,[01],-rw-------) ;;
       no,[23],) test ! -e outbox ;;
+      sent,2,) test ! -e outbox; grep -qs private log.txt errors.txt ;;
       *) echo "$1 --report $2: exit code $(cat code), and copies with modes: $modes"; exit 1 ;;
     esac
   done
@@ -50,10 +52,11 @@ for command in write audit; do
   for report in new.txt shared.txt hard-link to-shared sent/beneath/new.txt; do
     try $command $report yes
   done
-  for report in sent/new.txt sent/./new.txt sent/new.txt/. to-sent/new.txt to-beneath/../new.txt \
-    into-sent folder/into-sent; do
-    try $command $report no
+  for report in sent/new.txt sent/./new.txt to-sent/new.txt to-beneath/../new.txt into-sent \
+    folder/into-sent sent/S-1.man; do
+    try $command $report sent
   done
+  try $command sent/new.txt/. no
   for report in /dev/stderr /dev/stdout /dev/fd/1 to-stdout /dev/null to-null pipe folder; do
     try $command $report no
   done
