@@ -4,13 +4,6 @@
 - **Should a link among the manifests, to a report elsewhere, be refused?** It isn't, since only the
   folder that the link leads to is looked at. But a tool that follows links as it packs the
   manifests' folder, as `zip -r` does, would send the report too.
-- **Should an audit also check manifests against the list?** It only looks for clues, so it exits
-  with 0 though a printed expiry is later than the real one, or a kit is missing or misdirected.
-- **Should a lot that's in two groups be refused?** It isn't. So a misspelled group, such as
-  "placbo", is another group, and makes a shipment of nothing but placebo count as a mix. The
-  report's heading lists the groups.
-- **Should a printed expiry that has already passed be refused?** It isn't, since today's date isn't
-  consulted. So one expired kit, or a slip in `--expiry`, puts a past date on every row.
 
 ## Rules that must always hold
 1. Swapping two kits' secret assignments never changes a byte of any manifest. An assignment is the

@@ -63,6 +63,14 @@ and gets its own line, even if another has its name. A site's shipments are coun
 audit goes by the manifests that it's given. **A shipment or a site with a single kit isn't reported
 by this rule,** and none is if all the kits are in one group.
 
+## What it doesn't check
+
+- An audit looks only for clues. It doesn't check a manifest's expiry, destination or completeness
+  against the packing list.
+- A lot may be in two groups, since one lot can supply two doses. So a misspelled group is another
+  group, and can make a box of placebo look like a mix. Check the groups at the top of the report.
+- Today's date isn't consulted, so an expiry that has already passed is printed.
+
 ## How sure it is
 
 **Proved,** of a packing list that's accepted:
