@@ -38,8 +38,9 @@
 - A report replaces an earlier file of its name, unless that's one of the run's inputs, begins as a
   manifest does, or can't be read to find out. A run that's cut short may leave its report without
   manifests, and can be run again.
-- Beside a report, anything named `*.man` counts as a file unless it's a folder, so even a broken link
-  does. The case has to match. A report that's itself named `*.man` bars later ones from its folder.
+- Beside a report, anything named `*.man` counts as a file unless it's a folder, so even a broken
+  link does. The case has to match. A report that's itself named `*.man` bars later ones from its
+  folder.
 - A report can't be sent to a stream or a device, such as /dev/stdout or /dev/null.
 - A report gives one finding for each field and group: a perfect split, or else the strongest.
   The lines for shipments or sites of one group come after the field's findings, in order of name,

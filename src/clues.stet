@@ -137,7 +137,9 @@ pub spec fn has_only(
 ) -> Bool {
   // So some kit on the manifests is in that group.
   claim if result {
-    any paper in papers { paper.rows.size > 0 and names.get(paper.rows[0].number) == group }
+    any paper in papers {
+      paper.rows.size > 0 and names.get(paper.rows[0].number) == group
+    }
   }
 
   kits >= 2 and match field {
