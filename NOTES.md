@@ -1,9 +1,7 @@
 # Notes
 
 ## Open questions about the spec
-- **Should a link among the manifests, to a report elsewhere, be refused?** It isn't, since only the
-  folder that the link leads to is looked at. But a tool that follows links as it packs the
-  manifests' folder, as `zip -r` does, would send the report too.
+None.
 
 ## Rules that must always hold
 1. Swapping two kits' secret assignments never changes a byte of any manifest. An assignment is the

@@ -26,7 +26,9 @@ expiry is refused. `audit` tests manifests that already exist, from either write
 Both commands refuse to save the report in a folder that directly holds a file whose name ends in
 `.man`, even a working folder with copies. Links are followed. If the folder can't be listed, saving
 fails. **This goes only by the names in that one folder.** It doesn't see manifests that are
-renamed, in a folder above or beneath, or put there later.
+renamed, in a folder above or beneath, or put there later. Nor does it see a link among the
+manifests that leads to a report elsewhere, even if `--report` names that link. A tool that follows
+links as it packs their folder, as `zip -r` does, would send the report too.
 
 The packing list is a CSV file with these columns, and has nothing about patients:
 
