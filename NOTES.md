@@ -5,23 +5,28 @@ None.
 
 ## Rules that must always hold
 1. Swapping two kits' secret assignments never changes a byte of any manifest. An assignment is the
-   group, lot and real expiry, and may be swapped between shipments.
+   group, lot and real expiry, and may be swapped between shipments. In a resupply, a swap between a
+   sent kit and a new one may make the date too late, and then there are no manifests.
 2. Every kit is listed exactly once, on its own shipment's manifest. In an accepted list, every line
-   but the headings and blank rows is one kit.
-3. No kit's printed expiry is later than its real one.
-4. The old reader accepts every manifest that's written.
+   but the headings and blank rows is one kit. A resupply counts the sent and new manifests
+   together, so a sent kit is never on a new one.
+3. No row that's written has a later expiry than its kit's real one.
+4. The old reader accepts every manifest that's written. Sent manifests are never changed.
 5. The report is private: only its owner can read it, and it's never saved in the new folder
    of manifests, or beside a `.man` file.
 6. A run that fails never leaves some manifests without the rest, or manifests without a report.
 7. When the kits are of several groups, the report names every shipment and site that has two or
    more kits, all of one group, and the run isn't called clean. Each manifest is a shipment of its
-   own, whatever its name.
+   own, whatever its name. A resupply counts a site's sent and new kits together.
 8. Only the private report says which shipments and sites those are, or what their group is.
    Nothing that's printed, even a refusal, says which kit has which group, lot or real expiry.
+   A resupply may have just one new kit, so its refusals show no real expiry at all.
 9. Kits are never renumbered. Numbers that give a group away are reported.
 10. Manifests are written while clues remain. The exit code tells a script to hold them.
 11. No manifest tells one lot from another. A run's rows all have one alias and one expiry, so a
-    recall has to go by kit numbers, from the packing list. Separate runs need the same `--expiry`.
+    recall has to go by kit numbers, from the packing list. A resupply prints the sent rows' date
+    unless it's given `--expiry`, and never its own kits' earliest. Runs without `--sent` need the
+    same `--expiry`.
 
 ## Other rules
 - The packing list's columns may come in any order. Other columns, blank rows and spaces around a
@@ -32,7 +37,8 @@ None.
   mean 7,000. An expiry may be followed by 00:00:00 or by a time zone, but not by both.
 - A trial may have any number of groups. Names that differ only in case are one group.
 - The order of the packing list's lines never affects a manifest.
-- The report gives the printed expiry, and the lot that expires first, with its date.
+- The report gives the printed expiry, and the lot that expires first, with its date. For a resupply
+  that's among the new kits, and it also lists any other dates that the sent rows have.
 - A report replaces an earlier file of its name, unless that's one of the run's inputs, begins as a
   manifest does, or can't be read to find out. A run that's cut short may leave its report without
   manifests, and can be run again.
@@ -48,3 +54,14 @@ None.
   reader rejects, and a kit that's on them twice or isn't in the packing list.
 - An audit takes shipments and sites from the manifests' headers. The order in which manifests are
   given changes no finding: rows are searched for runs in order of shipment name.
+- In a `--sent` folder, a manifest is anything named `*.man` that isn't a folder, as beside a
+  report. A link is followed, and a broken one is refused. A folder that's given twice has its kits
+  sent twice.
+- A sent manifest's shipment is the one in its header, whatever the file is called. Two of them may
+  have the same name, if the list gives their kits that shipment too.
+- A resupply with several faults is refused for the first of these: a folder or a manifest, a sent
+  kit, a shipment that has gone, no new kits, several dates, and a date that's too late.
+- Neither refusal about a resupply's date shows any date, since a sent row's may be a real expiry.
+- Ten or more new kits that are all of one group can't be tested alone, so the run isn't clean.
+- A resupply's report counts the whole trial at its top, and its table compares the old writer with
+  the sent and new manifests together.
