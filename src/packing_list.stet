@@ -153,6 +153,17 @@ spec fn is_blank(row: [[u8]]) -> Bool {
   }
 }
 
+// Returns the list's other kits, or none if there aren't any.
+pub fn PackingList.without(self, numbers: Set<KitNumber>) -> PackingList? {
+  claim (result is none) == @kits.all(kit => numbers.has(kit.number))
+  claim if result is some(rest) {
+    rest.kits == @kits.filter(kit => not numbers.has(kit.number))
+  }
+
+  kits = @kits.filter(kit => not numbers.has(kit.number))
+  if kits.is_empty() { none } else { PackingList { kits } }
+}
+
 pub fn PackingList.first_to_expire(self) -> Kit {
   @kits.min_by(kit => kit.assignment.expiry) else panic("a packing list has kits")
 }

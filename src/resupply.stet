@@ -1,0 +1,51 @@
+// Follows on from the manifests that were already sent. The list is then the whole trial's.
+import ./clues { Mismatch }
+import ./kits { KitNumber, Name, Shipment }
+import ./legacy { Paper }
+import ./packing_list { PackingList }
+
+pub type Refusal =
+  | mismatch(Mismatch)
+  | moved_kit(KitNumber, listed: Shipment, sent: Shipment)
+  | gone_shipment(Name)
+  | no_new_kits
+
+pub Refusal is Shown {
+  fn text(self) -> Text {
+    match self {
+      :mismatch(mismatch) => "{mismatch}"
+      :moved_kit(number, listed, sent) =>
+        "kit {number} was sent in {destination(sent)}, but is listed in {destination(listed)}"
+      :gone_shipment(name) => "shipment {name} has already been sent, so it can't take a new kit"
+      :no_new_kits => "there are no new kits: every kit in the list has been sent"
+    }
+  }
+}
+
+fn destination(to: Shipment) -> Text { "{to.name} to {to.site}" }
+
+// Returns the kits that no sent manifest has, if the list agrees with what was sent.
+pub fn new_kits(list: PackingList, sent: [Paper]) -> PackingList {
+  new = list.without(sent_numbers(list, sent)) else fail Refusal.no_new_kits
+  names = Set.of(new.kits.map(kit => kit.shipment.name))
+  if sent.first_where(paper => names.has(paper.shipment.name)) is some(gone) {
+    fail Refusal.gone_shipment(gone.shipment.name)
+  }
+
+  new
+}
+
+// Each sent kit has to be on the manifests once, and in the list under the same shipment and site.
+fn sent_numbers(list: PackingList, sent: [Paper]) -> Set<KitNumber> {
+  shipments = Map.of(list.kits, kit => (kit.number, kit.shipment))
+  var numbers = Set<KitNumber>()
+  for paper in sent {
+    for row in paper.rows {
+      listed = shipments.get(row.number) else fail Refusal.mismatch(:unknown_kit(row.number))
+      if not numbers.add(row.number) { fail Refusal.mismatch(:repeated_kit(row.number)) }
+      if listed != paper.shipment { fail Refusal.moved_kit(row.number, listed, paper.shipment) }
+    }
+  }
+
+  numbers
+}
