@@ -1,6 +1,6 @@
-import ./kits { Kit }
+import ./kits { Assignment, Kit }
 import ./legacy { Legacy }
-import ./samples { active, kit, list_of, placebo, shipment }
+import ./samples { active, date, kit, list_of, placebo, shipment }
 
 // What the old writer makes of one shipment's kits. Each row has its kit's real expiry.
 fn paper_of(all: [Kit]) -> Paper { Legacy.read(Legacy.write(all[0].shipment, all)) }
@@ -47,4 +47,44 @@ test "a box that has gone can't take a new kit, even if it's the only one" {
 test "two sent manifests may have one name" {
   list = list_of(first_box() + [kit(2, active(), "S-2")])
   expect new_kits(list, first_box().map(each => paper_of([each]))).kits == [kit(2, active(), "S-2")]
+}
+
+fn expiring(day: Str) -> Assignment { Assignment { ..active(), expiry: date(day) } }
+
+test "a lone new kit gets the sent rows' date, and not its own" {
+  list = list_of(first_box() + [kit(2, active(), "S-2")])
+  expect manifests(list, [paper_of(first_box())], none)
+    == [Manifest { shipment: shipment("S-2"), kits: [2], expiry: date("2028-03-31") }]
+}
+
+test "a chosen date wins, and only the new kits limit it" {
+  list = list_of(first_box() + [kit(2, active(), "S-2")])
+  sent = [paper_of(first_box())]
+  chosen = date(each("2027-12-31", "2028-04-01", "2028-09-30"))
+  expect manifests(list, sent, chosen)[0].expiry == chosen
+  expect manifests(list, sent, date("2028-10-01")) fails Refusal.too_late
+}
+
+test "the sent rows' date is used up to the day that a new kit expires" {
+  sent = [paper_of(first_box())]
+  others = first_box() + [kit(2, active(), "S-2")]
+  in_time = list_of(others + [kit(4, expiring("2028-03-31"), "S-3")])
+  expect manifests(in_time, sent, none).map(each => "{each.expiry}") == ["2028-03-31", "2028-03-31"]
+  short = list_of(others + [kit(4, expiring("2028-03-30"), "S-3")])
+  expect manifests(short, sent, none) fails Refusal.too_late
+}
+
+test "sent rows with several dates need a chosen one, even if they're on one manifest" {
+  gone = first_box() + [kit(5, active(), each("S-1", "S-0"))]
+  sent = gone.group_by(each => each.shipment).values().map(box => paper_of(box))
+  list = list_of(gone + [kit(2, active(), "S-2")])
+  expect manifests(list, sent, none) fails Refusal.several_dates
+  expect manifests(list, sent, date("2028-01-31"))[0].expiry == date("2028-01-31")
+}
+
+test "the first and last dates that a row can have are taken over" {
+  assignment = expiring(each("0000-01-01", "9999-12-31"))
+  gone = [kit(1, assignment)]
+  list = list_of(gone + [kit(2, expiring("9999-12-31"), "S-2")])
+  expect manifests(list, [paper_of(gone)], none)[0].expiry == assignment.expiry
 }
