@@ -2,7 +2,9 @@
 import time { Date }
 import ./chance { Overlap }
 import ./clues { Audit, Clue, Field, Unmixed }
+import ./legacy { Paper }
 import ./packing_list { PackingList }
+import ./resupply
 
 // The report of a run that wrote manifests, with what the old writer would have shown.
 pub fn of_rewrite(list: PackingList, printed: Date, before: Audit, after: Audit) -> Text {
@@ -10,9 +12,29 @@ pub fn of_rewrite(list: PackingList, printed: Date, before: Audit, after: Audit)
 
   [
     heading(after),
-    comparison(before, after),
+    comparison(before, after, "New manifests"),
     section("Remaining clues", after),
     expiry_note(list, printed),
+    section("What the old writer would have shown", before),
+    caution,
+  ].join("\n")
+}
+
+// The same for a resupply. `before` and `after` cover the whole trial.
+pub fn of_resupply(
+  list: PackingList,
+  sent: [Paper],
+  printed: Date,
+  before: Audit,
+  after: Audit,
+) -> Text {
+  claim names_each_unmixed(result, after)
+
+  [
+    heading(after),
+    comparison(before, after, "Sent and new manifests"),
+    section("Remaining clues, in the sent and new manifests together", after),
+    resupply_expiry_note(list, sent, printed),
     section("What the old writer would have shown", before),
     caution,
   ].join("\n")
@@ -49,8 +71,8 @@ fn heading(audit: Audit) -> Text {
   "PRIVATE: this report unblinds the trial. Don't send it to a site.\n\n{kits}: {groups}\n"
 }
 
-fn comparison(before: Audit, after: Audit) -> Text {
-  var text = "Field        Old writer   New manifests\n"
+fn comparison(before: Audit, after: Audit, after_title: Str) -> Text {
+  var text = "Field        Old writer   {after_title}\n"
   for field in Field.all {
     text.add(
       "{field.title.pad_end(12)} {verdict(before, field).pad_end(12)} {verdict(after, field)}\n"
@@ -139,10 +161,9 @@ table remedy(field: Field) -> Str {
 
 fn expiry_note(list: PackingList, printed: Date) -> Text {
   first = list.first_to_expire()
-  last = list.kits.max_by(kit => kit.assignment.expiry) else panic("a packing list has kits")
-  days_lost = time.days_between(printed, last.assignment.expiry).with_noun("day", "days")
+  lost = days_lost(list, printed)
   var text =
-    "Expiry\n  Every row says {printed}, which takes up to {days_lost} off a kit's shelf life.\n"
+    "Expiry\n  Every row says {printed}, which takes up to {lost} off a kit's shelf life.\n"
   text.add("  The first to expire is lot {first.assignment.lot}, on {first.assignment.expiry}.\n")
   if printed == first.assignment.expiry {
     text.add("  Beside another run's manifests, that date can show which lot was sent.\n")
@@ -150,6 +171,30 @@ fn expiry_note(list: PackingList, printed: Date) -> Text {
   }
 
   text
+}
+
+fn resupply_expiry_note(list: PackingList, sent: [Paper], printed: Date) -> Text {
+  sent_numbers = Set.of(sent.flat_map(paper => paper.rows.map(row => row.number)))
+  new = list.without(sent_numbers) else panic("a resupply has new kits")
+  first = new.first_to_expire().assignment
+  var text = "Expiry\n  Every new row says {printed}, "
+  text.add("which takes up to {days_lost(new, printed)} off a new kit's shelf life.\n")
+  text.add("  The first of the new kits to expire is lot {first.lot}, on {first.expiry}.\n")
+
+  others = resupply.dates_on(sent).filter(date => date != printed).map(date => "{date}")
+  if others.is_empty() { return text }
+  text.add("  {printed} isn't the only date in the trial: sent rows say {others.join(", ")}.\n")
+  if printed == first.expiry {
+    text.add("  Beside the sent manifests, the new date can show which lot was sent.\n")
+  }
+
+  text
+}
+
+// The most shelf life that the printed date takes from any kit.
+fn days_lost(list: PackingList, printed: Date) -> Text {
+  last = list.kits.max_by(kit => kit.assignment.expiry) else panic("a packing list has kits")
+  time.days_between(printed, last.assignment.expiry).with_noun("day", "days")
 }
 
 proof fn join_keeps_parts(parts: [[u8]], separator: [u8]) {

@@ -1,5 +1,6 @@
 import ./clues { Group }
-import ./samples { active, date, kit, list_of, placebo }
+import ./kits { Assignment }
+import ./samples { active, date, kit, list_of, paper_of, placebo }
 import ./separation { Finding, Pattern }
 
 fn audit_with(take found: List<Clue>) -> Audit {
@@ -98,4 +99,61 @@ test "a report on one group says that nothing was tested, and warns of its own e
   expect text.contains("Expiry       untested     untested\n")
   expect text.contains("Remaining clues\n  Nothing could be tested")
   expect text.contains("that date can show which lot was sent")
+}
+
+test "a resupply's report covers the whole trial, but its note on expiry only the new kits" {
+  gone = [kit(1, placebo())]
+  list = list_of(gone + [kit(2, active(), "S-2")])
+  before = audit_with([clue(:padding, :value("cebo   "))])
+  expect of_resupply(list, [paper_of(gone)], date("2028-03-31"), before, audit_with([])) == """
+    PRIVATE: this report unblinds the trial. Don't send it to a site.
+
+    50 kits: 30 active, 20 placebo
+
+    Field        Old writer   Sent and new manifests
+    Shipment     none found   none found
+    Site         none found   none found
+    Kit count    none found   none found
+    Row          none found   none found
+    Kit number   none found   none found
+    Lot alias    none found   none found
+    Expiry       none found   none found
+    Padding      CLUE         none found
+
+    Remaining clues, in the sent and new manifests together
+      None found.
+
+    Expiry
+      Every new row says 2028-03-31, which takes up to 183 days off a new kit's shelf life.
+      The first of the new kits to expire is lot AX-2291, on 2028-09-30.
+
+    What the old writer would have shown
+      Padding
+        18 of the 19 kits with "cebo" are placebo, against 2 of the other 31.
+        Remedy: use the new writer, with the same --expiry for each run.
+
+    These tests try one field at a time, and can miss a pattern, most of all among few kits.
+
+    """
+}
+
+test "a resupply's note on expiry gives the trial's other dates, and warns of a lot's own" {
+  gone = [kit(1, active()), kit(2, placebo()), kit(3, placebo())]
+  fresh = Assignment { ..placebo(), lot: "PB-0533", expiry: date("2028-06-30") }
+  (list, sent) = (list_of(gone + [kit(4, fresh, "S-2")]), [paper_of(gone)])
+  expect resupply_expiry_note(list, sent, date("2028-03-31")) == """
+    Expiry
+      Every new row says 2028-03-31, which takes up to 91 days off a new kit's shelf life.
+      The first of the new kits to expire is lot PB-0533, on 2028-06-30.
+      2028-03-31 isn't the only date in the trial: sent rows say 2028-09-30.
+
+    """
+  expect resupply_expiry_note(list, sent, date("2028-06-30")) == """
+    Expiry
+      Every new row says 2028-06-30, which takes up to 0 days off a new kit's shelf life.
+      The first of the new kits to expire is lot PB-0533, on 2028-06-30.
+      2028-06-30 isn't the only date in the trial: sent rows say 2028-03-31, 2028-09-30.
+      Beside the sent manifests, the new date can show which lot was sent.
+
+    """
 }

@@ -1,9 +1,5 @@
 import ./kits { Assignment, Kit }
-import ./legacy { Legacy }
-import ./samples { active, date, kit, list_of, placebo, shipment }
-
-// What the old writer makes of one shipment's kits. Each row has its kit's real expiry.
-fn paper_of(all: [Kit]) -> Paper { Legacy.read(Legacy.write(all[0].shipment, all)) }
+import ./samples { active, date, kit, list_of, paper_of, placebo, shipment }
 
 fn first_box() -> List<Kit> { [kit(1, placebo()), kit(3, placebo())] }
 

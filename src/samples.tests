@@ -2,6 +2,7 @@
 import random
 import time { Date }
 import ./kits { Assignment, Kit, KitNumber, Name, Shipment }
+import ./legacy { Legacy, Paper }
 import ./packing_list { PackingList }
 
 pub fn date(text: Str) -> Date { Date.parse(text) else panic("not a date") }
@@ -32,6 +33,9 @@ pub fn csv_of(all: [Kit]) -> Text {
 }
 
 pub fn list_of(all: [Kit]) -> PackingList { PackingList.parse(csv_of(all)) }
+
+// What the old writer makes of one shipment's kits. Each row has its kit's real expiry.
+pub fn paper_of(all: [Kit]) -> Paper { Legacy.read(Legacy.write(all[0].shipment, all)) }
 
 // A kit to generate. It has few shipments and lots to choose from, so that kits often share them.
 pub data Pick { number: KitNumber, shipment: Choice, lot: Choice, expiry: Date }
