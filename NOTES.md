@@ -55,8 +55,8 @@ None.
 - An audit takes shipments and sites from the manifests' headers. The order in which manifests are
   given changes no finding: rows are searched for runs in order of shipment name.
 - In a `--sent` folder, a manifest is anything named `*.man` that isn't a folder, as beside a
-  report. A link is followed, and a broken one is refused. A folder that's given twice has its kits
-  sent twice.
+  report. A link is followed wherever it leads. A broken link, a pipe or a device is refused. A
+  folder that's given twice has its kits sent twice.
 - A sent manifest's shipment is the one in its header, whatever the file is called. Two of them may
   have the same name, if the list gives their kits that shipment too.
 - A resupply with several faults is refused for the first of these: a folder or a manifest, a sent

@@ -1,4 +1,4 @@
-// kit-manifest write LIST --out FOLDER --report FILE [--expiry DATE]
+// kit-manifest write LIST --out FOLDER --report FILE [--expiry DATE] [--sent FOLDER]...
 // kit-manifest audit LIST MANIFEST... --report FILE
 import cli
 import error
@@ -13,6 +13,7 @@ import ./manifest { Manifest }
 import ./neutral
 import ./packing_list { PackingList }
 import ./report
+import ./resupply
 
 // Only manifests and a private report are ever written.
 claim never uses files except [files.read, save, save_report]
@@ -27,9 +28,10 @@ type Command =
 type Files = List<cli.File> where it.size > 0
 
 data WriteOptions {
-  out: cli.File,     // a new folder for the manifests
-  report: cli.File,  // where to save the private report
-  expiry: Date?,     // print this date (YYYY-MM-DD), and not the list's earliest
+  out: cli.File,         // a new folder for the manifests
+  report: cli.File,      // where to save the private report
+  expiry: Date?,         // print this date (YYYY-MM-DD), and not the earliest or the sent one
+  sent: List<cli.File>,  // a folder of manifests that have gone, whose kits get no new ones
 }
 
 data AuditOptions {
@@ -39,7 +41,10 @@ data AuditOptions {
 Options is cli.Cli { command as "COMMAND" }
 
 WriteOptions is cli.Cli {
-  out as "--out FOLDER", report as "--report FILE", expiry as "--expiry DATE"
+  out as "--out FOLDER",
+  report as "--report FILE",
+  expiry as "--expiry DATE",
+  sent as "--sent FOLDER"
 }
 
 AuditOptions is cli.Cli { report as "--report FILE" }
@@ -80,18 +85,42 @@ spec fn is_for(accepted: Accepted, planned: Manifest) -> Bool {
     and accepted.paper.rows.map(row => row.number) == planned.kits
 }
 
+// With no sent manifests, this is a trial's first run.
+fn plan(list: PackingList, sent: [Paper], expiry: Date?) -> List<Manifest> {
+  if not sent.is_empty() {
+    return resupply.manifests(list, sent, expiry) catch e { fail Failure.refused("{e}") }
+  }
+
+  neutral.manifests(list, expiry) else {
+    // Which kit has that date is a secret, but the date is what a manifest would have shown.
+    earliest = list.first_to_expire().assignment.expiry
+    fail Failure.refused("--expiry is too late: the list's earliest is {earliest}")
+  }
+}
+
 // Returns whether the manifests are clean.
-fn write(list_path: Path, out: Path, report_path: Path, expiry: Date?) -> Bool {
-  // What's saved is every manifest that was planned for this list and date, and no other.
+fn write(
+  list_path: Path,
+  out: Path,
+  report_path: Path,
+  expiry: Date?,
+  sent_folders: [cli.File],
+) -> Bool {
+  // What's saved is every manifest that was planned for this list, these folders and this date, and
+  // no other.
   claim save.calls.size <= 1
   claim before save(_, accepted, _, _) {
     any read_list(from) returned list {
-      any neutral.manifests(given, chosen) returned some(planned) {
-        identical(from, list_path)
-          and given == list
-          and chosen == expiry
-          and accepted.size == planned.size
-          and every at in 0..planned.size { is_for(accepted[at], planned[at]) }
+      any read_sent(folders) returned sent {
+        any plan(given, followed, chosen) returned planned {
+          identical(from, list_path)
+            and identical(folders, sent_folders)
+            and given == list
+            and followed == sent
+            and chosen == expiry
+            and accepted.size == planned.size
+            and every at in 0..planned.size { is_for(accepted[at], planned[at]) }
+        }
       }
     }
   }
@@ -105,18 +134,23 @@ fn write(list_path: Path, out: Path, report_path: Path, expiry: Date?) -> Bool {
   // A shipment or a site of one group is in the report that's saved, and in the answer.
   claim if succeeds {
     any read_list(_) returned list {
-      any save(_, accepted, _, report_text) returned _ {
-        is_candid(result, report_text, clues.group_names(list), accepted.map(each => each.paper))
+      any read_sent(_) returned sent {
+        any save(_, accepted, _, report_text) returned _ {
+          is_candid(result, report_text, clues.group_names(list), sent + papers_of(accepted))
+        }
       }
     }
   }
 
-  // The answer is yes just when the saved manifests could be tested, and nothing was found.
+  // The answer is yes just when the sent and saved manifests could be tested, and nothing was
+  // found.
   claim if succeeds {
     any read_list(_) returned list {
-      any save(_, accepted, _, _) returned _ {
-        any clues.audit(given, papers) returned found {
-          given == list and papers == accepted.map(each => each.paper) and result == is_clear(found)
+      any read_sent(_) returned sent {
+        any save(_, accepted, _, _) returned _ {
+          any clues.audit(given, papers) returned found {
+            given == list and papers == sent + papers_of(accepted) and result == is_clear(found)
+          }
         }
       }
     }
@@ -127,26 +161,66 @@ fn write(list_path: Path, out: Path, report_path: Path, expiry: Date?) -> Bool {
   }
 
   list = read_list(list_path)
-  planned = neutral.manifests(list, expiry) else {
-    // Which kit has that date is a secret, but the date is what a manifest would have shown.
-    earliest = list.first_to_expire().assignment.expiry
-    fail Failure.refused("--expiry is too late: the list's earliest is {earliest}")
-  }
-
+  sent = read_sent(sent_folders)
+  planned = plan(list, sent, expiry)
   accepted = planned.map(each => accept(each))
   (before, after) = (
     clues.audit(list, clues.old_papers(list)),
-    clues.audit(list, accepted.map(each => each.paper)),
+    clues.audit(list, sent + papers_of(accepted)),
   ) catch e {
     panic("a writer didn't follow the packing list: {e}")
   }
 
-  text = report.of_rewrite(list, planned[0].expiry, before, after)
-  prove is_candid(after.is_clean(), text, clues.group_names(list), accepted.map(each => each.paper))
+  printed = planned[0].expiry
+  text = if sent.is_empty() {
+    report.of_rewrite(list, printed, before, after)
+  } else {
+    report.of_resupply(list, sent, printed, before, after)
+  }
+
+  prove is_candid(after.is_clean(), text, clues.group_names(list), sent + papers_of(accepted))
   save(out, accepted, report_path, text)
-  files = accepted.size.with_noun("manifest", "manifests")
-  Console.print("Wrote {files} of {list.kits.size.with_noun("kit", "kits")}.")
+  if not sent.is_empty() {
+    Console.print("Already sent: {tally(sent.map(paper => paper.rows.size))}.")
+  }
+
+  Console.print("Wrote {tally(planned.map(each => each.kits.size))}.")
   after.is_clean()
+}
+
+fn papers_of(accepted: [Accepted]) -> List<Paper> { accepted.map(each => each.paper) }
+
+// Takes the number of kits on each manifest.
+fn tally(kits: [Size]) -> Text {
+  "{kits.size.with_noun("manifest", "manifests")} of {kits.sum().with_noun("kit", "kits")}"
+}
+
+fn read_sent(folders: [cli.File]) -> List<Paper> {
+  var sent = List<Paper>()
+  for folder in folders { sent.append(read_folder(folder.path())) }
+  sent
+}
+
+fn read_folder(folder: Path) -> List<Paper> {
+  names = io.list_names(folder).filter(name => is_man_file(folder, name)) catch e {
+    fail Failure.refused(e.unquoted())
+  }
+
+  if names.is_empty() {
+    fail Failure.refused("{folder} has no manifest: no file's name there ends in .man")
+  }
+
+  names.map(name => read_sent_paper("{folder}/{name}"))
+}
+
+// A link is followed wherever it leads, as it would be if `audit` were given its name.
+fn read_sent_paper(entry: Path) -> Paper {
+  path = entry.any_links()
+
+  // Reading a pipe or a device might never end.
+  stat = io.stat(path) catch e { fail Failure.refused(e.unquoted()) }
+  if stat is some(found) and found.kind != :file { fail Failure.refused("{path}: it isn't a file") }
+  read_paper(path)
 }
 
 // Whether a run owns up to each shipment and site on `papers` that has only one group: it isn't
@@ -261,14 +335,15 @@ fn check_report_place(path: Path) {
 // The folder in which a save to `path` would put its file, even if `path` is a link to no file yet.
 fn folder_of(path: Path) -> Path { file_details.resolve_link(path).parent() else "." }
 
-// Goes by the names directly in `folder`. Anything but a folder counts as a file, even a link.
+// Goes by the names directly in `folder`.
 fn has_man_file(folder: Path) -> Bool {
-  for name in io.list_names(folder) {
-    if not name.ends_with(".man") { continue }
-    if file_details.metadata("{folder}/{name}", follow: false)?.kind != :folder { return true }
-  }
+  io.list_names(folder).any(name => is_man_file(folder, name))
+}
 
-  false
+// Anything but a folder counts as a file, even a link.
+fn is_man_file(folder: Path, name: Str) -> Bool {
+  name.ends_with(".man")
+    and file_details.metadata("{folder}/{name}", follow: false)?.kind != :folder
 }
 
 // io.save_private writes straight to such a path, and makes no private file. Its kind doesn't show
@@ -331,12 +406,15 @@ fn read_paper(path: Path) -> Paper {
 }
 
 fn run(command: Command) -> u8 {
-  // A chosen date is never dropped, since two runs' dates could then tell their lots apart.
-  claim before write(_, _, _, expiry) { command is :write(_, options) and expiry == options.expiry }
+  // A chosen date is never dropped, since two runs' dates could then tell their lots apart. Nor
+  // is a sent folder, whose kits would go out again.
+  claim before write(_, _, _, expiry, sent) {
+    command is :write(_, options) and expiry == options.expiry and identical(sent, options.sent[..])
+  }
 
   is_clean = match command {
     :write(list, options) =>
-      write(list.path(), options.out.path(), options.report.path(), options.expiry)
+      write(list.path(), options.out.path(), options.report.path(), options.expiry, options.sent)
     :audit(list, manifests, options) => audit(list.path(), manifests, options.report.path())
   }
 

@@ -716,3 +716,168 @@ test "saving fails if the report's folder can't be listed" with scenarios {
     expect read_file("drop/report.txt") is none and saved_folder("out").is_empty()
   })
 }
+
+const clean = "No clues were found.\n"
+
+fn fresh_active_line(start: Str) -> Text { "{start},active,AX-3050,2029-09-30" }
+
+fn fresh_placebo_line(start: Str) -> Text { "{start},placebo,PB-0533,2029-06-30" }
+
+fn february() -> List<Text> {
+  [
+    active_line("S-103,LEEDS,987"),
+    placebo_line("S-103,LEEDS,994"),
+    placebo_line("S-103,LEEDS,1031"),
+    active_line("S-103,LEEDS,1040"),
+  ]
+}
+
+// The example's kits have been sent, and their manifests are in jan.
+fn with_january(scene: fn()) {
+  with_example(() => {
+    expect run_command("write list.csv --out jan --report jan.txt").exit_code == 0
+    write_file("jan/courier.txt", "Collected on Monday.\n")
+    scene()
+  })
+}
+
+// Runs `write` on the example's list, with more lines.
+fn resupply_with(lines: [Text], options: Str) -> CommandResult {
+  write_file("list.csv", concat([example_list, lines.join("\n")]))
+  run_command("write list.csv {options} --report report.txt")
+}
+
+fn resupplied(sent: Str, written: Str, is_clean: Bool = true) -> CommandResult {
+  stdout = "Already sent: {sent}.\nWrote {written}.\n{if is_clean { clean } else { warning }}"
+  CommandResult { exit_code: if is_clean { 0 } else { 1 }, stdout }
+}
+
+// Each manifest's name in a folder, with the kit and the date on each of its rows.
+fn rows_in(folder: Str) -> List<Text> {
+  saved_folder(folder).map((name, text) => {
+    rows = Legacy.read(text).rows.map(row => "{row.number} {row.expiry}")
+    "{name}: {rows.join(", ")}"
+  })
+}
+
+const several_dates = "the sent manifests have several dates, so choose one with --expiry"
+const too_late = "the date to print is too late for a new kit, so give an earlier --expiry"
+
+test "each resupply follows on from all that was sent before it" with scenarios {
+  with_january(() => {
+    january = saved_folder("jan")
+    expect resupply_with(february(), "--sent jan --out feb")
+      == resupplied("2 manifests of 24 kits", "1 manifest of 4 kits")
+    expect rows_in("feb")
+      == ["S-103.man: 987 2028-03-31, 994 2028-03-31, 1031 2028-03-31, 1040 2028-03-31"]
+    expect resupply_with(february(), "--sent jan --sent feb --out again")
+      == refusal("there are no new kits: every kit in the list has been sent")
+    late = february() + [active_line("S-101,LEEDS,1083")]
+    expect resupply_with(late, "--sent jan --sent feb --out mar")
+      == refusal("shipment S-101 has already been sent, so it can't take a new kit")
+
+    march = february() + [active_line("S-104,OSLO,1052")]
+    expect resupply_with(march, "--sent feb --sent jan --out mar")
+      == resupplied("3 manifests of 28 kits", "1 manifest of 1 kit")
+    expect rows_in("mar") == ["S-104.man: 1052 2028-03-31"]
+
+    sent = "--sent jan --sent feb --sent mar"
+    short = [active_line("S-106,LEEDS,1083"), "S-106,LEEDS,1090,placebo,PB-0398,2028-03-30"]
+    expect resupply_with(march + short, "{sent} --out apr") == refusal(too_late)
+    april = march + [
+      fresh_placebo_line("S-105,OSLO,1000"),
+      fresh_active_line("S-105,OSLO,1061"),
+      fresh_placebo_line("S-105,OSLO,1075"),
+    ]
+
+    expect resupply_with(april, "{sent} --expiry 2029-07-01 --out apr") == refusal(too_late)
+    expect resupply_with(april, "{sent} --expiry 2029-03-31 --out apr")
+      == resupplied("4 manifests of 29 kits", "1 manifest of 3 kits")
+    expect rows_in("apr") == ["S-105.man: 1000 2029-03-31, 1061 2029-03-31, 1075 2029-03-31"]
+    expect saved("report.txt")
+      .contains("isn't the only date in the trial: sent rows say 2028-03-31.")
+
+    may = april + [fresh_active_line("S-106,LEEDS,1083"), fresh_placebo_line("S-106,LEEDS,1090")]
+    expect resupply_with(may, "{sent} --sent apr --out may") == refusal(several_dates)
+    expect saved_folder("jan") == january
+  })
+}
+
+test "a resupply that can't follow on is refused, and changes nothing" with scenarios {
+  (options, message) = each(
+    ("--sent none", "none: no such file or folder"),
+    ("--sent jan --sent list.csv", "list.csv: it isn't a folder"),
+    ("--sent jan --sent locked", "locked: access is denied"),
+    ("--sent jan --sent notes", "notes has no manifest: no file's name there ends in .man"),
+    ("--sent jan --sent cut", "cut/a.man: line 3: the manifest is cut short"),
+    ("--sent jan --sent broken", "broken/a.man: no such file or folder"),
+    ("--sent jan --sent jan", "kit 1001 is on the manifests twice"),
+    ("--sent jan --sent old", "kit 1002 is on the manifests twice"),
+    ("--sent jan --sent unknown", "kit 5 isn't in the packing list"),
+    (
+      "--sent jan --sent moved",
+      "kit 987 was sent in S-1 to LEEDS, but is listed in S-103 to LEEDS",
+    ),
+    ("--sent old", several_dates),
+  )
+  with_january(() => {
+    write_file("list.csv", concat([example_list, february().join("\n")]))
+    for path in [
+      "locked/a.man", "notes/a.MAN", "notes/a.man.bak", "notes/b.man/a.man", "broken/a",
+    ] {
+      write_file(path, old_101)
+    }
+
+    write_file("cut/a.man", old_101[..100])
+    make_link("nowhere", "broken/a.man")
+    write_file("unknown/a.man", Legacy.write(samples.shipment("S-1"), [kit(5, active())]))
+    write_file("moved/a.man", Legacy.write(samples.shipment("S-1"), [kit(987, active())]))
+    main_host().edit_disk(disk => {
+      with Fs, Disk, FileInfo, FileControl = edit disk { file_details.chmod("locked", 0o300) }
+    })
+
+    before = main_host().edit_disk(disk => copy disk.files)
+    expect run_command("{write_command} {options}") == refusal(message)
+    expect main_host().edit_disk(disk => copy disk.files) == before
+  })
+}
+
+test "a clue among the old writer's sent manifests still counts" with scenarios {
+  with_example(() => {
+    expect resupply_with(february(), "--sent old --expiry 2028-03-31 --out feb")
+      == resupplied("2 manifests of 24 kits", "1 manifest of 4 kits", is_clean: false)
+    expect saved_folder("feb").keys() == ["S-103.man"]
+    expect saved("report.txt").contains("Padding      CLUE         CLUE\n")
+    expect saved("report.txt").contains("28 kits: 14 active, 14 placebo\n")
+  })
+}
+
+test "a site's kits are counted across runs" with scenarios {
+  with_january(() => {
+    first = [placebo_line("S-103,YORK,994")]
+    expect resupply_with(first, "--sent jan --out feb").exit_code == 0
+    expect resupply_with(
+      first + [placebo_line("S-104,YORK,1031")],
+      "--sent jan --sent feb --out mar",
+    ) == resupplied("3 manifests of 25 kits", "1 manifest of 1 kit", is_clean: false)
+    expect saved("report.txt")
+      .contains("together\n  Site\n    Site YORK has only placebo: 2 kits.\n")
+  })
+}
+
+test "a sent manifest may be a link, and neither it nor its folder takes the report"
+    with scenarios {
+  with_january(() => {
+    write_file("list.csv", concat([example_list, february().join("\n")]))
+    write_file("archive/first", saved("jan/S-101.man"))
+    write_file("links/b.man", saved("jan/S-102.man"))
+    make_link("../archive/first", "links/a.man")
+    start = "write list.csv --sent links --out feb --report"
+    expect run_command("{start} archive/first")
+      == refusal("the report would overwrite the manifest archive/first")
+    expect run_command("{start} links/report.txt") == refusal(beside_manifests)
+    expect run_command("{start} report.txt")
+      == resupplied("2 manifests of 24 kits", "1 manifest of 4 kits")
+    expect saved("archive/first") == saved("jan/S-101.man")
+  })
+}

@@ -30,3 +30,13 @@ cmp list.csv "$examples/packing-list.csv"
 if "$PROGRAM" write list.csv --out second --report /dev/stdout > log.txt; then exit 1; fi
 test ! -s log.txt
 test ! -e second
+
+# A resupply follows a link to a sent manifest, and doesn't wait on a pipe that's named like one.
+echo S-103,LEEDS,987,active,AX-2291,2028-09-30 >> list.csv
+mkdir sent
+ln -s ../outbox/S-101.man "$PWD/outbox/S-102.man" sent
+"$PROGRAM" write list.csv --sent sent --out resupply --report report.txt
+test "$(cd resupply && echo *)" = 'S-103.man'
+mkfifo sent/pipe.man
+if "$PROGRAM" write list.csv --sent sent --out second --report report.txt 2> log.txt; then exit 1; fi
+test "$(cat log.txt)" = "kit-manifest: sent/pipe.man: it isn't a file"
