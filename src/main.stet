@@ -136,20 +136,34 @@ fn write(
     any read_list(_) returned list {
       any read_sent(_) returned sent {
         any save(_, accepted, _, report_text) returned _ {
-          is_candid(result, report_text, clues.group_names(list), sent + papers_of(accepted))
+          names = clues.group_names(list)
+          new = papers_of(accepted)
+          is_candid(result, report_text, names, sent + new)
+            and (not needs_own_test(sent, new) or is_candid(result, report_text, names, new))
         }
       }
     }
   }
 
   // The answer is yes just when the sent and saved manifests could be tested, and nothing was
-  // found.
+  // found. For a large enough resupply, the same has to be true of the saved ones alone.
   claim if succeeds {
     any read_list(_) returned list {
       any read_sent(_) returned sent {
         any save(_, accepted, _, _) returned _ {
-          any clues.audit(given, papers) returned found {
-            given == list and papers == sent + papers_of(accepted) and result == is_clear(found)
+          new = papers_of(accepted)
+          any clues.audit(given, papers) returned together {
+            given == list
+              and papers == sent + new
+              and if needs_own_test(sent, new) {
+                any clues.audit(same, fewer) returned alone {
+                  same == list
+                    and fewer == new
+                    and result == (is_clear(together) and is_clear(alone))
+                }
+              } else {
+                result == is_clear(together)
+              }
           }
         }
       }
@@ -164,9 +178,10 @@ fn write(
   sent = read_sent(sent_folders)
   planned = plan(list, sent, expiry)
   accepted = planned.map(each => accept(each))
-  (before, after) = (
+  (before, after, alone) = (
     clues.audit(list, clues.old_papers(list)),
     clues.audit(list, sent + papers_of(accepted)),
+    if sent.is_empty() { none } else { resupply.audit_alone(list, papers_of(accepted)) },
   ) catch e {
     panic("a writer didn't follow the packing list: {e}")
   }
@@ -175,17 +190,18 @@ fn write(
   text = if sent.is_empty() {
     report.of_rewrite(list, printed, before, after)
   } else {
-    report.of_resupply(list, sent, printed, before, after)
+    report.of_resupply(list, sent, printed, before, after, alone)
   }
 
-  prove is_candid(after.is_clean(), text, clues.group_names(list), sent + papers_of(accepted))
+  is_clean = after.is_clean() and (alone is not some(found) or found.is_clean())
+  prove is_candid(is_clean, text, clues.group_names(list), sent + papers_of(accepted))
   save(out, accepted, report_path, text)
   if not sent.is_empty() {
     Console.print("Already sent: {tally(sent.map(paper => paper.rows.size))}.")
   }
 
   Console.print("Wrote {tally(planned.map(each => each.kits.size))}.")
-  after.is_clean()
+  is_clean
 }
 
 fn papers_of(accepted: [Accepted]) -> List<Paper> { accepted.map(each => each.paper) }
@@ -233,6 +249,10 @@ spec fn is_candid(is_clean: Bool, report_text: Str, names: GroupNames, papers: [
         and (report_text.contains(line) or every paper in papers { is_all_in(names, paper, group) })
     }
   }
+}
+
+spec fn needs_own_test(sent: [Paper], new: [Paper]) -> Bool {
+  sent.size > 0 and new.sum(paper => paper.rows.size) >= 10
 }
 
 spec fn is_clear(found: clues.Audit) -> Bool {

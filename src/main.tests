@@ -881,3 +881,64 @@ test "a sent manifest may be a link, and neither it nor its folder takes the rep
     expect saved("archive/first") == saved("jan/S-101.man")
   })
 }
+
+// Four well-mixed shipments, of kits 2001 to 2048.
+fn first_supply() -> List<Kit> {
+  groups = "APPPAPAAPPAP" + "APAAPPPPAPAA" + "APAPPAAAAAPP" + "PAPAAPAAPAPP"
+  kits_from(2001, groups, at => Shipment {
+    name: "S-{201 + at / 12}",
+    site: if at / 12 % 2 == 0 { "LEEDS" } else { "OSLO" },
+  })
+}
+
+// Numbers a kit for each letter, which is A for active or P for placebo.
+fn kits_from(first: Int, groups: Str, shipment_at: fn(Size) -> Shipment) -> List<Kit> {
+  List.filled_by(groups.size, at => Kit {
+    number: first + at,
+    shipment: shipment_at(at),
+    assignment: if groups[at] == 'A' { active() } else { placebo() },
+  })
+}
+
+// Writes a resupply of `new`, after one run has sent `gone`.
+fn resupply_after(gone: [Kit], new: [Kit]) -> CommandResult {
+  write_file("list.csv", csv_of(gone))
+  expect run_command("write list.csv --out first --report report.txt").stderr == ""
+  write_file("list.csv", csv_of(gone + new))
+  run_command("write list.csv --sent first --out next --report report.txt")
+}
+
+test "ten new kits are tested alone too, and nine aren't" with scenarios {
+  (groups, is_clean, finding) = each(
+    ("AAAAAPPPPP", false, " (10 kits: 5 active, 5 placebo)\n  Row\n    5 of the 5 kits up to"),
+    ("APPAAPAPPA", true, " (10 kits: 5 active, 5 placebo)\n  None found.\n"),
+    ("AAAAAPPPP", true, "\n  There were too few new kits for this test"),
+  )
+  with_kits([], () => {
+    new = kits_from(2049, groups, _ => samples.shipment("S-205"))
+    expect resupply_after(first_supply(), new)
+      == resupplied("4 manifests of 48 kits", "1 manifest of {groups.size} kits", is_clean)
+    expect saved("report.txt")
+      .contains("together\n  None found.\n\nClues in the new manifests alone{finding}")
+  })
+}
+
+test "ten new kits of one group aren't called clean, though each has its own box" with scenarios {
+  with_kits([], () => {
+    gone = mixed_kits().map(each => Kit { ..each, shipment: samples.shipment("S-{each.number}") })
+    new = gone.filter(each => each.assignment == placebo() and each.number % 2 == 0)[..10]
+    expect resupply_after(gone.filter(each => not new.has(each)), new)
+      == resupplied("50 manifests of 50 kits", "10 manifests of 10 kits", is_clean: false)
+    expect saved("report.txt").contains("together\n  None found.\n")
+    expect saved("report.txt").contains("alone (10 kits: 10 placebo)\n  Nothing could be tested")
+  })
+}
+
+test "a clean test of the new kits alone doesn't excuse the sent ones" with scenarios {
+  with_kits([], () => {
+    new = kits_from(2049, "APPAAPAPPA", _ => samples.shipment("S-205"))
+    expect resupply_after(blocked_kits(), new)
+      == resupplied("3 manifests of 60 kits", "1 manifest of 10 kits", is_clean: false)
+    expect saved("report.txt").contains("alone (10 kits: 5 active, 5 placebo)\n  None found.\n")
+  })
+}

@@ -20,20 +20,24 @@ pub fn of_rewrite(list: PackingList, printed: Date, before: Audit, after: Audit)
   ].join("\n")
 }
 
-// The same for a resupply. `before` and `after` cover the whole trial.
+// The same for a resupply. `before` and `after` cover the whole trial, and `alone` the new
+// manifests, if they were tested alone.
 pub fn of_resupply(
   list: PackingList,
   sent: [Paper],
   printed: Date,
   before: Audit,
   after: Audit,
+  alone: Audit?,
 ) -> Text {
   claim names_each_unmixed(result, after)
+  claim if alone is some(audit) { names_each_unmixed(result, audit) }
 
   [
     heading(after),
     comparison(before, after, "Sent and new manifests"),
     section("Remaining clues, in the sent and new manifests together", after),
+    alone_section(alone),
     resupply_expiry_note(list, sent, printed),
     section("What the old writer would have shown", before),
     caution,
@@ -66,9 +70,13 @@ const caution = """
   """
 
 fn heading(audit: Audit) -> Text {
+  "PRIVATE: this report unblinds the trial. Don't send it to a site.\n\n{group_counts(audit)}\n"
+}
+
+fn group_counts(audit: Audit) -> Text {
   kits = audit.groups.sum(group => group.kits).with_noun("kit", "kits")
   groups = audit.groups.map(group => "{group.kits} {group.name}").join(", ")
-  "PRIVATE: this report unblinds the trial. Don't send it to a site.\n\n{kits}: {groups}\n"
+  "{kits}: {groups}"
 }
 
 fn comparison(before: Audit, after: Audit, after_title: Str) -> Text {
@@ -100,6 +108,15 @@ fn section(title: Str, audit: Audit) -> Text {
   if audit.is_clean() { text.add("  None found.\n") }
   parts = Field.all.map(field => findings_in(field, audit))
   text + parts.join("")
+}
+
+fn alone_section(alone: Audit?) -> Text {
+  claim if alone is some(audit) { names_each_unmixed(result, audit) }
+
+  title = "Clues in the new manifests alone"
+  if alone is some(audit) { return section("{title} ({group_counts(audit)})", audit) }
+  needed = resupply.min_kits_to_test_alone
+  "{title}\n  There were too few new kits for this test, which needs {needed}.\n"
 }
 
 // What was found in one field, with its remedy. It's empty if nothing was.

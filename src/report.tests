@@ -105,7 +105,8 @@ test "a resupply's report covers the whole trial, but its note on expiry only th
   gone = [kit(1, placebo())]
   list = list_of(gone + [kit(2, active(), "S-2")])
   before = audit_with([clue(:padding, :value("cebo   "))])
-  expect of_resupply(list, [paper_of(gone)], date("2028-03-31"), before, audit_with([])) == """
+  after = audit_with([])
+  expect of_resupply(list, [paper_of(gone)], date("2028-03-31"), before, after, none) == """
     PRIVATE: this report unblinds the trial. Don't send it to a site.
 
     50 kits: 30 active, 20 placebo
@@ -122,6 +123,9 @@ test "a resupply's report covers the whole trial, but its note on expiry only th
 
     Remaining clues, in the sent and new manifests together
       None found.
+
+    Clues in the new manifests alone
+      There were too few new kits for this test, which needs 10.
 
     Expiry
       Every new row says 2028-03-31, which takes up to 183 days off a new kit's shelf life.

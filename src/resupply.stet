@@ -1,11 +1,13 @@
 // Follows on from the manifests that were already sent. The list is then the whole trial's.
 import time { Date }
-import ./clues { Mismatch }
+import ./clues { Audit, Mismatch }
 import ./kits { KitNumber, Name, Shipment }
 import ./legacy { Paper }
 import ./manifest { Manifest }
 import ./neutral
 import ./packing_list { PackingList }
+
+pub const min_kits_to_test_alone = 10
 
 // None of these holds a date. There may be just one new kit, and a sent row may have a real expiry.
 pub type Refusal =
@@ -75,4 +77,10 @@ fn sent_numbers(list: PackingList, sent: [Paper]) -> Set<KitNumber> {
   }
 
   numbers
+}
+
+// A large trial can drown a clue among the new kits. Returns none if they're too few to test alone.
+pub fn audit_alone(list: PackingList, new: [Paper]) -> Audit? {
+  if new.sum(paper => paper.rows.size) < min_kits_to_test_alone { return none }
+  clues.audit(list, new)
 }
