@@ -942,3 +942,119 @@ test "a clean test of the new kits alone doesn't excuse the sent ones" with scen
     expect saved("report.txt").contains("alone (10 kits: 5 active, 5 placebo)\n  None found.\n")
   })
 }
+
+// Saves the manifests of `gone` in two folders, under names that aren't their shipments'. Returns
+// the options that name those folders.
+fn save_as_sent(gone: [Kit], printed: Date) -> Text {
+  texts = model_folder(gone, printed).values()
+  for at, text in texts { write_file("sent-{at % 2}/{at}.man", text) }
+  if texts.size > 1 { "--sent sent-1 --sent sent-0" } else { "--sent sent-0" }
+}
+
+test "a resupply matches a model, before and after a swap" (
+  picks: [Pick; 2],
+  rest: List<Pick>,
+  more_gone: Choice,
+  i: u8,
+  j: u8,
+  sent_offset: Choice,
+  chosen_offset: Choice?,
+) with scenarios {
+  // The first kit's shipment has gone, and the second's hasn't.
+  first = Pick { ..picks[0], shipment: 0 }
+  second = Pick { ..picks[1], number: (first.number + 1) % 100_000_000, shipment: 1 }
+  all = kits_of([first, second] + rest)
+  gone_names = ["S-0", "S-10", "2028-SPRING2"].first_items(1 + more_gone)
+  (left, right) = (Int(i) % all.size, Int(j) % all.size)
+  var swapped = copy all
+  swapped[left].assignment = all[right].assignment
+  swapped[right].assignment = all[left].assignment
+
+  // Each date is a year early, a day early, just in time or a day late for the new kits.
+  new = all.filter(each => not gone_names.has(each.shipment.name))
+  earliest = new.map(each => each.assignment.expiry).sorted()[0]
+  dates = [-365, -1, 0, 1].map(days => earliest.plus_days(days) else earliest)
+  printed = dates[chosen_offset else sent_offset]
+  option = if chosen_offset is none { "" } else { " --expiry {printed}" }
+  with_kits(all, () => {
+    write_file("swapped.csv", csv_of(swapped))
+    sent = save_as_sent(all.filter(each => not new.has(each)), dates[sent_offset])
+    before = (saved_folder("sent-0"), saved_folder("sent-1"))
+    for (name, listed) in [("list", all), ("swapped", swapped)] {
+      result = run_command("write {name}.csv {sent} --out {name} --report {name}.txt{option}")
+      if listed.any(
+        each => not gone_names.has(each.shipment.name) and each.assignment.expiry < printed
+      ) {
+        expect result == refusal(too_late)
+        expect saved_folder(name).is_empty() and read_file("{name}.txt") is none
+      } else {
+        expect result.stderr == ""
+        expect saved_folder(name) == model_folder(new, printed)
+      }
+    }
+
+    expect (saved_folder("sent-0"), saved_folder("sent-1")) == before
+  })
+}
+
+// The findings under a report's heading, which begins with `title`.
+fn findings(report_text: Str, title: Str) -> Text {
+  part = report_text.split_text("\n\n").first_where(each => each.starts_with(title))
+  (part else panic("no such heading")).lines()[1..].join("\n")
+}
+
+fn audit_folders(names: [Str]) -> (Int, Text) {
+  paths = names.flat_map(folder => saved_folder(folder).keys().map(name => "{folder}/{name}"))
+  result = run_command("audit list.csv {paths.join(" ")} --report audit.txt")
+  (result.exit_code, findings(saved("audit.txt"), "Clues"))
+}
+
+test "a resupply finds what audits of all its manifests, and of the new ones, do" (
+  gone: Parcels,
+  new: Parcels,
+) with scenarios {
+  boxes = kits_in(gone + new)
+  var sent_kits = List<Kit>(), new_kits = List<Kit>()
+  for at, box in boxes {
+    name: Name = "S-{at}"
+    renamed = box.map(each => Kit { ..each, shipment: Shipment { ..each.shipment, name } })
+    if at < gone.size { sent_kits += renamed } else { new_kits += renamed }
+  }
+
+  with_kits([], () => {
+    result = resupply_after(sent_kits, new_kits)
+    text = saved("report.txt")
+    (together_code, together) = audit_folders(["first", "next"])
+    (alone_code, alone) = audit_folders(["next"])
+    expect findings(text, "Remaining clues") == together
+    if new_kits.size >= 10 {
+      expect findings(text, "Clues in the new manifests alone") == alone
+      expect result.exit_code == max(together_code, alone_code)
+    } else {
+      expect findings(text, "Clues in the new manifests alone").contains("too few new kits")
+      expect result.exit_code == together_code
+    }
+
+    // The old writer's part is what one run of the whole list would give.
+    expect run_command("write list.csv --out whole --report whole.txt").stderr == ""
+    expect findings(text, "What the old") == findings(saved("whole.txt"), "What the old")
+  })
+}
+
+fn with_small_resupply(scene: fn(Text)) {
+  gone = [kit(1, active()), kit(2, placebo())]
+  with_kits(gone + [kit(3, active(), "S-2"), kit(4, placebo(), "S-3")], () => {
+    scene("{write_command} {save_as_sent(gone, placebo().expiry)}")
+  })
+}
+
+test "whatever fails, a resupply has all its manifests or none" with scenarios {
+  with_small_resupply(command => check_all_or_nothing(command, ignored_files: ["report.txt"]))
+}
+
+test "of two resupplies for one folder, the manifests and the report are the same run's"
+    with scenarios {
+  with_small_resupply(command => {
+    check_concurrent(command, "{command} --expiry 2027-12-31", busy: ["busy"])
+  })
+}

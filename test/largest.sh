@@ -42,3 +42,14 @@ sed '/^S-0,/s/active/placebo/' list.csv > unmixed.csv
 expect_clues audit unmixed.csv first/*.man --report audit.txt
 test "$(grep 'has only' audit.txt)" = '    Shipment S-0 has only placebo: 99,999 kits.
     Site SITE-0 has only placebo: 99,999 kits.'
+
+# A resupply of S-1 and S-2, after S-0 has gone, gives the manifests that one run did.
+mkdir sent
+cp first/S-0.man sent
+expect_clues write list.csv --sent sent --out resupply --report report.txt > output.txt
+test "$(head -n 2 output.txt)" = 'Already sent: 1 manifest of 99,999 kits.
+Wrote 2 manifests of 199,998 kits.'
+cp resupply/*.man sent
+diff -r first sent
+test ! -e resupply/S-0.man
+grep -q '^Clues in the new manifests alone (199,998 kits' report.txt
