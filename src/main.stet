@@ -87,6 +87,18 @@ spec fn is_for(accepted: Accepted, planned: Manifest) -> Bool {
 
 // With no sent manifests, this is a trial's first run.
 fn plan(list: PackingList, sent: [Paper], expiry: Date?) -> List<Manifest> {
+  claim if succeeds and sent.is_empty() {
+    any neutral.manifests(given, chosen) returned some(planned) {
+      given == list and chosen == expiry and planned == result
+    }
+  }
+
+  claim if succeeds and not sent.is_empty() {
+    any resupply.manifests(given, followed, chosen) returned planned {
+      given == list and followed == sent and chosen == expiry and planned == result
+    }
+  }
+
   if not sent.is_empty() {
     return resupply.manifests(list, sent, expiry) catch e { fail Failure.refused("{e}") }
   }
@@ -131,39 +143,17 @@ fn write(
     identical(path, report_path) and io.is_within(report_path, out) returned false
   }
 
-  // A shipment or a site of one group is in the report that's saved, and in the answer.
+  // The report that's saved, and the answer, are those of a review of the sent and saved manifests.
   claim if succeeds {
     any read_list(_) returned list {
       any read_sent(_) returned sent {
         any save(_, accepted, _, report_text) returned _ {
-          names = clues.group_names(list)
-          new = papers_of(accepted)
-          is_candid(result, report_text, names, sent + new)
-            and (not needs_own_test(sent, new) or is_candid(result, report_text, names, new))
-        }
-      }
-    }
-  }
-
-  // The answer is yes just when the sent and saved manifests could be tested, and nothing was
-  // found. For a large enough resupply, the same has to be true of the saved ones alone.
-  claim if succeeds {
-    any read_list(_) returned list {
-      any read_sent(_) returned sent {
-        any save(_, accepted, _, _) returned _ {
-          new = papers_of(accepted)
-          any clues.audit(given, papers) returned together {
+          any review(given, followed, new, _) returned outcome {
             given == list
-              and papers == sent + new
-              and if needs_own_test(sent, new) {
-                any clues.audit(same, fewer) returned alone {
-                  same == list
-                    and fewer == new
-                    and result == (is_clear(together) and is_clear(alone))
-                }
-              } else {
-                result == is_clear(together)
-              }
+              and followed == sent
+              and new == accepted.map(each => each.paper)
+              and report_text == outcome.report_text
+              and result == outcome.is_clean
           }
         }
       }
@@ -178,33 +168,59 @@ fn write(
   sent = read_sent(sent_folders)
   planned = plan(list, sent, expiry)
   accepted = planned.map(each => accept(each))
+  outcome = review(list, sent, accepted.map(each => each.paper), planned[0].expiry)
+  save(out, accepted, report_path, outcome.report_text)
+  if not sent.is_empty() {
+    Console.print("Already sent: {tally(sent.map(paper => paper.rows.size))}.")
+  }
+
+  Console.print("Wrote {tally(planned.map(each => each.kits.size))}.")
+  outcome.is_clean
+}
+
+data Outcome { report_text: Text, is_clean: Bool }
+
+// Tests the `new` manifests, with any that were `sent`, and compares them with the old writer's.
+fn review(list: PackingList, sent: [Paper], new: [Paper], printed: Date) -> Outcome {
+  // A shipment or a site of one group is in the report, and in the answer.
+  spec names = clues.group_names(list)
+  claim is_candid(result.is_clean, result.report_text, names, sent + new)
+  claim if needs_own_test(sent, new) { is_candid(result.is_clean, result.report_text, names, new) }
+
+  // The answer is yes just when the manifests could be tested together, and nothing was found. For
+  // a large enough resupply, the same has to be true of the new ones alone.
+  claim any clues.audit(given, papers) returned together {
+    given == list
+      and papers == sent + new
+      and if needs_own_test(sent, new) {
+        any clues.audit(same, fewer) returned alone {
+          same == list
+            and fewer == new
+            and result.is_clean == (is_clear(together) and is_clear(alone))
+        }
+      } else {
+        result.is_clean == is_clear(together)
+      }
+  }
+
   (before, after, alone) = (
     clues.audit(list, clues.old_papers(list)),
-    clues.audit(list, sent + papers_of(accepted)),
-    if sent.is_empty() { none } else { resupply.audit_alone(list, papers_of(accepted)) },
+    clues.audit(list, sent + new),
+    if sent.is_empty() { none } else { resupply.audit_alone(list, new) },
   ) catch e {
     panic("a writer didn't follow the packing list: {e}")
   }
 
-  printed = planned[0].expiry
-  text = if sent.is_empty() {
+  report_text = if sent.is_empty() {
     report.of_rewrite(list, printed, before, after)
   } else {
     report.of_resupply(list, sent, printed, before, after, alone)
   }
 
   is_clean = after.is_clean() and (alone is not some(found) or found.is_clean())
-  prove is_candid(is_clean, text, clues.group_names(list), sent + papers_of(accepted))
-  save(out, accepted, report_path, text)
-  if not sent.is_empty() {
-    Console.print("Already sent: {tally(sent.map(paper => paper.rows.size))}.")
-  }
-
-  Console.print("Wrote {tally(planned.map(each => each.kits.size))}.")
-  is_clean
+  prove is_candid(is_clean, report_text, names, sent + new)
+  Outcome { report_text, is_clean }
 }
-
-fn papers_of(accepted: [Accepted]) -> List<Paper> { accepted.map(each => each.paper) }
 
 // Takes the number of kits on each manifest.
 fn tally(kits: [Size]) -> Text {
@@ -212,9 +228,10 @@ fn tally(kits: [Size]) -> Text {
 }
 
 fn read_sent(folders: [cli.File]) -> List<Paper> {
-  var sent = List<Paper>()
-  for folder in folders { sent.append(read_folder(folder.path())) }
-  sent
+  // So a run that's given a folder is always a resupply, and any other is a first run.
+  claim if succeeds { result.is_empty() == folders.is_empty() }
+
+  folders.flat_map(folder => read_folder(folder.path()))
 }
 
 fn read_folder(folder: Path) -> List<Paper> {

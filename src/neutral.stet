@@ -19,6 +19,15 @@ pub fn manifests(list: PackingList, chosen: Date?) -> List<Manifest>? {
     }
   }
 
+  // A manifest has only its own shipment's kits.
+  claim if result is some(all) {
+    every each in all {
+      every number in each.kits {
+        any kit in list.kits { kit.number == number and kit.shipment == each.shipment }
+      }
+    }
+  }
+
   // It's listed under its own shipment and site.
   claim if result is some(all) {
     every kit in list.kits {
@@ -57,7 +66,7 @@ pub fn manifests(list: PackingList, chosen: Date?) -> List<Manifest>? {
   arrange(boxes_by_number(list), expiry)
 }
 
-spec fn times_listed(all: [Manifest], wanted: KitNumber) -> Int {
+pub spec fn times_listed(all: [Manifest], wanted: KitNumber) -> Int {
   all.sum(each => each.kits.count(number => number == wanted))
 }
 
@@ -106,6 +115,10 @@ fn arrange(sorted: [Box], expiry: Date) -> List<Manifest> {
   }
 
   claim every each in result { each.expiry == expiry }
+  claim every each in result {
+    every number in each.kits { sorted.has(Box { number, shipment: each.shipment }) }
+  }
+
   claim every number: KitNumber {
     times_listed(result, number) == sorted.count(box => box.number == number)
   }
@@ -179,7 +192,7 @@ proof fn listed_by_groups(
 }
 
 // Whether `after` is `before` with the assignments of the kits at i and j exchanged.
-spec fn is_swapped(before: [Kit], after: [Kit], i: Int, j: Int) -> Bool {
+pub spec fn is_swapped(before: [Kit], after: [Kit], i: Int, j: Int) -> Bool {
   0 <= i < before.size
     and 0 <= j < before.size
     and after.size == before.size
@@ -226,4 +239,21 @@ pub proof fn order_changes_nothing(before: PackingList, after: PackingList, chos
   prove is_permutation(boxes_by_number(before), boxes_by_number(after))
 
   permutation_sorted(boxes_by_number(before), boxes_by_number(after), (a, b) => a.number < b.number)
+}
+
+// Whether two lists differ at most in their assignments.
+pub spec fn has_same_boxes(before: [Kit], after: [Kit]) -> Bool {
+  after.size == before.size and every at in 0..before.size {
+    after[at].number == before[at].number and after[at].shipment == before[at].shipment
+  }
+}
+
+// With a chosen date, the assignments decide only whether there are manifests.
+pub proof fn chosen_date_hides_assignments(before: PackingList, after: PackingList, chosen: Date) {
+  require has_same_boxes(before.kits, after.kits)
+  claim manifests(before, chosen) is none
+    or manifests(after, chosen) is none
+    or manifests(after, chosen) == manifests(before, chosen)
+
+  prove boxes(after) == boxes(before)
 }

@@ -1,10 +1,10 @@
 // Follows on from the manifests that were already sent. The list is then the whole trial's.
 import time { Date }
 import ./clues { Audit, Mismatch }
-import ./kits { KitNumber, Name, Shipment }
+import ./kits { Kit, KitNumber, Name, Shipment }
 import ./legacy { Paper }
 import ./manifest { Manifest }
-import ./neutral
+import ./neutral { times_listed }
 import ./packing_list { PackingList }
 
 pub const min_kits_to_test_alone = 10
@@ -36,14 +36,100 @@ fn destination(to: Shipment) -> Text { "{to.name} to {to.site}" }
 
 // Returns a manifest for each shipment of new kits.
 pub fn manifests(list: PackingList, sent: [Paper], chosen: Date?) -> List<Manifest> {
+  // Across the sent and new manifests, each kit has one row, and nothing else has any.
+  claim if succeeds {
+    every number: KitNumber {
+      times_sent(sent, number) + times_listed(result, number)
+        == if list.kits.any(kit => kit.number == number) { 1 } else { 0 }
+    }
+  }
+
+  // No kit goes out twice, and no box that has gone gets another manifest.
+  claim if succeeds {
+    every each in result {
+      every paper in sent {
+        paper.shipment.name != each.shipment.name
+          and every row in paper.rows { not each.kits.has(row.number) }
+      }
+    }
+  }
+
+  // A kit's row is under its own shipment and site.
+  claim if succeeds { agrees_with(list, sent) }
+  claim if succeeds {
+    every kit in list.kits {
+      is_sent(sent, kit.number)
+        or any each in result { each.shipment == kit.shipment and each.kits.has(kit.number) }
+    }
+  }
+
+  // No new manifest gives a later expiry than any new kit's real one.
+  claim if succeeds {
+    every each in result {
+      every kit in list.kits {
+        is_sent(sent, kit.number) or each.expiry <= kit.assignment.expiry
+      }
+    }
+  }
+
+  // It gives the chosen date, or else the one that every sent row has.
+  claim if succeeds {
+    every each in result { is_date_to_print(each.expiry, sent, chosen) }
+  }
+
+  // Only a new kit can make that date too late.
+  claim if fails Refusal.too_late {
+    any kit in list.kits {
+      not is_sent(sent, kit.number) and any date: Date {
+        is_date_to_print(date, sent, chosen) and kit.assignment.expiry < date
+      }
+    }
+  }
+
   new = new_kits(list, sent)
 
   // The date never comes from the new kits, where it could show which lot was sent.
   expiry = chosen else sent_date(sent)
-  neutral.manifests(new, expiry) else fail Refusal.too_late
+  all = neutral.manifests(new, expiry) else fail Refusal.too_late
+  prove every each in all {
+    any kit in new.kits { kit.number == each.kits[0] and kit.shipment == each.shipment }
+  }
+
+  all
+}
+
+spec fn times_sent(sent: [Paper], number: KitNumber) -> Int {
+  sent.sum(paper => paper.rows.count(row => row.number == number))
+}
+
+spec fn is_sent(sent: [Paper], number: KitNumber) -> Bool {
+  any paper in sent {
+    any row in paper.rows { row.number == number }
+  }
+}
+
+// Whether each sent row's kit is in the list, with its manifest's shipment and site.
+spec fn agrees_with(list: PackingList, sent: [Paper]) -> Bool {
+  every paper in sent {
+    every row in paper.rows { is_listed(list, row.number, paper.shipment) }
+  }
+}
+
+spec fn is_listed(list: PackingList, number: KitNumber, shipment: Shipment) -> Bool {
+  any kit in list.kits { kit.number == number and kit.shipment == shipment }
+}
+
+spec fn is_date_to_print(date: Date, sent: [Paper], chosen: Date?) -> Bool {
+  if chosen is some(given) { return date == given }
+  (any paper in sent { paper.rows.size > 0 }) and every paper in sent {
+    every row in paper.rows { row.expiry == date }
+  }
 }
 
 fn sent_date(sent: [Paper]) -> Date {
+  claim if succeeds { is_date_to_print(result, sent, none) }
+  claim if fails { fails Refusal.several_dates }
+
   [date] = dates_on(sent) else fail Refusal.several_dates
   date
 }
@@ -55,6 +141,23 @@ pub fn dates_on(papers: [Paper]) -> List<Date> {
 
 // Returns the kits that no sent manifest has, if the list agrees with what was sent.
 pub fn new_kits(list: PackingList, sent: [Paper]) -> PackingList {
+  claim if succeeds {
+    result.kits == list.kits.filter(kit => not is_sent(sent, kit.number))
+  }
+
+  claim if succeeds { agrees_with(list, sent) }
+  claim if succeeds {
+    every number: KitNumber {
+      times_sent(sent, number) == if is_sent(sent, number) { 1 } else { 0 }
+    }
+  }
+
+  claim if succeeds {
+    every kit in result.kits {
+      every paper in sent { paper.shipment.name != kit.shipment.name }
+    }
+  }
+
   new = list.without(sent_numbers(list, sent)) else fail Refusal.no_new_kits
   names = Set.of(new.kits.map(kit => kit.shipment.name))
   if sent.first_where(paper => names.has(paper.shipment.name)) is some(gone) {
@@ -66,10 +169,29 @@ pub fn new_kits(list: PackingList, sent: [Paper]) -> PackingList {
 
 // Each sent kit has to be on the manifests once, and in the list under the same shipment and site.
 fn sent_numbers(list: PackingList, sent: [Paper]) -> Set<KitNumber> {
+  claim if succeeds { agrees_with(list, sent) }
+  claim if succeeds {
+    every number: KitNumber {
+      result.has(number) == is_sent(sent, number)
+        and times_sent(sent, number) == if result.has(number) { 1 } else { 0 }
+    }
+  }
+
   shipments = Map.of(list.kits, kit => (kit.number, kit.shipment))
   var numbers = Set<KitNumber>()
-  for paper in sent {
-    for row in paper.rows {
+  for at, paper in sent {
+    invariant agrees_with(list, sent[..at])
+    invariant every number: KitNumber {
+      times_sent(sent[..at], number) == if numbers.has(number) { 1 } else { 0 }
+    }
+
+    for row_at, row in paper.rows {
+      invariant every done in paper.rows[..row_at] { is_listed(list, done.number, paper.shipment) }
+      invariant every number: KitNumber {
+        times_sent(sent[..at], number) + paper.rows[..row_at].count(done => done.number == number)
+          == if numbers.has(number) { 1 } else { 0 }
+      }
+
       listed = shipments.get(row.number) else fail Refusal.mismatch(:unknown_kit(row.number))
       if not numbers.add(row.number) { fail Refusal.mismatch(:repeated_kit(row.number)) }
       if listed != paper.shipment { fail Refusal.moved_kit(row.number, listed, paper.shipment) }
@@ -81,6 +203,52 @@ fn sent_numbers(list: PackingList, sent: [Paper]) -> Set<KitNumber> {
 
 // A large trial can drown a clue among the new kits. Returns none if they're too few to test alone.
 pub fn audit_alone(list: PackingList, new: [Paper]) -> Audit? {
+  claim if succeeds { (result is none) == (new.sum(paper => paper.rows.size) < 10) }
+  claim if succeeds and result is some(alone) {
+    any clues.audit(given, papers) returned found {
+      given == list and papers == new and found == alone
+    }
+  }
+
   if new.sum(paper => paper.rows.size) < min_kits_to_test_alone { return none }
   clues.audit(list, new)
+}
+
+// Swapping two kits' groups, lots and real expiries changes no new manifest, if there are any.
+pub proof fn swap_changes_nothing(
+  before: PackingList,
+  after: PackingList,
+  i: Int,
+  j: Int,
+  sent: [Paper],
+  chosen: Date?,
+) {
+  require neutral.is_swapped(before.kits, after.kits, i, j)
+  claim if manifests(before, sent, chosen) succeeds and manifests(after, sent, chosen) succeeds {
+    manifests(after, sent, chosen) == manifests(before, sent, chosen)
+  }
+
+  if new_kits(before, sent) succeeds and new_kits(after, sent) succeeds {
+    same_new_boxes(before.kits, after.kits, sent)
+    (first, second) = (new_kits(before, sent), new_kits(after, sent))
+    prove every date: Date {
+      neutral.manifests(first, date) is none
+        or neutral.manifests(second, date) is none
+        or neutral.manifests(second, date) == neutral.manifests(first, date)
+    } by {
+      neutral.chosen_date_hides_assignments(first, second, date)
+    }
+  }
+}
+
+proof fn same_new_boxes(before: [Kit], after: [Kit], sent: [Paper]) {
+  require neutral.has_same_boxes(before, after)
+  claim neutral.has_same_boxes(
+    before.filter(kit => not is_sent(sent, kit.number)),
+    after.filter(kit => not is_sent(sent, kit.number)),
+  )
+
+  if before.size > 0 {
+    same_new_boxes(before[..before.size - 1], after[..before.size - 1], sent)
+  }
 }
