@@ -77,13 +77,17 @@ pub fn manifests(list: PackingList, sent: [Paper], chosen: Date?) -> List<Manife
     every each in result { is_date_to_print(each.expiry, sent, chosen) }
   }
 
-  // Only a new kit can make that date too late.
+  // Only a new kit can make that date too late, and only rows that differ call for a chosen one.
   claim if fails Refusal.too_late {
     any kit in list.kits {
       not is_sent(sent, kit.number) and any date: Date {
         is_date_to_print(date, sent, chosen) and kit.assignment.expiry < date
       }
     }
+  }
+
+  claim if fails Refusal.several_dates {
+    chosen is none and every date: Date { not is_date_to_print(date, sent, none) }
   }
 
   new = new_kits(list, sent)
@@ -128,7 +132,9 @@ spec fn is_date_to_print(date: Date, sent: [Paper], chosen: Date?) -> Bool {
 
 fn sent_date(sent: [Paper]) -> Date {
   claim if succeeds { is_date_to_print(result, sent, none) }
-  claim if fails { fails Refusal.several_dates }
+  claim if fails {
+    fails Refusal.several_dates and every date: Date { not is_date_to_print(date, sent, none) }
+  }
 
   [date] = dates_on(sent) else fail Refusal.several_dates
   date
