@@ -186,11 +186,6 @@ fn sent_numbers(list: PackingList, sent: [Paper]) -> Set<KitNumber> {
   shipments = Map.of(list.kits, kit => (kit.number, kit.shipment))
   var numbers = Set<KitNumber>()
   for at, paper in sent {
-    invariant agrees_with(list, sent[..at])
-    invariant every number: KitNumber {
-      times_sent(sent[..at], number) == if numbers.has(number) { 1 } else { 0 }
-    }
-
     for row_at, row in paper.rows {
       invariant every done in paper.rows[..row_at] { is_listed(list, done.number, paper.shipment) }
       invariant every number: KitNumber {
