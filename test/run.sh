@@ -38,5 +38,7 @@ ln -s ../outbox/S-101.man "$PWD/outbox/S-102.man" sent
 "$PROGRAM" write list.csv --sent sent --out resupply --report report.txt
 test "$(cd resupply && echo *)" = 'S-103.man'
 mkfifo sent/pipe.man
-if "$PROGRAM" write list.csv --sent sent --out second --report report.txt 2> log.txt; then exit 1; fi
+code=0
+"$PROGRAM" write list.csv --sent sent --out second --report report.txt 2> log.txt || code=$?
+test "$code" = 2
 test "$(cat log.txt)" = "kit-manifest: sent/pipe.man: it isn't a file"
