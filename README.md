@@ -19,9 +19,10 @@ private report gives the clues that no manifest can hide, such as kits that were
     tmp/main write examples/packing-list.csv --out tmp/outbox --report tmp/report.txt
     tmp/main audit examples/packing-list.csv examples/old/*.man --report tmp/audit.txt
 
-`write` saves SHIPMENT.man for each shipment in a new folder. **If a trial takes several runs, give
-each the same `--expiry YYYY-MM-DD`,** or their dates may differ by lot. A date after any kit's real
-expiry is refused. `audit` tests manifests that already exist, from either writer or several runs.
+`write` saves SHIPMENT.man for each shipment in a new folder. `--expiry YYYY-MM-DD` chooses the date
+to print, and one after any kit's real expiry is refused. **If a trial takes several runs, use
+`--sent` (below), or give each the same `--expiry`,** or their dates may differ by lot. `audit`
+tests manifests that already exist, from either writer or several runs.
 
 Both commands refuse to save the report in a folder that directly holds a file whose name ends in
 `.man`, even a working folder with copies. Links are followed. If the folder can't be listed, saving
@@ -50,6 +51,38 @@ line where that cell begins. A quoted cell on one line may have commas and doubl
 | 3 | Saving failed |
 | 101, 141 | A panic, or standard output couldn't be written. Everything may have been saved, so `audit` the folder if it's there |
 
+## A resupply
+
+Add the new kits to the whole trial's list, and give `--sent` once for each folder that has gone:
+
+    cp examples/packing-list.csv tmp/trial.csv
+    echo S-103,LEEDS,1052,active,AX-2291,2028-09-30 >> tmp/trial.csv
+    tmp/main write tmp/trial.csv --sent tmp/outbox --out tmp/resupply --report tmp/report.txt
+
+    Already sent: 2 manifests of 24 kits.
+    Wrote 1 manifest of 1 kit.
+    No clues were found.
+
+Each file directly in such a folder whose name ends in `.man` is a sent manifest, from either
+writer, and is never changed. The list's other kits are new, and only they get manifests. **If you
+forget a folder, its kits count as new,** and get manifests again, so check the counts that are
+printed.
+
+New rows print the sent rows' date, so that kit's row says 20280331. If the sent rows have several
+dates, choose one with `--expiry`, which always wins. Only the new kits limit the date, so fresh
+lots can outlast the first ones. The report says when the trial has more than one date.
+
+A resupply is refused for:
+- a folder that can't be read or has no manifest, or a manifest that `audit` would refuse;
+- a sent kit whose shipment or site in the list isn't its manifest's;
+- a new kit in a shipment whose name a sent manifest has, or a list with no new kits;
+- several dates and no `--expiry`, or a date that's too late for a new kit. That refusal gives no
+  real expiry, since there may be just one new kit.
+
+The sent and new manifests are tested together, so a site's kits are counted across runs, and a clue
+among the sent ones still counts. A large trial can drown a clue, so 10 or more new kits are also
+tested alone, under their own heading in the report. The exit code is 1 unless each test is clean.
+
 ## How clues are found
 
 Each visible field is tested: shipment, site, kit count, row, kit number, alias, expiry and padding.
@@ -68,7 +101,7 @@ by this rule,** and none is if all the kits are in one group.
 ## What it doesn't check
 
 - An audit looks only for clues. It doesn't check a manifest's expiry, destination or completeness
-  against the packing list.
+  against the packing list. Nor does a resupply check a sent row's expiry against its kit's.
 - A lot may be in two groups, since one lot can supply two doses. So a misspelled group is another
   group, and can make a box of placebo look like a mix. Check the groups at the top of the report.
 - Today's date isn't consulted, so an expiry that has already passed is printed.
@@ -81,7 +114,7 @@ by this rule,** and none is if all the kits are in one group.
 - No cell has a line break, so no row can swallow the lines after it.
 - No two kits have the same number, and a shipment has one site.
 
-**Proved,** of the manifests that are made from it:
+**Proved,** of the manifests that are made from it without `--sent`:
 - Swapping two kits' groups, lots and real expiries, even between shipments, changes no byte. Nor
   does putting the kits in another order.
 - Every kit has exactly one row, on its own shipment's manifest, and there are no other rows. A
@@ -90,6 +123,16 @@ by this rule,** and none is if all the kits are in one group.
   earliest real one, and a chosen date is refused only if it's too late.
 - Every byte is as legacy/kitman.h lays it out: the header with its shipment and site, the row
   numbers, the alias L00000, blank padding, and the trailer's count and total.
+
+**Proved,** of a resupply's manifests, going by the sent ones as the old reader has read them:
+- Across the sent and new manifests, every kit has exactly one row, under its own shipment and site,
+  and there are no other rows. No new manifest has a sent kit, or a sent shipment's name.
+- No new row's expiry is later than any new kit's real one. It's the date that you chose, or else
+  the one that every sent row has. It's only called too late if a new kit expires before it, and
+  you're only asked for one if the sent rows don't all have the same.
+- If a list is accepted both before and after two kits' assignments are swapped, it gets the same
+  new manifests. That a swap can cause no refusal but "too late" is only tested.
+- Every byte is laid out as above.
 
 **Proved,** of the commands:
 - `write` hands just those manifests to the code that saves them, and names each file after a
@@ -102,8 +145,12 @@ by this rule,** and none is if all the kits are in one group.
 - If a manifest, or a site's manifests together, have two or more kits, all of one group, a run that
   finishes exits with 1. The report that it saved has a line with the right name, group and count,
   unless all the kits are in that group. Each one that the audit finds is such a manifest or site.
+  For a resupply, that holds of the sent and new manifests together, and with 10 or more new kits,
+  of the new ones alone too.
 - A command that finishes exits with 0 if its search of the manifests found several groups and no
-  clue, and otherwise with 1. One that's refused or can't save exits with 2 or more.
+  clue, and otherwise with 1. A resupply searches the sent and new ones together, and with 10 or
+  more new kits, a search of the new ones alone has to pass too. A command that's refused or can't
+  save exits with 2 or more.
 
 The proofs say nothing about a run that panics, is killed or loses its standard output. They trust
 Stet's libraries, which split the CSV and say which group names are the same. The proof about
@@ -113,9 +160,10 @@ shipments and sites of one group goes by the manifests as the old reader has rea
 reads back the intended shipment, site, kits and expiry.
 
 **Only tested:**
-- That a good list is accepted, the limit of 99,999 kits, the words of a refusal, and that they give
-  no kit's secret away.
-- Reading the command line and the manifests that `audit` is given.
+- That a good list or resupply is accepted, the limit of 99,999 kits, the words of a refusal, and
+  that they give no kit's secret away.
+- Reading the command line and the manifests that `audit` is given, and finding and reading all
+  those in the `--sent` folders.
 - The C code, which runs in a sandbox.
 - Finding the other clues, in any order of the manifests, and that well-mixed kits are called clean.
 - The rest of the report's words and its order, that two manifests whose lines read the same get one
@@ -126,4 +174,4 @@ reads back the intended shipment, site, kits and expiry.
   owner and never replaces an input or a manifest, and that the manifests appear all together, with
   their report, despite a crash or a second run.
 
-A million kits take 10 to 15 seconds and 750 MB.
+A million kits take 10 to 15 seconds and 750 MB, with or without `--sent`.
