@@ -1,7 +1,12 @@
 # Notes
 
 ## Open questions about the spec
-None.
+- What should two shipments get if their names have the same first 12 characters, as
+  `SHP-27-00101-AMBIENT` and `SHP-27-00101-COLD` do? The ticket on long names gives both one file,
+  which would break rule 2. For now `write` refuses a list in which both need a manifest.
+- Should the report give a site's full name if another has the same first 12 characters? Rule 7
+  needs each to be counted by itself, and it is. But the ticket has the report give names as the
+  manifests do, so only the packing list shows which of them a line is about.
 
 ## Rules that must always hold
 1. Swapping two kits' secret assignments never changes a byte of any manifest. An assignment is the
@@ -9,15 +14,18 @@ None.
    sent kit and a new one may make the date too late, and then there are no manifests.
 2. Every kit is listed exactly once, on its own shipment's manifest. In an accepted list, every line
    but the headings and blank rows is one kit. A resupply counts the sent and new manifests
-   together, so a sent kit is never on a new one.
+   together, so a sent kit is never on a new one. Two shipments never share a manifest that's
+   written, however alike their names are.
 3. No row that's written has a later expiry than its kit's real one.
-4. The old reader accepts every manifest that's written. Sent manifests are never changed.
+4. The old reader accepts every manifest that's written, however long the names in the list are.
+   Sent manifests are never changed.
 5. The report is private: only its owner can read it, and it's never saved in the new folder
    of manifests, or beside a `.man` file.
 6. A run that fails never leaves some manifests without the rest, or manifests without a report.
 7. When the kits are of several groups, the report names every shipment and site that has two or
    more kits, all of one group, and the run isn't called clean. Each manifest is a shipment of its
-   own, whatever its name. A resupply counts a site's sent and new kits together.
+   own, whatever its name. A resupply counts a site's sent and new kits together. A site is never
+   hidden by another whose name looks the same on a manifest.
 8. Only the private report says which shipments and sites those are, or what their group is.
    Nothing that's printed, even a refusal, says which kit has which group, lot or real expiry.
    A resupply may have just one new kit, so its refusals show no real expiry at all.
@@ -27,6 +35,8 @@ None.
     recall has to go by kit numbers, from the packing list. A resupply prints the sent rows' date
     unless it's given `--expiry`, and never its own kits' earliest. Runs without `--sent` need the
     same `--expiry`.
+12. A name of 12 characters or fewer is shown whole. Taking longer names changes no byte of the
+    manifests or the report of a list that has none.
 
 ## Other rules
 - The packing list's columns may come in any order. Other columns, blank rows and spaces around a
@@ -36,6 +46,10 @@ None.
 - A kit number may have a sign or a fraction of zeros, as in 7.0, but 7.000 is refused, since it may
   mean 7,000. An expiry may be followed by 00:00:00 or by a time zone, but not by both.
 - A trial may have any number of groups. Names that differ only in case are one group.
+- The list's shipments and sites are told apart by their whole names, so a shipment can't go to two
+  sites that only differ after 12 characters. A refusal gives the list's names in full.
+- Shipments whose names begin with the same 12 characters are only refused if both need a manifest.
+  `audit` takes them, and so does a resupply if all their kits were sent.
 - The order of the packing list's lines never affects a manifest.
 - The report gives the printed expiry, and the lot that expires first, with its date. For a resupply
   that's among the new kits, and it also lists any other dates that the sent rows have.
@@ -54,13 +68,17 @@ None.
   reader rejects, and a kit that's on them twice or isn't in the packing list.
 - An audit takes shipments and sites from the manifests' headers. The order in which manifests are
   given changes no finding: rows are searched for runs in order of shipment name.
+- Sites whose names begin with the same 12 characters are counted together, since they may be one
+  site whose name was once cut by hand. Each is also counted by itself: that's the kits that the
+  list sends there, on manifests that show its name. If that gives the same line, it isn't repeated.
 - In a `--sent` folder, a manifest is anything named `*.man` that isn't a folder, as beside a
   report. A link is followed wherever it leads. A broken link, a pipe or a device is refused. A
   folder that's given twice has its kits sent twice.
 - A sent manifest's shipment is the one in its header, whatever the file is called. Two of them may
   have the same name, if the list gives their kits that shipment too.
 - A resupply with several faults is refused for the first of these: a folder or a manifest, a sent
-  kit, a shipment that has gone, no new kits, several dates, and a date that's too late.
+  kit, a shipment that has gone, no new kits, two new shipments that would share a manifest, several
+  dates, and a date that's too late.
 - Neither refusal about a resupply's date shows any date, since a sent row's may be a real expiry.
 - Ten or more new kits that are all of one group can't be tested alone, so the run isn't clean.
 - A resupply's report counts the whole trial at its top, and its table compares the old writer with
