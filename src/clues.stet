@@ -301,7 +301,7 @@ fn only_group(names: GroupNames, paper: Paper) -> Text? {
 // What the old writer would have sent, as the old reader sees it.
 pub fn old_papers(list: PackingList) -> List<Paper> {
   list.kits.group_by(kit => kit.shipment).map((shipment, kits) => {
-    Legacy.read(Legacy.write(shipment, kits)) catch e {
+    Legacy.read(Legacy.write(shipment.shown(), kits)) catch e {
       panic("the old reader rejects the old writer's manifest: {e.reason}")
     }
   })

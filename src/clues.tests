@@ -1,5 +1,5 @@
 import random
-import ./kits { Assignment, Kit, Shipment }
+import ./kits { Assignment, Kit, ListedShipment, Shipment }
 import ./legacy { Row }
 import ./neutral
 import ./separation { Pattern }
@@ -38,7 +38,7 @@ test "kits that were numbered by group are still a clue, and so is their order" 
 test "a site that gets only placebo is still a clue" {
   all = mixed_kits().map(each => {
     if each.assignment != placebo() { return each }
-    Kit { ..each, shipment: Shipment { name: "S-9", site: "YORK" } }
+    Kit { ..each, shipment: ListedShipment { name: "S-9", site: "YORK" } }
   })
 
   expect remaining(all).has(each(Field.shipment, Field.site, Field.kit_count))

@@ -3,7 +3,7 @@
 import csv { RecordError }
 import error { Sentence }
 import time { Date }
-import ./kits { Assignment, Kit, KitNumber, Label, Name, Shipment }
+import ./kits { Assignment, FullName, Kit, KitNumber, Label, ListedShipment }
 
 const spaces = ascii_set(" \t")
 
@@ -45,7 +45,7 @@ pub fn Columns.kit_in(self, row: [Text], line: Int) -> Kit {
     if succeeds and @is_for(headings) { is_read_from(result, headings, bytes_of(row)) }
   }
 
-  shipment = Shipment {
+  shipment = ListedShipment {
     name: read_name("shipment", row[@shipment].trim_chars(spaces), line),
     site: read_name("site", row[@site].trim_chars(spaces), line),
   }
@@ -60,8 +60,9 @@ pub fn Columns.kit_in(self, row: [Text], line: Int) -> Kit {
   Kit { number, shipment, assignment }
 }
 
-fn read_name(heading: Str, cell: Str, line: Int) -> Name {
-  Name.of(cell) else fail refusal(heading, line, "has to be 1 to 12 capitals, digits or hyphens")
+fn read_name(heading: Str, cell: Str, line: Int) -> FullName {
+  FullName.of(cell)
+    else fail refusal(heading, line, "has to be 1 to 40 capitals, digits or hyphens")
 }
 
 fn read_label(heading: Str, cell: Str, line: Int) -> Label {

@@ -5,7 +5,7 @@ import server/scenarios {
   CommandResult, check_all_or_nothing, check_concurrent, main_host, read_file, run_command,
   write_file,
 }
-import ./kits { Assignment, Kit, Label, Name, Shipment }
+import ./kits { Assignment, Kit, Label, ListedShipment, Name }
 import ./samples { Choice, Pick, active, blocked_kits, csv_of, kit, kits_of, mixed_kits, placebo }
 
 const write_command = "write list.csv --out out --report report.txt"
@@ -241,8 +241,9 @@ const old_102: [u8] = embed "../examples/old/S-102.man"
 
 test "the example's old manifests are what the old writer writes" {
   all = PackingList.parse(example_list.utf8_lossy()).kits
-  written =
-    all.group_by(each => each.shipment).map((to, kits) => Legacy.write(to, kits).into_bytes())
+  written = all
+    .group_by(each => each.shipment)
+    .map((to, kits) => Legacy.write(to.shown(), kits).into_bytes())
   expect written == [copy old_101, copy old_102]
 }
 
@@ -457,7 +458,7 @@ fn kits_in(parcels: [Parcel]) -> List<List<Kit>> {
     number = number * 7919 % 99_991
     Kit {
       number,
-      shipment: Shipment { name: names[parcel.shipment], site: names[parcel.site] },
+      shipment: ListedShipment { name: names[parcel.shipment], site: names[parcel.site] },
       assignment: Assignment { ..placebo(), group: groups[group] },
     }
   }))
@@ -472,7 +473,11 @@ fn model_lines(boxes: [List<Kit>]) -> List<Text> {
     + model_lines_for("Site", sent.group_by(each => each.shipment.site).values(), to => to.site)
 }
 
-fn model_lines_for(title: Str, loads: [List<Kit>], name_of: fn(Shipment) -> Text) -> List<Text> {
+fn model_lines_for(
+  title: Str,
+  loads: [List<Kit>],
+  name_of: fn(ListedShipment) -> Text,
+) -> List<Text> {
   loads
     .filter(load => load.size >= 2 and group_names(load).size == 1)
     .map(load => (name_of(load[0].shipment), group_names(load)[0], load.size))
@@ -525,7 +530,12 @@ test "audit names each shipment and site of one group, by the manifests that it'
     var command = "audit list.csv --report report.txt"
     for at, sent in given {
       numbers = sent.map(each => each.number)
-      planned = Manifest { shipment: sent[0].shipment, kits: numbers, expiry: placebo().expiry }
+      planned = Manifest {
+        shipment: sent[0].shipment.shown(),
+        kits: numbers,
+        expiry: placebo().expiry,
+      }
+
       write_file("sent/{at}.man", planned.text())
       command += " sent/{at}.man"
     }
@@ -885,14 +895,14 @@ test "a sent manifest may be a link, and neither it nor its folder takes the rep
 // Four well-mixed shipments, of kits 2001 to 2048.
 fn first_supply() -> List<Kit> {
   groups = "APPPAPAAPPAP" + "APAAPPPPAPAA" + "APAPPAAAAAPP" + "PAPAAPAAPAPP"
-  kits_from(2001, groups, at => Shipment {
+  kits_from(2001, groups, at => ListedShipment {
     name: "S-{201 + at / 12}",
     site: if at / 12 % 2 == 0 { "LEEDS" } else { "OSLO" },
   })
 }
 
 // Numbers a kit for each letter, which is A for active or P for placebo.
-fn kits_from(first: Int, groups: Str, shipment_at: fn(Size) -> Shipment) -> List<Kit> {
+fn kits_from(first: Int, groups: Str, shipment_at: fn(Size) -> ListedShipment) -> List<Kit> {
   List.filled_by(groups.size, at => Kit {
     number: first + at,
     shipment: shipment_at(at),
@@ -915,7 +925,7 @@ test "ten new kits are tested alone too, and nine aren't" with scenarios {
     ("AAAAAPPPP", true, "\n  There were too few new kits for this test"),
   )
   with_kits([], () => {
-    new = kits_from(2049, groups, _ => samples.shipment("S-205"))
+    new = kits_from(2049, groups, _ => samples.listed("S-205"))
     expect resupply_after(first_supply(), new)
       == resupplied("4 manifests of 48 kits", "1 manifest of {groups.size} kits", is_clean)
     expect saved("report.txt")
@@ -925,7 +935,7 @@ test "ten new kits are tested alone too, and nine aren't" with scenarios {
 
 test "ten new kits of one group aren't called clean, though each has its own box" with scenarios {
   with_kits([], () => {
-    gone = mixed_kits().map(each => Kit { ..each, shipment: samples.shipment("S-{each.number}") })
+    gone = mixed_kits().map(each => Kit { ..each, shipment: samples.listed("S-{each.number}") })
     new = gone.filter(each => each.assignment == placebo() and each.number % 2 == 0)[..10]
     expect resupply_after(gone.filter(each => not new.has(each)), new)
       == resupplied("50 manifests of 50 kits", "10 manifests of 10 kits", is_clean: false)
@@ -936,7 +946,7 @@ test "ten new kits of one group aren't called clean, though each has its own box
 
 test "a clean test of the new kits alone doesn't excuse the sent ones" with scenarios {
   with_kits([], () => {
-    new = kits_from(2049, "APPAAPAPPA", _ => samples.shipment("S-205"))
+    new = kits_from(2049, "APPAAPAPPA", _ => samples.listed("S-205"))
     expect resupply_after(blocked_kits(), new)
       == resupplied("3 manifests of 60 kits", "1 manifest of 10 kits", is_clean: false)
     expect saved("report.txt").contains("alone (10 kits: 5 active, 5 placebo)\n  None found.\n")
@@ -1017,7 +1027,7 @@ test "a resupply finds what audits of all its manifests, and of the new ones, do
   var sent_kits = List<Kit>(), new_kits = List<Kit>()
   for at, box in boxes {
     name: Name = "S-{at}"
-    renamed = box.map(each => Kit { ..each, shipment: Shipment { ..each.shipment, name } })
+    renamed = box.map(each => Kit { ..each, shipment: ListedShipment { ..each.shipment, name } })
     if at < gone.size { sent_kits += renamed } else { new_kits += renamed }
   }
 
@@ -1056,5 +1066,107 @@ test "of two resupplies for one folder, the manifests and the report are the sam
     with scenarios {
   with_small_resupply(command => {
     check_concurrent(command, "{command} --expiry 2027-12-31", busy: ["busy"])
+  })
+}
+
+// The example's list with long names, and then more lines.
+fn long_list(lines: [Text]) -> Text {
+  example_list.utf8_lossy()
+      .replace("S-101,LEEDS", "SHP-27-00101-AMBIENT,LEEDS-GENERAL-INFIRMARY")
+      .replace("S-102,OSLO", "SHP-27-00102-AMBIENT,OSLO-UNIVERSITY-HOSPITAL")
+    + lines.join("\n")
+}
+
+// The kits of that list have been sent, and their manifests are in jan.
+fn with_long_january(scene: fn()) {
+  with_kits([], () => {
+    write_file("list.csv", long_list([]))
+    expect run_command("write list.csv --out jan --report jan.txt")
+      == CommandResult { stdout: "Wrote 2 manifests of 24 kits.\n{clean}" }
+    scene()
+  })
+}
+
+// Each manifest's name in a folder, with its first line.
+fn headers_in(folder: Str) -> List<Text> {
+  saved_folder(folder).map((name, text) => "{name}: {text.lines()[0].trim_end()}").sorted()
+}
+
+test "a manifest and its file have the first 12 characters of a long name" with scenarios {
+  with_long_january(() => {
+    expect headers_in("jan") == [
+      "SHP-27-00101.man: H KITMAN1 SHP-27-00101 LEEDS-GENERA",
+      "SHP-27-00102.man: H KITMAN1 SHP-27-00102 OSLO-UNIVERS",
+    ]
+
+    expect run_command("audit list.csv jan/SHP-27-00101.man jan/SHP-27-00102.man --report a.txt")
+      == CommandResult { stdout: clean }
+  })
+}
+
+test "the report gives long names as the manifests do" with scenarios {
+  york = [994, 1031].map(kit => placebo_line("SHP-27-00105-AMBIENT,YORK-DISTRICT-HOSPITAL,{kit}"))
+  with_kits([], () => {
+    write_file("list.csv", long_list(york))
+    expect run_command(write_command)
+      == CommandResult { exit_code: 1, stdout: "Wrote 3 manifests of 26 kits.\n{warning}" }
+    expect one_group_lines(findings(saved("report.txt"), "Remaining clues")) == [
+      "    Shipment SHP-27-00105 has only placebo: 2 kits.",
+      "    Site YORK-DISTRIC has only placebo: 2 kits.",
+    ]
+  })
+}
+
+test "both commands refuse a name that's too long, or goes wrong after 12 characters"
+    with scenarios {
+  command = each(write_command, "audit list.csv old/a.man --report report.txt")
+  (start, column) = each(
+    ("S-2,ROYAL-LIVERPOOL-UNIVERSITY-HOSPITAL-NORTH,2", "site"),
+    ("SHP-27-00101-Ambient,LEEDS,3", "shipment"),
+  )
+  with_example(() => {
+    write_file("list.csv", csv_of([kit(1, active())]) + placebo_line(start))
+    expect run_command(command)
+      == refusal("list.csv: {column}: has to be 1 to 40 capitals, digits or hyphens, on line 3")
+    expect read_file("report.txt") is none and saved_folder("out").is_empty()
+  })
+}
+
+test "a resupply matches long names by their first 12 characters" with scenarios {
+  lines = february().map(line => {
+    line.replace("S-103,LEEDS", "SHP-27-00103-AMBIENT,LEEDS-GENERAL-INFIRMARY")
+  })
+
+  command = "{write_command} --sent jan"
+  with_long_january(() => {
+    write_file("list.csv", long_list(lines).replace("LEEDS-GENERAL", "YORK-DISTRICT"))
+    expect run_command(command) == refusal(
+      "kit 1001 was sent in SHP-27-00101 to LEEDS-GENERA, "
+        + "but is listed in SHP-27-00101-AMBIENT to YORK-DISTRICT-INFIRMARY"
+    )
+
+    for name in ["SHP-27-00101-AMBIENT", "SHP-27-00101-COLD"] {
+      write_file("list.csv", long_list([active_line("{name},LEEDS-GENERAL-INFIRMARY,987")]))
+      expect run_command(command)
+        == refusal("shipment SHP-27-00101 has already been sent, so it can't take a new kit")
+    }
+
+    write_file("list.csv", long_list(lines))
+    expect run_command(command) == resupplied("2 manifests of 24 kits", "1 manifest of 4 kits")
+    expect headers_in("out") == ["SHP-27-00103.man: H KITMAN1 SHP-27-00103 LEEDS-GENERA"]
+  })
+}
+
+test "full names follow on from ones that were cut by hand, and may be cut at a hyphen"
+    with scenarios {
+  with_kits([], () => {
+    by_hand = long_list([]).replace("-AMBIENT", "").replace("L-INFIRMARY", "")
+    write_file("list.csv", by_hand.replace("ITY-HOSPITAL", ""))
+    expect run_command("write list.csv --out first --report report.txt").exit_code == 0
+    replacement = active_line("SHP-27-0104-REPLACEMENT-FOR-DAMAGED-KITS,OSLO-CLINIC-2,1052")
+    write_file("list.csv", long_list([replacement]))
+    expect run_command("{write_command} --sent first")
+      == resupplied("2 manifests of 24 kits", "1 manifest of 1 kit")
+    expect headers_in("out") == ["SHP-27-0104-.man: H KITMAN1 SHP-27-0104- OSLO-CLINIC-"]
   })
 }

@@ -23,7 +23,9 @@ pub fn manifests(list: PackingList, chosen: Date?) -> List<Manifest>? {
   claim if result is some(all) {
     every each in all {
       every number in each.kits {
-        any kit in list.kits { kit.number == number and kit.shipment == each.shipment }
+        any kit in list.kits {
+          kit.number == number and kit.shipment.shown() == each.shipment
+        }
       }
     }
   }
@@ -31,7 +33,9 @@ pub fn manifests(list: PackingList, chosen: Date?) -> List<Manifest>? {
   // It's listed under its own shipment and site.
   claim if result is some(all) {
     every kit in list.kits {
-      any each in all { each.shipment == kit.shipment and each.kits.has(kit.number) }
+      any each in all {
+        each.shipment == kit.shipment.shown() and each.kits.has(kit.number)
+      }
     }
   }
 
@@ -91,7 +95,7 @@ fn earliest_expiry(list: PackingList) -> Date {
 }
 
 fn boxes(list: PackingList) -> List<Box> {
-  list.kits.map(kit => Box { number: kit.number, shipment: kit.shipment })
+  list.kits.map(kit => Box { number: kit.number, shipment: kit.shipment.shown() })
 }
 
 // Rows go by kit number, since the packing list's own order is often by lot.

@@ -1,7 +1,7 @@
 // Reads the depot's private list of which kit holds what, and where it goes.
 import csv
 import ./columns { Columns, bytes_of, is_read_from }
-import ./kits { Kit, KitNumber, Name, Shipment, max_kits_per_shipment }
+import ./kits { FullName, Kit, KitNumber, ListedShipment, max_kits_per_shipment }
 
 pub type PackingList { pub readonly kits: List<Kit> }
   claim @kits.size > 0
@@ -18,8 +18,8 @@ pub type BadList =
   | no_kits
   | spanning_cell(line: Int)
   | repeated_kit(line: Int, KitNumber)
-  | second_site(line: Int, Shipment)
-  | too_many_kits(line: Int, Shipment)
+  | second_site(line: Int, ListedShipment)
+  | too_many_kits(line: Int, ListedShipment)
 
 pub BadList is Shown {
   fn text(self) -> LogLine {
@@ -36,7 +36,7 @@ pub BadList is Shown {
   }
 }
 
-data Load { shipment: Shipment, kits: Int = 0 }
+data Load { shipment: ListedShipment, kits: Int = 0 }
 
 pub fn PackingList.parse(text: Str) -> PackingList {
   // The first row that isn't blank has the headings. Each later one gives one kit, in order, and
@@ -53,7 +53,7 @@ pub fn PackingList.parse(text: Str) -> PackingList {
   if not next_filled_row(edit reader) { fail BadList.no_kits }
   columns = Columns.find(reader.row, reader.line)
   width = reader.row.size
-  var kits = List<Kit>(), numbers = Set<KitNumber>(), loads = Map<Name, Load>()
+  var kits = List<Kit>(), numbers = Set<KitNumber>(), loads = Map<FullName, Load>()
   while next_filled_row(edit reader) {
     invariant is_plain(reader)
     invariant has_one_line_cells(reader.remaining())

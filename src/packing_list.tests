@@ -107,7 +107,7 @@ test "a number or a date that could mean another one is refused" {
 
 test "a refusal says what the cell has to be" {
   expect refusal("S-2,york,8,placebo,P,2028-03-31")
-    == "site: has to be 1 to 12 capitals, digits or hyphens, on line 3"
+    == "site: has to be 1 to 40 capitals, digits or hyphens, on line 3"
   expect refusal("S-2,YORK,,placebo,P,2028-03-31")
     == "kit: is empty, but must be a whole number, on line 3"
   expect refusal("S-2,YORK,-1,placebo,P,2028-03-31")
@@ -142,7 +142,6 @@ test "a shipment has one site" {
 test "a value that doesn't fit the old format is refused" {
   expect refusal("ABCDEFGHIJKL,ABCDEFGHIJKL,99999999,placebo,P,9999-12-31") == "accepted"
   (line, column) = each(
-    ("ABCDEFGHIJKLM,YORK,8,placebo,P,2028-03-31", "shipment"),
     ("../S,YORK,8,placebo,P,2028-03-31", "shipment"),
     ("S-2,york,8,placebo,P,2028-03-31", "site"),
     ("S-2,YORK,100000000,placebo,P,2028-03-31", "kit"),
@@ -153,6 +152,27 @@ test "a value that doesn't fit the old format is refused" {
     ("S-2,YORK,8,placebo,P,", "expiry"),
   )
   expect refusal(line).contains("line 3") and refusal(line).contains(column)
+}
+
+test "a name may have 1 to 40 characters, and is kept whole" {
+  name = "A-1".repeat(14)[..each(1, 12, 13, 40)]
+  to = PackingList.parse(header + "{name},{name},8,placebo,P,2028-03-31").kits[0].shipment
+  expect to.name == name and to.site == name
+}
+
+test "the whole of a name is checked" {
+  start = "ABCDEFGHIJKL"
+  name = each("", "A".repeat(41), start + "m", start + " M", start + "É", "A".repeat(39) + "/")
+  rule = "has to be 1 to 40 capitals, digits or hyphens, on line 3"
+  expect refusal("{name},YORK,8,placebo,P,2028-03-31") == "shipment: {rule}"
+  expect refusal("S-2,{name},8,placebo,P,2028-03-31") == "site: {rule}"
+}
+
+test "a shipment can't go to two sites that a manifest would show alike" {
+  expect refusal(
+    "SHP-27-00101-AMBIENT,LEEDS-GENERAL-NORTH,8,placebo,P,2028-03-31\n"
+      + "SHP-27-00101-AMBIENT,LEEDS-GENERAL-SOUTH,9,placebo,P,2028-03-31"
+  ) == "line 4: shipment SHP-27-00101-AMBIENT already goes to LEEDS-GENERAL-NORTH"
 }
 
 test "a shipment can't outgrow the old format's count" {

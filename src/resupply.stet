@@ -1,7 +1,7 @@
 // Follows on from the manifests that were already sent. The list is then the whole trial's.
 import time { Date }
 import ./clues { Audit, Mismatch }
-import ./kits { Kit, KitNumber, Name, Shipment }
+import ./kits { Kit, KitNumber, ListedShipment, Name, Shipment, shown_name }
 import ./legacy { Paper }
 import ./manifest { Manifest }
 import ./neutral { times_listed }
@@ -12,7 +12,7 @@ pub const min_kits_to_test_alone = 10
 // None of these holds a date. There may be just one new kit, and a sent row may have a real expiry.
 pub type Refusal =
   | mismatch(Mismatch)
-  | moved_kit(KitNumber, listed: Shipment, sent: Shipment)
+  | moved_kit(KitNumber, listed: ListedShipment, sent: Shipment)
   | gone_shipment(Name)
   | no_new_kits
   | several_dates
@@ -22,8 +22,8 @@ pub Refusal is Shown {
   fn text(self) -> Text {
     match self {
       :mismatch(mismatch) => "{mismatch}"
-      :moved_kit(number, listed, sent) =>
-        "kit {number} was sent in {destination(sent)}, but is listed in {destination(listed)}"
+      :moved_kit(number, listed, sent) => "kit {number} was sent in {sent.name} to {sent.site}, "
+        + "but is listed in {listed.name} to {listed.site}"
       :gone_shipment(name) => "shipment {name} has already been sent, so it can't take a new kit"
       :no_new_kits => "there are no new kits: every kit in the list has been sent"
       :several_dates => "the sent manifests have several dates, so choose one with --expiry"
@@ -31,8 +31,6 @@ pub Refusal is Shown {
     }
   }
 }
-
-fn destination(to: Shipment) -> Text { "{to.name} to {to.site}" }
 
 // Returns a manifest for each shipment of new kits.
 pub fn manifests(list: PackingList, sent: [Paper], chosen: Date?) -> List<Manifest> {
@@ -58,8 +56,9 @@ pub fn manifests(list: PackingList, sent: [Paper], chosen: Date?) -> List<Manife
   claim if succeeds { agrees_with(list, sent) }
   claim if succeeds {
     every kit in list.kits {
-      is_sent(sent, kit.number)
-        or any each in result { each.shipment == kit.shipment and each.kits.has(kit.number) }
+      is_sent(sent, kit.number) or any each in result {
+        each.shipment == kit.shipment.shown() and each.kits.has(kit.number)
+      }
     }
   }
 
@@ -96,7 +95,9 @@ pub fn manifests(list: PackingList, sent: [Paper], chosen: Date?) -> List<Manife
   expiry = chosen else sent_date(sent)
   all = neutral.manifests(new, expiry) else fail Refusal.too_late
   prove every each in all {
-    any kit in new.kits { kit.number == each.kits[0] and kit.shipment == each.shipment }
+    any kit in new.kits {
+      kit.number == each.kits[0] and kit.shipment.shown() == each.shipment
+    }
   }
 
   all
@@ -120,7 +121,7 @@ spec fn agrees_with(list: PackingList, sent: [Paper]) -> Bool {
 }
 
 spec fn is_listed(list: PackingList, number: KitNumber, shipment: Shipment) -> Bool {
-  any kit in list.kits { kit.number == number and kit.shipment == shipment }
+  any kit in list.kits { kit.number == number and kit.shipment.shown() == shipment }
 }
 
 spec fn is_date_to_print(date: Date, sent: [Paper], chosen: Date?) -> Bool {
@@ -160,12 +161,12 @@ pub fn new_kits(list: PackingList, sent: [Paper]) -> PackingList {
 
   claim if succeeds {
     every kit in result.kits {
-      every paper in sent { paper.shipment.name != kit.shipment.name }
+      every paper in sent { paper.shipment.name != shown_name(kit.shipment.name) }
     }
   }
 
   new = list.without(sent_numbers(list, sent)) else fail Refusal.no_new_kits
-  names = Set.of(new.kits.map(kit => kit.shipment.name))
+  names = Set.of(new.kits.map(kit => shown_name(kit.shipment.name)))
   if sent.first_where(paper => names.has(paper.shipment.name)) is some(gone) {
     fail Refusal.gone_shipment(gone.shipment.name)
   }
@@ -195,7 +196,9 @@ fn sent_numbers(list: PackingList, sent: [Paper]) -> Set<KitNumber> {
 
       listed = shipments.get(row.number) else fail Refusal.mismatch(:unknown_kit(row.number))
       if not numbers.add(row.number) { fail Refusal.mismatch(:repeated_kit(row.number)) }
-      if listed != paper.shipment { fail Refusal.moved_kit(row.number, listed, paper.shipment) }
+      if listed.shown() != paper.shipment {
+        fail Refusal.moved_kit(row.number, listed, paper.shipment)
+      }
     }
   }
 

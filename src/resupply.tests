@@ -1,5 +1,5 @@
 import ./kits { Assignment, Kit }
-import ./samples { active, date, kit, list_of, paper_of, placebo, shipment }
+import ./samples { active, date, kit, list_of, listed, paper_of, placebo, shipment }
 
 fn first_box() -> List<Kit> { [kit(1, placebo()), kit(3, placebo())] }
 
@@ -21,7 +21,7 @@ test "a sent kit has to be in the list, and sent once" {
 }
 
 test "a sent kit keeps its shipment and its site" {
-  went = each(shipment("S-9"), Shipment { name: "S-1", site: "YORK" })
+  went = each(listed("S-9"), ListedShipment { name: "S-1", site: "YORK" })
   list = list_of(first_box() + [kit(2, active(), "S-2")])
   sent = [paper_of([kit(1, placebo())]), paper_of([Kit { ..kit(3, placebo()), shipment: went }])]
   message = {

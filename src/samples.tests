@@ -1,7 +1,7 @@
 // Kits for the other tests.
 import random
 import time { Date }
-import ./kits { Assignment, Kit, KitNumber, Name, Shipment }
+import ./kits { Assignment, FullName, Kit, KitNumber, ListedShipment, Name, Shipment }
 import ./legacy { Legacy, Paper }
 import ./packing_list { PackingList }
 
@@ -17,8 +17,10 @@ pub fn placebo() -> Assignment {
 
 pub fn shipment(name: Name) -> Shipment { Shipment { name, site: "LEEDS" } }
 
-pub fn kit(number: KitNumber, take assignment: Assignment, name: Name = "S-1") -> Kit {
-  Kit { number, shipment: shipment(name), assignment }
+pub fn listed(name: FullName) -> ListedShipment { ListedShipment { name, site: "LEEDS" } }
+
+pub fn kit(number: KitNumber, take assignment: Assignment, name: FullName = "S-1") -> Kit {
+  Kit { number, shipment: listed(name), assignment }
 }
 
 pub fn csv_of(all: [Kit]) -> Text {
@@ -35,18 +37,18 @@ pub fn csv_of(all: [Kit]) -> Text {
 pub fn list_of(all: [Kit]) -> PackingList { PackingList.parse(csv_of(all)) }
 
 // What the old writer makes of one shipment's kits. Each row has its kit's real expiry.
-pub fn paper_of(all: [Kit]) -> Paper { Legacy.read(Legacy.write(all[0].shipment, all)) }
+pub fn paper_of(all: [Kit]) -> Paper { Legacy.read(Legacy.write(all[0].shipment.shown(), all)) }
 
 // A kit to generate. It has few shipments and lots to choose from, so that kits often share them.
 pub data Pick { number: KitNumber, shipment: Choice, lot: Choice, expiry: Date }
 pub type Choice = Int where 0 <= it <= 3
 
 // Two of these share a site, and one has names that fill their columns.
-const destinations: List<Shipment> = [
-  Shipment { name: "S-0", site: "LEEDS" },
-  Shipment { name: "S-1", site: "YORK" },
-  Shipment { name: "S-10", site: "LEEDS" },
-  Shipment { name: "2028-SPRING2", site: "ST-MARYS-W12" },
+const destinations: List<ListedShipment> = [
+  ListedShipment { name: "S-0", site: "LEEDS" },
+  ListedShipment { name: "S-1", site: "YORK" },
+  ListedShipment { name: "S-10", site: "LEEDS" },
+  ListedShipment { name: "2028-SPRING2", site: "ST-MARYS-W12" },
 ]
 
 // Keeps the first pick of each number.
