@@ -103,6 +103,7 @@ fn plan(list: PackingList, sent: [Paper], expiry: Date?) -> List<Manifest> {
     return resupply.manifests(list, sent, expiry) catch e { fail Failure.refused("{e}") }
   }
 
+  if neutral.find_clash(list) is some(clash) { fail Failure.refused("{clash}") }
   neutral.manifests(list, expiry) else {
     // Which kit has that date is a secret, but the date is what a manifest would have shown.
     earliest = list.first_to_expire().assignment.expiry

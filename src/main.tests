@@ -1170,3 +1170,41 @@ test "full names follow on from ones that were cut by hand, and may be cut at a 
     expect headers_in("out") == ["SHP-27-0104-.man: H KITMAN1 SHP-27-0104- OSLO-CLINIC-"]
   })
 }
+
+fn clash(first: Str, second: Str) -> CommandResult {
+  refusal(
+    "shipments {first} and {second} can't share the manifest {first[..12]}.man, "
+      + "so their names have to differ in the first 12 characters"
+  )
+}
+
+test "two shipments are never merged, nor one's manifest saved over the other's" with scenarios {
+  second = each("SHP-27-00103-COLD", "SHP-27-00103", "SHP-27-00103-AMBIENT-2")
+  lines = [
+    active_line("SHP-27-00103-AMBIENT,LEEDS,987"),
+    placebo_line("S-104,LEEDS,1031"),
+    placebo_line("{second},{each("LEEDS", "OSLO")},994"),
+  ]
+
+  options = each("", " --sent jan", " --sent jan --expiry 2030-01-01")
+  with_long_january(() => {
+    write_file("list.csv", long_list(lines))
+    expect run_command(write_command + options) == clash("SHP-27-00103-AMBIENT", second)
+    expect read_file("report.txt") is none and saved_folder("out").is_empty()
+  })
+}
+
+test "shipments that were sent under one name can be audited, and followed on from" with scenarios {
+  site = each("LEEDS-GENERAL-INFIRMARY", "YORK")
+  cold = [987, 994].map(kit => "SHP-27-00101-COLD,{site},{kit}")
+  lines = [active_line(cold[0]), placebo_line(cold[1])]
+  with_long_january(() => {
+    write_file("cold.csv", csv_of([]) + lines.join("\n"))
+    expect run_command("write cold.csv --out cold --report report.txt").exit_code == 0
+    write_file("list.csv", long_list(lines + [active_line("S-104,OSLO,1052")]))
+    expect run_command("audit list.csv jan/SHP-27-00101.man cold/SHP-27-00101.man --report a.txt")
+      == CommandResult { stdout: clean }
+    expect run_command("{write_command} --sent jan --sent cold")
+      == resupplied("3 manifests of 26 kits", "1 manifest of 1 kit")
+  })
+}

@@ -1,11 +1,32 @@
 // Decides what goes on each manifest. All that it learns from the assignments is one date.
 import time { Date }
-import ./kits { Kit, KitNumber, Shipment }
+import ./kits { FullName, Kit, KitNumber, Name, Shipment, shown_name }
 import ./manifest { Manifest }
 import ./packing_list { PackingList }
 
 // What's known of a kit without its secret.
 data Box { number: KitNumber, shipment: Shipment }
+
+// Two shipments whose manifests would have the same name, and so the same file.
+pub data Clash { first: FullName, second: FullName }
+
+pub Clash is Shown {
+  fn text(self) -> Text {
+    "shipments {@first} and {@second} can't share the manifest {shown_name(@first)}.man, "
+      + "so their names have to differ in the first 12 characters"
+  }
+}
+
+pub fn find_clash(list: PackingList) -> Clash? {
+  var full_names = Map<Name, FullName>()
+  for kit in list.kits {
+    name = kit.shipment.name
+    first = full_names.get_or_insert(shown_name(name), name)
+    if first != name { return Clash { first, second: name } }
+  }
+
+  none
+}
 
 // Returns a manifest for each shipment, or none if a kit expires before the `chosen` date.
 pub fn manifests(list: PackingList, chosen: Date?) -> List<Manifest>? {

@@ -4,7 +4,7 @@ import ./clues { Audit, Mismatch }
 import ./kits { Kit, KitNumber, ListedShipment, Name, Shipment, shown_name }
 import ./legacy { Paper }
 import ./manifest { Manifest }
-import ./neutral { times_listed }
+import ./neutral { Clash, times_listed }
 import ./packing_list { PackingList }
 
 pub const min_kits_to_test_alone = 10
@@ -15,6 +15,7 @@ pub type Refusal =
   | moved_kit(KitNumber, listed: ListedShipment, sent: Shipment)
   | gone_shipment(Name)
   | no_new_kits
+  | clash(Clash)
   | several_dates
   | too_late
 
@@ -26,6 +27,7 @@ pub Refusal is Shown {
         + "but is listed in {listed.name} to {listed.site}"
       :gone_shipment(name) => "shipment {name} has already been sent, so it can't take a new kit"
       :no_new_kits => "there are no new kits: every kit in the list has been sent"
+      :clash(clash) => "{clash}"
       :several_dates => "the sent manifests have several dates, so choose one with --expiry"
       :too_late => "the date to print is too late for a new kit, so give an earlier --expiry"
     }
@@ -90,6 +92,7 @@ pub fn manifests(list: PackingList, sent: [Paper], chosen: Date?) -> List<Manife
   }
 
   new = new_kits(list, sent)
+  if neutral.find_clash(new) is some(clash) { fail Refusal.clash(clash) }
 
   // The date never comes from the new kits, where it could show which lot was sent.
   expiry = chosen else sent_date(sent)
