@@ -1,6 +1,6 @@
 // Tests every field that staff can see on some manifests against the secret groups.
 import unicode
-import ./kits { KitNumber, Name }
+import ./kits { FullName, KitNumber, Name, shown_name }
 import ./legacy { Legacy, Paper }
 import ./packing_list { PackingList }
 import ./separation { Cell, Finding, Kind }
@@ -101,7 +101,7 @@ pub fn audit(list: PackingList, papers: [Paper]) -> Audit {
 
     []
   } else {
-    unmixed_shipments(names, papers) + unmixed_sites(names, papers)
+    unmixed_shipments(names, papers) + all_unmixed_sites(list, names, papers)
   }
 
   // A run of rows goes on into the next manifest, so their order has to be one that staff can see.
@@ -248,10 +248,29 @@ fn unmixed_shipments(names: GroupNames, papers: [Paper]) -> List<Unmixed> {
   found.sorted_by(each => (each.name[..], each.group[..], each.kits))
 }
 
+// Returns the sites of one group, in order of name, then of group and then of count. Sites that are
+// shown alike are counted together, as staff see them, and apart, so that none hides another.
+fn all_unmixed_sites(list: PackingList, names: GroupNames, papers: [Paper]) -> List<Unmixed> {
+  together = unmixed_sites(names, papers)
+  known = Set.of(together)
+  apart = unmixed_namesakes(list, names, papers).filter(each => not known.has(each))
+  (together + apart).sorted_by(each => (each.name[..], each.group[..], each.kits))
+}
+
 // What a site gets. `only_group` is none if that's a mix.
 data Load { kits: Int, only_group: Text? }
 
-// Returns the sites of one group, in order of name. A site's manifests are counted together.
+fn Load.add(edit self, kits: Size, only_group: Text?) {
+  @kits += kits
+  if @only_group != only_group { @only_group = none }
+}
+
+fn Load.unmixed(self, site: Name) -> Unmixed? {
+  if @kits < 2 { return none }
+  Unmixed { field: :site, name: site, group: try @only_group, kits: @kits }
+}
+
+// Goes by the headers. The manifests that show a site's name are counted together.
 fn unmixed_sites(names: GroupNames, papers: [Paper]) -> List<Unmixed> {
   claim every name: Text, group: Text, kits: Int {
     if has_only(names, papers, :site, name, group, kits) {
@@ -279,16 +298,38 @@ fn unmixed_sites(names: GroupNames, papers: [Paper]) -> List<Unmixed> {
 
     group = only_group(names, paper)
     edit load = loads.get_or_insert(paper.shipment.site, Load { kits: 0, only_group: group })
-    load.kits += paper.rows.size
-    if load.only_group != group { load.only_group = none }
+    load.add(paper.rows.size, group)
   }
 
-  found = loads.filter_map((name, load) => {
-    if load.kits < 2 { return none }
-    Unmixed { field: :site, name, group: try load.only_group, kits: load.kits }
-  })
+  loads.filter_map((name, load) => load.unmixed(name))
+}
 
-  found.sorted_by(each => each.name)
+// Goes by the list's full names, for the sites that a header can't tell from another.
+fn unmixed_namesakes(list: PackingList, names: GroupNames, papers: [Paper]) -> List<Unmixed> {
+  sites = namesakes(list)
+  if sites.is_empty() { return [] }
+  sent = Set.of(papers.flat_map(paper => paper.rows.map(row => (row.number, paper.shipment.site))))
+  var loads = Map<FullName, Load>()
+  for kit in list.kits {
+    site = kit.shipment.site
+    if not sites.has(site) or not sent.has((kit.number, shown_name(site))) { continue }
+    group = names[kit.number]
+    loads.get_or_insert(site, Load { kits: 0, only_group: group }).add(1, group)
+  }
+
+  loads.filter_map((site, load) => load.unmixed(shown_name(site)))
+}
+
+// Returns each of the list's sites that's shown like another.
+fn namesakes(list: PackingList) -> Set<FullName> {
+  var first_sites = Map<Name, FullName>(), found = Set<FullName>()
+  for kit in list.kits {
+    site = kit.shipment.site
+    first = first_sites.get_or_insert(shown_name(site), site)
+    if first != site { found.extend([first, site]) }
+  }
+
+  found
 }
 
 fn only_group(names: GroupNames, paper: Paper) -> Text? {

@@ -5,7 +5,7 @@ import server/scenarios {
   CommandResult, check_all_or_nothing, check_concurrent, main_host, read_file, run_command,
   write_file,
 }
-import ./kits { Assignment, Kit, Label, ListedShipment, Name }
+import ./kits { Assignment, FullName, Kit, Label, ListedShipment, Name }
 import ./samples { Choice, Pick, active, blocked_kits, csv_of, kit, kits_of, mixed_kits, placebo }
 
 const write_command = "write list.csv --out out --report report.txt"
@@ -1206,5 +1206,96 @@ test "shipments that were sent under one name can be audited, and followed on fr
       == CommandResult { stdout: clean }
     expect run_command("{write_command} --sent jan --sent cold")
       == resupplied("3 manifests of 26 kits", "1 manifest of 1 kit")
+  })
+}
+
+// A kit in a shipment of its own, for a site whose manifests say ROYAL-INFIRM.
+fn royal(number: Int, site_end: Str, assignment: Assignment) -> Text {
+  start = "S-{number},ROYAL-INFIRM{site_end},{number}"
+  if assignment == active() { active_line(start) } else { placebo_line(start) }
+}
+
+test "a site of one group isn't hidden by another that's shown alike" with scenarios {
+  other = each("ARY-PERTH", "")
+  gone = [royal(987, "ARY-HULL", placebo()), royal(994, other, active())]
+  all = gone[..] + [royal(1031, "ARY-HULL", placebo())]
+  found = "  Site\n    Site ROYAL-INFIRM has only placebo: 2 kits.\n"
+    + "    Remedy: send a mix of the groups in each shipment."
+  with_example(() => {
+    expect resupply_with(all, "--out whole")
+      == CommandResult { exit_code: 1, stdout: "Wrote 5 manifests of 27 kits.\n{warning}" }
+    expect findings(saved("report.txt"), "Remaining clues") == found
+    expect audit_folders(["whole"]) == (1, found)
+
+    // An audit still counts only the kits that it's given.
+    expect resupply_with(gone, "--out first").exit_code == 0
+    expect resupply_with(all, "--sent first --out next")
+      == resupplied("4 manifests of 26 kits", "1 manifest of 1 kit", is_clean: false)
+    expect findings(saved("report.txt"), "Remaining clues") == found
+    expect audit_folders(["first"]) == (0, "  None found.")
+  })
+}
+
+test "sites that are shown alike are clean if each gets a mix" with scenarios {
+  lines = [
+    royal(987, "ARY-HULL", placebo()),
+    royal(994, "ARY-PERTH", active()),
+    royal(1031, "ARY-HULL", active()),
+    royal(1040, "ARY-PERTH", placebo()),
+  ]
+
+  with_example(() => {
+    expect write_example_with(lines)
+      == CommandResult { stdout: "Wrote 6 manifests of 28 kits.\n{clean}" }
+  })
+}
+
+test "a site is counted across runs, though its name was cut by hand in the first" with scenarios {
+  gone = [royal(994, "", placebo())]
+  with_example(() => {
+    expect resupply_with(gone, "--out first").exit_code == 0
+    expect resupply_with(gone[..] + [royal(1031, "ARY-HULL", placebo())], "--sent first --out next")
+      == resupplied("3 manifests of 25 kits", "1 manifest of 1 kit", is_clean: false)
+    expect one_group_lines(findings(saved("report.txt"), "Remaining clues"))
+      == ["    Site ROYAL-INFIRM has only placebo: 2 kits."]
+  })
+}
+
+// Works out the lines about sites of one group, with none of the program's code.
+fn model_site_lines(sent: [Kit]) -> List<Text> {
+  if group_names(sent).size == 1 { return [] }
+  var loads = List<List<Kit>>()
+  for _, together in sent.group_by(each => cut_by_hand(each.shipment.site)) {
+    apart = together.group_by(each => each.shipment.site).values()
+    loads.push(together)
+    if apart.size > 1 { loads += apart }
+  }
+
+  model_lines_for("Site", loads, to => cut_by_hand(to.site))
+}
+
+fn cut_by_hand(name: Str) -> Text { name[..min(name.size, 12)] }
+
+test "sites that are shown alike are counted together and apart" (parcels: Parcels, unsent: Parcel)
+    with scenarios {
+  sites: List<FullName> = ["ROYAL-INFIRMARY-PERTH", "ROYAL-INFIRM", "YORK", "ROYAL-INFIRMARY-HULL"]
+  all = parcels + [unsent]
+  groups = kits_in(all)
+  boxes = List.filled_by(all.size, at => {
+    shipment = ListedShipment { name: "S-{at}", site: sites[all[at].site] }
+    groups[at].map(each => Kit { ..each, shipment })
+  })
+
+  sent = boxes[..parcels.size].join([])
+  expected = model_site_lines(sent)
+  with_kits(sent, () => {
+    result = run_command(write_command)
+    written = findings(saved("report.txt"), "Remaining clues")
+    expect one_group_lines(written).filter(line => line.starts_with("    Site")) == expected
+    if not expected.is_empty() { expect result.exit_code == 1 }
+
+    // A kit that's only in the list makes no difference.
+    write_file("list.csv", csv_of(boxes.join([])))
+    expect audit_folders(["out"]) == (result.exit_code, written)
   })
 }
