@@ -1299,3 +1299,54 @@ test "sites that are shown alike are counted together and apart" (parcels: Parce
     expect audit_folders(["out"]) == (result.exit_code, written)
   })
 }
+
+test "any names get the manifests and reports that cutting them by hand does" (
+  first: Pick,
+  rest: List<Pick>,
+  drawn: [ListedShipment; 4],
+) with scenarios {
+  // Each name begins with its own digit, so no two are shown alike. Two shipments share a site.
+  to = List.filled_by(4, at => ListedShipment {
+    name: "{at}{drawn[at].name[1..]}",
+    site: "{at % 3}{drawn[at % 3].site[1..]}",
+  })
+
+  // The first shipment goes ahead of the rest, and there's always a kit for each run.
+  picks = [
+    Pick { ..first, shipment: 0 },
+    Pick { ..first, number: (first.number + 1) % 100_000_000, shipment: 1 },
+  ] + rest
+  shipments = Map.of(picks.reversed(), pick => (pick.number, to[pick.shipment]))
+  full = kits_of(picks).map(each => Kit { ..each, shipment: shipments[each.number] })
+  cut = full.map(each => Kit {
+    ..each,
+    shipment: ListedShipment {
+      name: cut_by_hand(each.shipment.name),
+      site: cut_by_hand(each.shipment.site),
+    },
+  })
+
+  earliest = cut.map(each => each.assignment.expiry).sorted()[0]
+  (gone, new) = (
+    cut.filter(each => each.shipment == cut[0].shipment),
+    cut.filter(each => each.shipment != cut[0].shipment),
+  )
+  with_kits([], () => {
+    write_file("full.csv", csv_of(full))
+    write_file("cut.csv", csv_of(cut))
+    for (folder, options, written) in [
+      ("all", "", cut),
+      ("new", save_as_sent(gone, earliest), new),
+    ] {
+      result = run_command("write full.csv --out full-{folder} --report full.txt {options}")
+      expect result == run_command("write cut.csv --out cut-{folder} --report cut.txt {options}")
+      expect result.stderr == "" and saved("full.txt") == saved("cut.txt")
+      expect saved_folder("full-{folder}") == model_folder(written, earliest)
+    }
+
+    paths = saved_folder("full-all").keys().map(name => "full-all/{name}").join(" ")
+    result = run_command("audit full.csv {paths} --report full.txt")
+    expect result == run_command("audit cut.csv {paths} --report cut.txt")
+    expect result.stderr == "" and saved("full.txt") == saved("cut.txt")
+  })
+}

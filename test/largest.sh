@@ -53,3 +53,12 @@ cp resupply/*.man sent
 diff -r first sent
 test ! -e resupply/S-0.man
 grep -q '^Clues in the new manifests alone (199,998 kits' report.txt
+
+# With names of 40 characters, and sites that are all shown alike. The first holds only placebo.
+sed -E 's/^(S-.),SITE-(.)/\1-REPLACEMENT-FOR-DAMAGED-KITS-AMBIENT,ROYAL-LIVERPOOL-UNIVERSITY-HOSPITAL-NO-\2/' \
+  unmixed.csv > long.csv
+expect_clues write long.csv --out long --report report.txt
+test "$(head -n 1 long/S-0-REPLACEM.man)" = 'H KITMAN1 S-0-REPLACEM ROYAL-LIVERP     '
+cat long/*.man | grep '^K' | cmp - rows
+test "$(grep 'has only' report.txt | sort -u)" = '    Shipment S-0-REPLACEM has only placebo: 99,999 kits.
+    Site ROYAL-LIVERP has only placebo: 99,999 kits.'
