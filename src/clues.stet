@@ -1,6 +1,6 @@
 // Tests every field that staff can see on some manifests against the secret groups.
 import unicode
-import ./kits { FullName, KitNumber, Name, shown_name }
+import ./kits { FullName, Kit, KitNumber, Name, shown_name }
 import ./legacy { Legacy, Paper }
 import ./packing_list { PackingList }
 import ./separation { Cell, Finding, Kind }
@@ -81,10 +81,22 @@ pub fn audit(list: PackingList, papers: [Paper]) -> Audit {
     }
   }
 
-  // Nothing else is, and the counts are right.
+  // A site can't hide behind another that's shown alike.
+  claim if succeeds {
+    every site: FullName, group: Text, kits: Int {
+      if namesake_has_only(list, group_names(list), papers, site, group, kits) {
+        not result.is_clean()
+          and (is_listed(result.unmixed, :site, shown_name(site), group, kits)
+            or every paper in papers { is_all_in(group_names(list), paper, group) })
+      }
+    }
+  }
+
+  // Nothing else is listed, and the counts are right.
   claim if succeeds {
     every each in result.unmixed {
       has_only(group_names(list), papers, each.field, each.name, each.group, each.kits)
+        or is_for_namesake(each, list, group_names(list), papers)
     }
   }
 
@@ -163,6 +175,65 @@ spec fn is_all_sent_in(names: GroupNames, papers: [Paper], site: Str, group: Str
 
 pub spec fn is_all_in(names: GroupNames, paper: Paper, group: Str) -> Bool {
   every row in paper.rows { names.get(row.number) == group }
+}
+
+// The same for one of the list's sites, by its full name, if another is shown like it.
+pub spec fn namesake_has_only(
+  list: PackingList,
+  names: GroupNames,
+  papers: [Paper],
+  site: FullName,
+  group: Str,
+  kits: Int,
+) -> Bool {
+  // So some kit on the manifests is in that group.
+  claim if result {
+    any paper in papers {
+      any row in paper.rows { names.get(row.number) == group }
+    }
+  }
+
+  kits >= 2
+    and has_namesake(list.kits, site)
+    and list.kits.count(kit => goes_to(kit, site, papers)) == kits
+    and is_all_for_in(names, list.kits, papers, site, group)
+}
+
+spec fn is_all_for_in(
+  names: GroupNames,
+  kits: [Kit],
+  papers: [Paper],
+  site: FullName,
+  group: Str,
+) -> Bool {
+  every kit in kits {
+    if goes_to(kit, site, papers) { names.get(kit.number) == group }
+  }
+}
+
+spec fn has_namesake(kits: [Kit], site: FullName) -> Bool {
+  any kit in kits {
+    kit.shipment.site != site and shown_name(kit.shipment.site) == shown_name(site)
+  }
+}
+
+// Whether the list sends `kit` to `site`, and it's on a manifest that shows that site's name.
+spec fn goes_to(kit: Kit, site: FullName, papers: [Paper]) -> Bool {
+  kit.shipment.site == site and any paper in papers {
+    paper.shipment.site == shown_name(site) and any row in paper.rows { row.number == kit.number }
+  }
+}
+
+spec fn is_for_namesake(
+  found: Unmixed,
+  list: PackingList,
+  names: GroupNames,
+  papers: [Paper],
+) -> Bool {
+  found.field == :site and any site: FullName {
+    found.name == shown_name(site)
+      and namesake_has_only(list, names, papers, site, found.group, found.kits)
+  }
 }
 
 spec fn is_listed(found: [Unmixed], field: Field, name: Str, group: Str, kits: Int) -> Bool {
@@ -251,6 +322,23 @@ fn unmixed_shipments(names: GroupNames, papers: [Paper]) -> List<Unmixed> {
 // Returns the sites of one group, in order of name, then of group and then of count. Sites that are
 // shown alike are counted together, as staff see them, and apart, so that none hides another.
 fn all_unmixed_sites(list: PackingList, names: GroupNames, papers: [Paper]) -> List<Unmixed> {
+  claim every name: Text, group: Text, kits: Int {
+    if has_only(names, papers, :site, name, group, kits) {
+      is_listed(result, :site, name, group, kits)
+    }
+  }
+
+  claim every site: FullName, group: Text, kits: Int {
+    if namesake_has_only(list, names, papers, site, group, kits) {
+      is_listed(result, :site, shown_name(site), group, kits)
+    }
+  }
+
+  claim every each in result {
+    has_only(names, papers, each.field, each.name, each.group, each.kits)
+      or is_for_namesake(each, list, names, papers)
+  }
+
   together = unmixed_sites(names, papers)
   known = Set.of(together)
   apart = unmixed_namesakes(list, names, papers).filter(each => not known.has(each))
@@ -306,12 +394,40 @@ fn unmixed_sites(names: GroupNames, papers: [Paper]) -> List<Unmixed> {
 
 // Goes by the list's full names, for the sites that a header can't tell from another.
 fn unmixed_namesakes(list: PackingList, names: GroupNames, papers: [Paper]) -> List<Unmixed> {
+  claim every site: FullName, group: Text, kits: Int {
+    if namesake_has_only(list, names, papers, site, group, kits) {
+      is_listed(result, :site, shown_name(site), group, kits)
+    }
+  }
+
+  claim every each in result { is_for_namesake(each, list, names, papers) }
+
   sites = namesakes(list)
   if sites.is_empty() { return [] }
   sent = Set.of(papers.flat_map(paper => paper.rows.map(row => (row.number, paper.shipment.site))))
   var loads = Map<FullName, Load>()
-  for kit in list.kits {
+  for at, kit in list.kits {
+    invariant every site: FullName {
+      if sites.has(site) {
+        list.kits[..at].count(done => goes_to(done, site, papers))
+          == if loads.get(site) is some(load) { load.kits } else { 0 }
+      }
+    }
+
+    invariant every done in list.kits[..at] {
+      if sites.has(done.shipment.site) and goes_to(done, done.shipment.site, papers) {
+        loads.has(done.shipment.site)
+      }
+    }
+
+    invariant every site, load in loads {
+      sites.has(site) and every group: Text {
+        (load.only_group == group) == is_all_for_in(names, list.kits[..at], papers, site, group)
+      }
+    }
+
     site = kit.shipment.site
+    prove sent.has((kit.number, shown_name(site))) == goes_to(kit, site, papers)
     if not sites.has(site) or not sent.has((kit.number, shown_name(site))) { continue }
     group = names[kit.number]
     loads.get_or_insert(site, Load { kits: 0, only_group: group }).add(1, group)
@@ -322,8 +438,25 @@ fn unmixed_namesakes(list: PackingList, names: GroupNames, papers: [Paper]) -> L
 
 // Returns each of the list's sites that's shown like another.
 fn namesakes(list: PackingList) -> Set<FullName> {
+  claim every kit in list.kits {
+    if has_namesake(list.kits, kit.shipment.site) { result.has(kit.shipment.site) }
+  }
+
+  claim every site in result { has_namesake(list.kits, site) }
+
   var first_sites = Map<Name, FullName>(), found = Set<FullName>()
-  for kit in list.kits {
+  for at, kit in list.kits {
+    invariant every name, first in first_sites {
+      shown_name(first) == name and any other in list.kits { other.shipment.site == first }
+    }
+
+    invariant every done in list.kits[..at] {
+      first_sites.get(shown_name(done.shipment.site)) is some(first)
+        and (first == done.shipment.site or (found.has(first) and found.has(done.shipment.site)))
+    }
+
+    invariant every site in found { has_namesake(list.kits, site) }
+
     site = kit.shipment.site
     first = first_sites.get_or_insert(shown_name(site), site)
     if first != site { found.extend([first, site]) }

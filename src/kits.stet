@@ -17,6 +17,7 @@ fn is_name(text: Str, max_size: Int) -> Bool {
 
 pub fn shown_name(full: FullName) -> Name {
   claim result.bytes == full.bytes[..min(full.size, 12)]
+  claim if full.size <= 12 { result == full }
 
   full.first_bytes(12)
 }
@@ -35,6 +36,8 @@ pub data Shipment { name: Name, site: Name }
 pub data ListedShipment { name: FullName, site: FullName }
 
 pub fn ListedShipment.shown(self) -> Shipment {
+  claim result.name == shown_name(@name) and result.site == shown_name(@site)
+
   Shipment { name: shown_name(@name), site: shown_name(@site) }
 }
 

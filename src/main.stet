@@ -7,7 +7,8 @@ import file_trees
 import io
 import system
 import time { Date }
-import ./clues { Field, GroupNames, has_only, is_all_in }
+import ./clues { Field, GroupNames, has_only, is_all_in, namesake_has_only }
+import ./kits { FullName, shown_name }
 import ./legacy { Legacy, Paper }
 import ./manifest { Manifest }
 import ./neutral
@@ -87,6 +88,10 @@ spec fn is_for(accepted: Accepted, planned: Manifest) -> Bool {
 
 // With no sent manifests, this is a trial's first run.
 fn plan(list: PackingList, sent: [Paper], expiry: Date?) -> List<Manifest> {
+  claim if succeeds { neutral.keeps_apart(result, list.kits) }
+
+  // A first run with no chosen date is only refused for a clash.
+  claim if sent.is_empty() and neutral.has_no_clash(list.kits) and expiry is none { succeeds }
   claim if succeeds and sent.is_empty() {
     any neutral.manifests(given, chosen) returned some(planned) {
       given == list and chosen == expiry and planned == result
@@ -184,9 +189,8 @@ data Outcome { report_text: Text, is_clean: Bool }
 // Tests the `new` manifests, with any that were `sent`, and compares them with the old writer's.
 fn review(list: PackingList, sent: [Paper], new: [Paper], printed: Date) -> Outcome {
   // A shipment or a site of one group is in the report, and in the answer.
-  spec names = clues.group_names(list)
-  claim is_candid(result.is_clean, result.report_text, names, sent + new)
-  claim if needs_own_test(sent, new) { is_candid(result.is_clean, result.report_text, names, new) }
+  claim is_candid(result.is_clean, result.report_text, list, sent + new)
+  claim if needs_own_test(sent, new) { is_candid(result.is_clean, result.report_text, list, new) }
 
   // The answer is yes just when the manifests could be tested together, and nothing was found. For
   // a large enough resupply, the same has to be true of the new ones alone.
@@ -219,7 +223,7 @@ fn review(list: PackingList, sent: [Paper], new: [Paper], printed: Date) -> Outc
   }
 
   is_clean = after.is_clean() and (alone is not some(found) or found.is_clean())
-  prove is_candid(is_clean, report_text, names, sent + new)
+  prove is_candid(is_clean, report_text, list, sent + new)
   Outcome { report_text, is_clean }
 }
 
@@ -259,7 +263,25 @@ fn read_sent_paper(entry: Path) -> Paper {
 
 // Whether a run owns up to each shipment and site on `papers` that has only one group: it isn't
 // called clean, and the report has its line, unless there's no other group at all.
-spec fn is_candid(is_clean: Bool, report_text: Str, names: GroupNames, papers: [Paper]) -> Bool {
+spec fn is_candid(is_clean: Bool, report_text: Str, list: PackingList, papers: [Paper]) -> Bool {
+  names = clues.group_names(list)
+  is_candid_by_headers(is_clean, report_text, names, papers)
+    and every site: FullName, group: Text, kits: Int {
+      if namesake_has_only(list, names, papers, site, group, kits) {
+        line = report.unmixed_line(:site, shown_name(site), group, kits)
+        not is_clean
+          and (report_text.contains(line)
+            or every paper in papers { is_all_in(names, paper, group) })
+      }
+    }
+}
+
+spec fn is_candid_by_headers(
+  is_clean: Bool,
+  report_text: Str,
+  names: GroupNames,
+  papers: [Paper],
+) -> Bool {
   every field: Field, name: Text, group: Text, kits: Int {
     if has_only(names, papers, field, name, group, kits) {
       line = report.unmixed_line(field, name, group, kits)
@@ -397,8 +419,7 @@ fn audit(list_path: Path, manifests: [cli.File], report_path: Path) -> Bool {
     any read_list(_) returned list {
       any read_papers(given) returned papers {
         any save_report(_, report_text) returned _ {
-          identical(given, manifests)
-            and is_candid(result, report_text, clues.group_names(list), papers)
+          identical(given, manifests) and is_candid(result, report_text, list, papers)
         }
       }
     }
@@ -427,7 +448,7 @@ fn audit(list_path: Path, manifests: [cli.File], report_path: Path) -> Bool {
   papers = read_papers(manifests)
   found = clues.audit(list, papers) catch e { fail Failure.refused("{e}") }
   text = report.of_audit(found)
-  prove is_candid(found.is_clean(), text, clues.group_names(list), papers)
+  prove is_candid(found.is_clean(), text, list, papers)
   save_report(report_path, text)
   found.is_clean()
 }

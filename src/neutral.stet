@@ -18,8 +18,18 @@ pub Clash is Shown {
 }
 
 pub fn find_clash(list: PackingList) -> Clash? {
+  claim (result is none) == has_no_clash(list.kits)
+
   var full_names = Map<Name, FullName>()
-  for kit in list.kits {
+  for at, kit in list.kits {
+    invariant every done in list.kits[..at] {
+      full_names.get(shown_name(done.shipment.name)) == done.shipment.name
+    }
+
+    invariant every shown, full in full_names {
+      shown_name(full) == shown and any other in list.kits { other.shipment.name == full }
+    }
+
     name = kit.shipment.name
     first = full_names.get_or_insert(shown_name(name), name)
     if first != name { return Clash { first, second: name } }
@@ -28,7 +38,34 @@ pub fn find_clash(list: PackingList) -> Clash? {
   none
 }
 
-// Returns a manifest for each shipment, or none if a kit expires before the `chosen` date.
+pub spec fn has_no_clash(kits: [Kit]) -> Bool {
+  every kit in kits {
+    every other in kits {
+      other.shipment.name == kit.shipment.name
+        or shown_name(other.shipment.name) != shown_name(kit.shipment.name)
+    }
+  }
+}
+
+// Whether no manifest has kits of two of the list's shipments, and no two would get the same file.
+pub spec fn keeps_apart(all: [Manifest], kits: [Kit]) -> Bool {
+  (every each in all { has_one_shipment(each, kits) }) and every later in 0..all.size {
+    every earlier in 0..later { all[earlier].shipment.name != all[later].shipment.name }
+  }
+}
+
+pub spec fn has_one_shipment(manifest: Manifest, kits: [Kit]) -> Bool {
+  every kit in kits {
+    every other in kits {
+      if manifest.kits.has(kit.number) and manifest.kits.has(other.number) {
+        other.shipment == kit.shipment
+      }
+    }
+  }
+}
+
+// Returns a manifest for each shipment, or none if a kit expires before the `chosen` date. A list
+// with a clash has to be refused first.
 pub fn manifests(list: PackingList, chosen: Date?) -> List<Manifest>? {
   claim (result is none)
     == (chosen is some(date) and list.kits.any(kit => kit.assignment.expiry < date))
@@ -66,6 +103,7 @@ pub fn manifests(list: PackingList, chosen: Date?) -> List<Manifest>? {
   }
 
   claim if result is some(all) { has_no_shipment_twice(all) }
+  claim if result is some(all) and has_no_clash(list.kits) { keeps_apart(all, list.kits) }
 
   // No manifest gives a later expiry than any kit's real one.
   claim if result is some(all) {
@@ -88,7 +126,21 @@ pub fn manifests(list: PackingList, chosen: Date?) -> List<Manifest>? {
   earliest = earliest_expiry(list)
   expiry = chosen else earliest
   if expiry > earliest { return none }
-  arrange(boxes_by_number(list), expiry)
+  all = arrange(boxes_by_number(list), expiry)
+  prove every each in all {
+    any kit in list.kits {
+      kit.number == each.kits[0] and kit.shipment.shown() == each.shipment
+    }
+  }
+
+  // Numbers aren't shared, so a row can only be for a kit whose shipment is shown on its header.
+  prove every each in all {
+    every kit in list.kits {
+      if each.kits.has(kit.number) { kit.shipment.shown() == each.shipment }
+    }
+  }
+
+  all
 }
 
 pub spec fn times_listed(all: [Manifest], wanted: KitNumber) -> Int {

@@ -64,6 +64,13 @@ pub fn manifests(list: PackingList, sent: [Paper], chosen: Date?) -> List<Manife
     }
   }
 
+  // However alike their names are, no two shipments share a new manifest or its file. Only new kits
+  // can be refused for that.
+  claim if succeeds { neutral.keeps_apart(result, list.kits) }
+  claim if fails Refusal.clash(_) {
+    not neutral.has_no_clash(list.kits.filter(kit => not is_sent(sent, kit.number)))
+  }
+
   // No new manifest gives a later expiry than any new kit's real one.
   claim if succeeds {
     every each in result {
