@@ -75,7 +75,8 @@
   report. A link is followed wherever it leads. A broken link, a pipe or a device is refused. A
   folder that's given twice has its kits sent twice.
 - A sent manifest's shipment is the one in its header, whatever the file is called. Two of them may
-  have the same name, if the list gives their kits that shipment too.
+  have the same name, if the list's shipments for their kits match it. One may have the kits of
+  several shipments that match it, as names cut by hand could give, and it still counts as one box.
 - A resupply with several faults is refused for the first of these: a folder or a manifest, a sent
   kit, a shipment that has gone, no new kits, two new shipments that would share a manifest, several
   dates, and a date that's too late.

@@ -1350,3 +1350,14 @@ test "any names get the manifests and reports that cutting them by hand does" (
     expect result.stderr == "" and saved("full.txt") == saved("cut.txt")
   })
 }
+
+test "a sent manifest may have the kits of two shipments that were cut to one name" with scenarios {
+  with_long_january(() => {
+    listed = long_list([active_line("S-104,OSLO,1052")])
+    line = "LEEDS-GENERAL-INFIRMARY,1001"
+    expect listed.contains("AMBIENT,{line}")
+    write_file("list.csv", listed.replace("AMBIENT,{line}", "COLD,{line}"))
+    expect run_command("{write_command} --sent jan")
+      == resupplied("2 manifests of 24 kits", "1 manifest of 1 kit")
+  })
+}
