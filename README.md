@@ -35,9 +35,15 @@ The packing list is a CSV file with these columns, and has nothing about patient
 
 | Column | Holds |
 |-|-|
-| shipment, site | 1 to 12 capitals, digits or hyphens. A shipment has one site and up to 99,999 kits |
+| shipment, site | 1 to 40 capitals, digits or hyphens. A shipment has one site and up to 99,999 kits |
 | kit | The number on the box, of up to 8 digits |
 | group, lot, expiry | The kit's secret assignment, such as `placebo,PB-0417,2028-03-31` |
+
+A manifest, its file's name and the report have the first 12 characters of a name, even if the last
+is a hyphen. So `SHP-27-00101-AMBIENT` to `LEEDS-GENERAL-INFIRMARY` gets SHP-27-00101.man, whose
+header says `SHP-27-00101` and `LEEDS-GENERA`. **`write` refuses a list in which two shipments would
+get the same file,** such as that one and `SHP-27-00101-COLD`. Sites may begin alike, but then
+their manifests show the same name.
 
 Each kit has one line. A list is refused if any cell runs over more than one, even a heading or a
 note, since stray quotes such as ditto marks would hide the kits between them. The message gives the
@@ -66,7 +72,8 @@ Add the new kits to the whole trial's list, and give `--sent` once for each fold
 Each file directly in such a folder whose name ends in `.man` is a sent manifest, from either
 writer, and is never changed. The list's other kits are new, and only they get manifests. **If you
 forget a folder, its kits count as new,** and get manifests again, so check the counts that are
-printed.
+printed. A name in the list matches a sent manifest's if its first 12 characters are that name, so
+full names can follow on from ones that were cut by hand.
 
 New rows print the sent rows' date, so that kit's row says 20280331. If the sent rows have several
 dates, choose one with `--expiry`, which always wins. Only the new kits limit the date, so fresh
@@ -74,8 +81,9 @@ lots can outlast the first ones. The report says when the trial has more than on
 
 A resupply is refused for:
 - a folder that can't be read or has no manifest, or a manifest that `audit` would refuse;
-- a sent kit whose shipment or site in the list isn't its manifest's;
-- a new kit in a shipment whose name a sent manifest has, or a list with no new kits;
+- a sent kit whose shipment or site in the list doesn't match its manifest's;
+- a new kit in a shipment whose name matches a sent manifest's, or a list with no new kits;
+- two new shipments that would get the same file;
 - several dates and no `--expiry`, or a date that's too late for a new kit. That refusal gives no
   real expiry, since there may be just one new kit.
 
@@ -98,6 +106,10 @@ and gets its own line, even if another has its name. A site's shipments are coun
 audit goes by the manifests that it's given. **A shipment or a site with a single kit isn't reported
 by this rule,** and none is if all the kits are in one group.
 
+Sites whose names have the same first 12 characters are counted together, and each is also counted
+by itself, so one can't hide another. Their lines all give the short name, so look in the packing
+list to see which site a line is about.
+
 ## What it doesn't check
 
 - An audit looks only for clues. It doesn't check a manifest's expiry, destination or completeness
@@ -118,15 +130,18 @@ by this rule,** and none is if all the kits are in one group.
 - Swapping two kits' groups, lots and real expiries, even between shipments, changes no byte. Nor
   does putting the kits in another order.
 - Every kit has exactly one row, on its own shipment's manifest, and there are no other rows. A
-  shipment has one manifest, and its rows go by kit number.
+  shipment has one manifest, and its rows go by kit number. No two shipments share a manifest or its
+  name, and a list is only refused for that if two names have the same first 12 characters.
 - No printed expiry is later than any kit's real one. It's the date that you chose, or else the
   earliest real one, and a chosen date is refused only if it's too late.
-- Every byte is as legacy/kitman.h lays it out: the header with its shipment and site, the row
-  numbers, the alias L00000, blank padding, and the trailer's count and total.
+- Every byte is as legacy/kitman.h lays it out: the header with the first 12 characters of its
+  shipment and site, the row numbers, the alias L00000, blank padding, and the trailer's count and
+  total. A shorter name is shown whole.
 
 **Proved,** of a resupply's manifests, going by the sent ones as the old reader has read them:
-- Across the sent and new manifests, every kit has exactly one row, under its own shipment and site,
-  and there are no other rows. No new manifest has a sent kit, or a sent shipment's name.
+- Across the sent and new manifests, every kit has exactly one row, under the first 12 characters of
+  its own shipment and site, and there are no other rows. No new manifest has a sent kit, or a sent
+  shipment's name. No two shipments share a new manifest or its name.
 - No new row's expiry is later than any new kit's real one. It's the date that you chose, or else
   the one that every sent row has. It's only called too late if a new kit expires before it, and
   you're only asked for one if the sent rows don't all have the same.
@@ -144,9 +159,10 @@ by this rule,** and none is if all the kits are in one group.
   folder that is, and the search itself, are only tested.
 - If a manifest, or a site's manifests together, have two or more kits, all of one group, a run that
   finishes exits with 1. The report that it saved has a line with the right name, group and count,
-  unless all the kits are in that group. Each one that the audit finds is such a manifest or site.
-  For a resupply, that holds of the sent and new manifests together, and with 10 or more new kits,
-  of the new ones alone too.
+  unless all the kits are in that group. Where the list's sites begin alike, that's also true of
+  each one's own kits, on the manifests that show its name. Each one that the audit finds is such a
+  manifest or site. For a resupply, all that holds of the sent and new manifests together, and with
+  10 or more new kits, of the new ones alone too.
 - A command that finishes exits with 0 if its search of the manifests found several groups and no
   clue, and otherwise with 1. A resupply searches the sent and new ones together, and with 10 or
   more new kits, a search of the new ones alone has to pass too. A command that's refused or can't
@@ -160,8 +176,9 @@ shipments and sites of one group goes by the manifests as the old reader has rea
 reads back the intended shipment, site, kits and expiry.
 
 **Only tested:**
-- That a good list or resupply is accepted, the limit of 99,999 kits, the words of a refusal, and
-  that they give no kit's secret away.
+- That a good list or resupply is accepted, the limits of 40 characters and 99,999 kits, the words
+  of a refusal, and that they give no kit's secret away.
+- That long names get the same reports as ones cut by hand, if no two begin alike.
 - Reading the command line and the manifests that `audit` is given, and finding and reading all
   those in the `--sent` folders.
 - The C code, which runs in a sandbox.
@@ -174,4 +191,4 @@ reads back the intended shipment, site, kits and expiry.
   owner and never replaces an input or a manifest, and that the manifests appear all together, with
   their report, despite a crash or a second run.
 
-A million kits take 10 to 15 seconds and 750 MB, with or without `--sent`.
+A million kits take 10 to 15 seconds and 750 MB to 1 GB, with or without `--sent`.
