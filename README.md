@@ -106,9 +106,10 @@ and gets its own line, even if another has its name. A site's shipments are coun
 audit goes by the manifests that it's given. **A shipment or a site with a single kit isn't reported
 by this rule,** and none is if all the kits are in one group.
 
-Sites whose names have the same first 12 characters are counted together, and each is also counted
-by itself, so one can't hide another. Their lines all give the short name, so look in the packing
-list to see which site a line is about.
+Sites whose names have the same first 12 characters are counted together. For this rule each is also
+counted by itself, so a site of one group can't hide behind another. Their lines all give the short
+name, so look in the packing list to see which site a line is about. **The other tests take them as
+one site,** so they can miss that one gets mostly placebo and the other mostly medicine.
 
 ## What it doesn't check
 
@@ -157,20 +158,25 @@ list to see which site a line is about.
   the manifests can write to the disk, and `audit` saves just one report, at the path it's given.
 - The report is only saved after a search of its folder has found no `.man` file. Working out which
   folder that is, and the search itself, are only tested.
-- If a manifest, or a site's manifests together, have two or more kits, all of one group, a run that
-  finishes exits with 1. The report that it saved has a line with the right name, group and count,
-  unless all the kits are in that group. Where the list's sites begin alike, that's also true of
-  each one's own kits, on the manifests that show its name. Each one that the audit finds is such a
-  manifest or site. For a resupply, all that holds of the sent and new manifests together, and with
-  10 or more new kits, of the new ones alone too.
-- A command that finishes exits with 0 if its search of the manifests found several groups and no
-  clue, and otherwise with 1. A resupply searches the sent and new ones together, and with 10 or
-  more new kits, a search of the new ones alone has to pass too. A command that's refused or can't
-  save exits with 2 or more.
+- A command that finishes exits with 0 if it found several groups and no clue, and otherwise with 1.
+  One that's refused or can't save exits with 2 or more.
+
+**Proved,** of a manifest or a site that has two or more kits, all of one group:
+- A run that finishes exits with 1.
+- The saved report has a line with its name, group and count, unless every kit tested is in that
+  group.
+- A site can't hide behind another whose name begins with the same 12 characters. Its own kits are
+  those that the list sends there, on manifests that show its name.
+- The search behind those lines finds only such manifests and sites.
+
+That goes by the manifests as the old reader has read them, and not by the list's shipments. So if
+an existing manifest has the kits of two shipments, one that has only placebo can be missed.
+
+For a resupply, what's proved of clues and exit codes holds of the sent and new manifests together.
+With 10 or more new kits it holds of the new ones alone too, and 0 means that both tests were clean.
 
 The proofs say nothing about a run that panics, is killed or loses its standard output. They trust
-Stet's libraries, which split the CSV and say which group names are the same. The proof about
-shipments and sites of one group goes by the manifests as the old reader has read them.
+Stet's libraries, which split the CSV and say which group names are the same.
 
 **Checked on every run:** before anything is saved, the old reader accepts each new manifest and
 reads back the intended shipment, site, kits and expiry.
@@ -183,6 +189,7 @@ reads back the intended shipment, site, kits and expiry.
   those in the `--sent` folders.
 - The C code, which runs in a sandbox.
 - Finding the other clues, in any order of the manifests, and that well-mixed kits are called clean.
+  So exit code 0 is no proof that the groups can't be told apart.
 - The rest of the report's words and its order, that two manifests whose lines read the same get one
   each, that it has no other line about a shipment or site of one group, and that nothing printed
   points one out.
