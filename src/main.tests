@@ -1361,3 +1361,62 @@ test "a sent manifest may have the kits of two shipments that were cut to one na
       == resupplied("2 manifests of 24 kits", "1 manifest of 1 kit")
   })
 }
+
+// Returns the exit code and the findings for these kits. Those have to be the same from `write`,
+// from `audit` and, if there are several shipments, from a resupply after the first has gone.
+fn outcome_for(all: [Kit]) -> (Int, Text) {
+  write_file("list.csv", csv_of(all))
+  result = run_command(write_command)
+  outcome = (result.exit_code, findings(saved("report.txt"), "Remaining clues"))
+  expect saved_folder("out") == model_folder(all.map(each => as_shown(each)), placebo().expiry)
+  boxes = all.group_by(each => each.shipment).values()
+  ending = if result.exit_code == 0 { clean } else { warning }
+  expect result.stdout == "Wrote {boxes.size.with_noun("manifest")} of {all.size} kits.\n{ending}"
+  expect result.stderr == "" and audit_folders(["out"]) == outcome
+  if boxes.size > 1 {
+    write_file("sent/first.man", saved("out/{boxes[0][0].shipment.name}.man"))
+    resupplied_code = run_command("write list.csv --sent sent --out next --report r.txt").exit_code
+    expect (resupplied_code, findings(saved("r.txt"), "Remaining clues")) == outcome
+  }
+
+  outcome
+}
+
+fn as_shown(listed: Kit) -> Kit {
+  to = listed.shipment
+  Kit { ..listed, shipment: ListedShipment { name: to.name, site: cut_by_hand(to.site) } }
+}
+
+test "a group's own range is reported amid the kit numbers" with scenarios {
+  with_kits([], () => {
+    (exit_code, found) =
+      outcome_for(kits_from(1001, "AAAAAAPPPPPPAAAAAA", _ => samples.listed("S-1")))
+    expect exit_code == 1
+    expect found.contains(`6 of the 6 kits from "00001007" to "00001012" are placebo, against 0 of`)
+    expect saved("report.txt").contains("Kit number   possible     possible\n")
+  })
+}
+
+test "a long stretch of placebo is a CLUE among mixed kits" with scenarios {
+  groups = "PPAPPPPPPAAPAAPAPAAPPAPPPAPPPAAAPAPPAPAAAAAPAAPPAPPAPAPPAPPAPAAAAPPAAAAAAPPAAPPP"
+    + "PPAPAPPAAAPAAPAPPAAAAAAAAAAPAPAAAAAAPAAAPAPAAAPPPAAPAAPAPPPAAAAAPPAPAAPPPPPPAAPA"
+    + "PAPAAPPPPAPPPAAAPAAAPPPPPPPPPPPPPPPPPPPPPPPPPPPPPPPPPPPPPPPPAAPPPAPPAAPAPAPPAAPP"
+    + "PPAPAAAAPPPAAAAAAAAPPAAPPAAPPAPAPAAPAAAAPPPAPPPPAAPPAAAPPPPAPAAPAAPPPAPAPAAPAAPP"
+    + "PPPAAPPPPAPAPPAPPAAPAAAAAAPAAPPPPAPAPAPAPAPAAAPAAPPPAAAAAAPPPAAPAPPPPPPAAAPPPAAP"
+  with_kits([], () => {
+    (exit_code, found) = outcome_for(kits_from(1001, groups, _ => samples.listed("S-1")))
+    expect exit_code == 1
+    expect found.contains(`40 of the 40 kits from "00001181" to "00001220" are placebo`)
+    expect saved("report.txt").contains("Kit number   CLUE         CLUE\n")
+  })
+}
+
+test "a group's own range is reported amid a resupply's new kits" with scenarios {
+  with_kits([], () => {
+    new = kits_from(2049, "AAAAPPPPPPAAAA", _ => samples.listed("S-205"))
+    expect resupply_after(first_supply(), new)
+      == resupplied("4 manifests of 48 kits", "1 manifest of 14 kits", is_clean: false)
+    expect findings(saved("report.txt"), "Clues in the new manifests alone")
+      .contains(`6 of the 6 kits from "00002053" to "00002058" are placebo`)
+  })
+}
