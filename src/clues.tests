@@ -1,9 +1,10 @@
 import random
-import ./kits { Assignment, Kit, ListedShipment, Shipment }
+import ./kits { Assignment, Kit, Label, ListedShipment, Shipment }
 import ./legacy { Row }
 import ./neutral
+import ./report
 import ./separation { Pattern }
-import ./samples { active, blocked_kits, date, kit, list_of, mixed_kits, placebo }
+import ./samples { Choice, active, blocked_kits, date, kit, list_of, mixed_kits, placebo }
 
 fn new_papers(list: PackingList) -> List<Paper> {
   all = neutral.manifests(list, none) else panic("no date was chosen")
@@ -163,4 +164,104 @@ test "manifests with one name are each listed, by group and then by count" {
 
   expect audit(list_of(all), papers).unmixed.map(each => "{each.name} {each.group} {each.kits}")
     == ["S-1 active 10", "S-1 placebo 2", "S-1 placebo 2", "S-1 placebo 10"]
+}
+
+const group_labels: List<Label> = ["placebo", "active", "low dose", "high dose"]
+
+fn kit_in(group: Size, number: Int, name: FullName = "S-1", site: FullName = "LEEDS") -> Kit {
+  Kit {
+    number,
+    shipment: ListedShipment { name, site },
+    assignment: Assignment { ..placebo(), group: group_labels[group] },
+  }
+}
+
+fn audit_of(all: [Kit]) -> Audit {
+  list = list_of(all)
+  audit(list, new_papers(list))
+}
+
+// The report's words on one field, without those on shipments and sites of one group.
+fn words_on(field: Field, found: Audit) -> Text {
+  report.of_audit(Audit {
+    ..found,
+    clues: found.clues.filter(clue => clue.field == field),
+    unmixed: [],
+  })
+}
+
+fn is_clue(field: Field, found: Audit) -> Bool {
+  found.clues.any(clue => clue.field == field and clue.finding.is_beyond_luck)
+}
+
+// Returns `count` numbers in order, with gaps between some of them.
+fn rising_numbers(edit rng: random.Rng, count: Size) -> List<Int> {
+  var number = rng.below(2000)
+  widest = [1, 3, 500][rng.below(3)]
+  List.filled_by(count, _ => {
+    number += 1 + rng.below(widest)
+    number
+  })
+}
+
+fn range_words(numbers: [Int]) -> Text {
+  (first, last) = (numbers[0].zero_pad(8), numbers[numbers.size - 1].zero_pad(8))
+  "{numbers.size} of the {numbers.size} kits from \"{first}\" to \"{last}\" are placebo"
+}
+
+type Few = Int where 0 <= it <= 40
+
+test "a group's own range of kit numbers is reported with its ends, wherever it lies" (
+  before: Few,
+  more: Few,
+  after: Few,
+  other_groups: Choice,
+  seed: u32,
+) {
+  var rng = random.new(seed)
+  end = before + 2 + more
+  numbers = rising_numbers(edit rng, end + if before == 0 { after + 1 } else { after })
+  found = audit_of(List.filled_by(numbers.size, at => {
+    group = if before <= at < end { 0 } else { 1 + rng.below(max(other_groups, 1)) }
+    kit_in(group, numbers[at], "S-{rng.below(3)}")
+  }))
+
+  expect not found.is_clean()
+  expect words_on(:kit_number, found).contains(range_words(numbers[before..end]))
+}
+
+test "a long stretch of one group is a CLUE, wherever it lies among mixed kits" (seed: u32) {
+  var rng = random.new(seed), groups = List.filled_by(200 + rng.below(200), at => at % 2)
+  rng.shuffle(edit groups)
+  start = rng.below(groups.size)
+  length = 40 + rng.below(20)
+  groups = groups[..start] + [1] + List.filled(length, 0) + [1] + groups[start..]
+  numbers = rising_numbers(edit rng, groups.size)
+  found = audit_of(List.filled_by(groups.size, at => kit_in(groups[at], numbers[at])))
+  expect is_clue(:kit_number, found)
+  expect words_on(:kit_number, found).contains(range_words(numbers[start + 1..start + 1 + length]))
+}
+
+// This holds the searches back from the other side.
+test "lists in boxes of 20 are clean 95 times in 100, if drawn at random or in blocks of four" {
+  set_time_limit(120s)
+  is_in_blocks = each(false, true)
+  var rng = random.new(2027), alarms = 0
+  for _ in 0..200 {
+    var groups = List.filled_by(20 * (5 + rng.below(46)), _ => rng.below(2))
+    if is_in_blocks {
+      groups = List.filled_by(groups.size, at => at % 2)
+      for at in 0..groups.size by 4 { rng.shuffle(edit groups[at..at + 4]) }
+    }
+
+    sites = 1 + rng.below(12)
+    site_name = ["SITE-", "ROYAL-INFIRMARY-"][rng.below(2)]
+    all = List.filled_by(groups.size, at => {
+      kit_in(groups[at], 1001 + at, "S-{at / 20 + 1}", "{site_name}{at / 20 % sites}")
+    })
+
+    if not audit_of(all).is_clean() { alarms += 1 }
+  }
+
+  expect alarms <= 10
 }
