@@ -29,7 +29,8 @@
 8. Only the private report says which shipments and sites those are, or what their group is.
    Nothing that's printed, even a refusal, says which kit has which group, lot or real expiry.
    A resupply may have just one new kit, so its refusals show no real expiry at all.
-9. Kits are never renumbered. Numbers that give a group away are reported.
+9. Kits are never renumbered. Numbers that give a group away are reported. A group of two or more
+   kits that has one range of kit numbers to itself always is, wherever that range lies.
 10. Manifests are written while clues remain. The exit code tells a script to hold them.
 11. No manifest tells one lot from another. A run's rows all have one alias and one expiry, so a
     recall has to go by kit numbers, from the packing list. A resupply prints the sent rows' date
@@ -64,6 +65,8 @@
   The lines for shipments or sites of one group come after the field's findings, in order of name,
   then of group, and then of count, smallest first. Names are ordered as text, so S-10 is before
   S-2, and counts have commas, as in "1,200 kits".
+- A range of kit numbers goes by the kits that are tested, so unused numbers don't break it. A
+  group's longest stretch gets a finding of its own if luck can't explain it, after any stronger one.
 - An audit counts only the kits on the manifests that it's given. It refuses a manifest that the old
   reader rejects, and a kit that's on them twice or isn't in the packing list.
 - An audit takes shipments and sites from the manifests' headers. The order in which manifests are

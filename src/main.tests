@@ -35,7 +35,8 @@ test "kits that are numbered by group get manifests too, and exit code 1" with s
     result = run_command(write_command)
     expect result.exit_code == 1 and result.stdout.contains("Read the report before you send")
     expect saved("out/S-3.man").lines().size == 22
-    expect saved("report.txt").contains(`30 of the 30 kits from "00001031" on are placebo`)
+    expect saved("report.txt")
+      .contains(`30 of the 30 kits from "00001031" to "00001060" are placebo`)
   })
 }
 

@@ -144,6 +144,7 @@ fn describe(clue: Clue, audit: Audit) -> Text {
     :value(value) => "with \"{value.trim_end()}\""
     :up_to(last) => "up to \"{last.trim_end()}\""
     :from(first) => "from \"{first.trim_end()}\" on"
+    :between(first, last) => "from \"{first}\" to \"{last}\""
     :remainder(divisor, remainder) => "whose number leaves {remainder} when divided by {divisor}"
     :character(column, byte) => "with \"{Char(byte)}\" as character {column + 1}"
     :own_values(count) => "with one of {count} values"

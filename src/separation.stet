@@ -14,14 +14,15 @@ pub data Cell { text: Text, group: Size }
 pub table Kind | is_ordered: Bool | is_counted: Bool {
   code         | false            | false
   ordered      | true             | false
-  serial       | true             | true
-  position     | true             | true  // a serial whose neighbors are the cells' own, as given
+  serial       | true             | true  // each kit has its own
+  position     | true             | true  // its neighbors are the cells' own, as given
 }
 
 pub type Pattern =
   | value(Text)
   | up_to(Text)
   | from(Text)
+  | between(first: Text, last: Text)
   | remainder(divisor: Int, remainder: Int)
   | character(column: Int, u8)
   | neighbors         // The kit before it is in the group.
@@ -30,7 +31,8 @@ pub type Pattern =
 pub data Finding { group: Size, pattern: Pattern, overlap: Overlap, is_beyond_luck: Bool }
 
 // Returns the strongest pattern for each group that has one. A pattern counts if luck can't explain
-// it, or if it fits exactly one group, which is all that a short list can show.
+// it, or if it fits exactly one group, which is all that a short list can show. A stretch of serial
+// numbers that luck can't explain is returned too, even if it isn't the strongest.
 pub fn find(cells: [Cell], kind: Kind, group_sizes: [Size]) -> List<Finding> {
   require group_sizes.all(size => size > 0)
 
@@ -42,9 +44,17 @@ pub fn find(cells: [Cell], kind: Kind, group_sizes: [Size]) -> List<Finding> {
     total: cells.size,
     group_sizes,
     best: List.filled(group_sizes.size, none),
+    stretches: List.filled(group_sizes.size, none),
   }
 
-  search.try_values(values)
+  if kind is :serial {
+    // One serial number says nothing, so the stretch that it begins is tried in its place.
+    search.try_stretches(values)
+    search.stretches = search.best
+  } else {
+    search.try_values(values)
+  }
+
   if kind.is_ordered {
     search.try_ranges(values, value => :up_to(value.text))
     search.try_ranges(values.reversed(), value => :from(value.text))
@@ -60,6 +70,10 @@ pub fn find(cells: [Cell], kind: Kind, group_sizes: [Size]) -> List<Finding> {
 
 // A value, and how many kits of each group show it.
 data Value { text: Str, kits: Size, tallies: List<(Size, Size)> }
+
+fn Value.only_group(self) -> Size? {
+  if @tallies is [(group, _)] { group } else { none }
+}
 
 fn distinct_values(cells: [Cell]) -> List<Value> {
   var groups_by_text = Map<Str, List<Size>>()
@@ -112,6 +126,7 @@ type Search {
   total: Size,
   group_sizes: [Size],
   best: List<Candidate?>,
+  stretches: List<Candidate?>,  // each group's best stretch of serial numbers
   patterns_tried: Int = 0,
 }
 
@@ -121,6 +136,16 @@ fn Search.try_values(edit self, values: [Value]) {
     for (group, hits) in value.tallies {
       @consider(group, hits, value.kits, () => :value(value.text))
     }
+  }
+}
+
+// Tries each stretch of values that one group has to itself. Any value could have begun one.
+fn Search.try_stretches(edit self, values: [Value]) {
+  @patterns_tried += values.size
+  for stretch in values.chunks_by(value => value.only_group()) {
+    group = stretch[0].only_group() else continue
+    kits = stretch.sum(value => value.kits)
+    @consider(group, kits, kits, () => :between(stretch[0].text, stretch[stretch.size - 1].text))
   }
 }
 
@@ -222,6 +247,15 @@ fn Search.findings(self, own_value_counts: [Size?]) -> List<Finding> {
       findings.push(Finding { group, pattern: :own_values(count), overlap, is_beyond_luck })
     } else if is_beyond_luck and candidate is some(best) {
       findings.push(Finding { group, pattern: best.pattern, overlap: best.overlap, is_beyond_luck })
+      if @stretches[group] is some(stretch)
+          and best.ln_chance < stretch.ln_chance <= @ln_luck_limit() {
+        findings.push(Finding {
+          group,
+          pattern: stretch.pattern,
+          overlap: stretch.overlap,
+          is_beyond_luck,
+        })
+      }
     }
   }
 

@@ -46,7 +46,7 @@ test "a field that never varies has no clue" {
 
 test "groups that are numbered apart are found" {
   expect strong_patterns(search_numbers(40, number => if number < 17 { 0 } else { 1 }))
-    == [:up_to("00000016"), :from("00000017")]
+    == [:between("00000000", "00000016"), :between("00000017", "00000039")]
 }
 
 test "groups that take turns are found" {
@@ -71,10 +71,26 @@ test "a clue is found even though some kits don't follow it" {
   expect strong_patterns(findings) == [:remainder(2, 0), :remainder(2, 1)]
 }
 
-test "blocks of any length are found" {
-  length = each(17, 25, 40)
-  findings = search_numbers(2000, number => number / length % 2)
-  expect strong_patterns(findings) == [:neighbors, :neighbors]
+test "blocks of any length are found, and so is a block that's long enough to be a clue itself" {
+  cases: List<(Int, List<Pattern>)> = [
+    (17, [:neighbors, :neighbors]),
+    (
+      25,
+      [:neighbors, :between("00000000", "00000024"), :neighbors, :between("00000025", "00000049")],
+    ),
+    (
+      40,
+      [:neighbors, :between("00000000", "00000039"), :neighbors, :between("00000040", "00000079")],
+    ),
+  ]
+
+  (length, patterns) = each(cases)
+  expect strong_patterns(search_numbers(2000, number => number / length % 2)) == patterns
+}
+
+test "numbers that lean to one group are found from either end" {
+  findings = search_numbers(200, number => if (number < 85) == (number % 7 != 3) { 0 } else { 1 })
+  expect strong_patterns(findings) == [:up_to("00000084"), :from("00000085")]
 }
 
 // Each lot has three kits, and a group has every other lot.
@@ -120,6 +136,7 @@ fn fits(pattern: Pattern, text: Str) -> Bool {
     :value(value) => text == value
     :up_to(last) => text <= last
     :from(first) => text >= first
+    :between(first, last) => first <= text <= last
     :remainder(divisor, remainder) =>
       text.to_int().map(number => number % divisor) == some(remainder)
     :character(column, byte) => text[column] == byte

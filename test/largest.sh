@@ -35,7 +35,7 @@ test "$(cut -c 18- rows | sort -u)" = 'L00000 20280331        '
 grep -q '^Kit number   CLUE         CLUE$' report.txt
 
 expect_clues audit list.csv first/*.man --report audit.txt
-grep -q '149998 of the 149998 kits up to "99850000" are placebo' audit.txt
+grep -q '149998 of the 149998 kits from "99700003" to "99850000" are placebo' audit.txt
 
 # The same manifests, if S-0 held nothing but placebo.
 sed '/^S-0,/s/active/placebo/' list.csv > unmixed.csv
