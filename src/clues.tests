@@ -265,3 +265,73 @@ test "lists in boxes of 20 are clean 95 times in 100, if drawn at random or in b
 
   expect alarms <= 10
 }
+
+fn letters(edit rng: random.Rng, count: Size) -> Text {
+  List.filled_by(count, _ => "{Char('A' + u8(rng.below(26)))}").join("")
+}
+
+// Draws a name whose first 12 characters have `number` as their last run of digits. It may have
+// leading zeros, and other digits before it or where no manifest shows them.
+fn name_with(edit rng: random.Rng, number: Int) -> FullName {
+  start = letters(edit rng, 3) + ["", "-", "{rng.below(100)}-"][rng.below(3)]
+  name = start + number.zero_pad(1 + rng.below(5))
+  if rng.below(2) == 0 { name } else { name.pad_end(12, 'X') + "{rng.below(100)}" }
+}
+
+// Audits a box of one kit for each name, which is its shipment's or its site's, as `field` says.
+fn audit_by_name(edit rng: random.Rng, field: Field, boxes: [(FullName, Int)]) -> Audit {
+  var numbers = rising_numbers(edit rng, boxes.size)
+  rng.shuffle(edit numbers)
+  audit_of(List.filled_by(boxes.size, at => {
+    (name, group) = boxes[at]
+    if field is :shipment {
+      kit_in(group, numbers[at], name)
+    } else {
+      kit_in(group, numbers[at], "S-{numbers[at]}", name)
+    }
+  }))
+}
+
+test "a range or a remainder of names' numbers is a CLUE, however the names are spelled" (
+  is_site: Bool,
+  is_range: Bool,
+  unnumbered: Choice,
+  seed: u32,
+) {
+  var rng = random.new(seed)
+  field = if is_site { Field.site } else { Field.shipment }
+  (first, count, divisor) = (rng.below(2) * rng.below(1000), 150, 2 + rng.below(11))
+  (low, remainder) = (first + rng.below(count - 20), rng.below(divisor))
+  high = min(low + 20 + rng.below(100), first + count - 1)
+  var boxes = List.filled_by(count, at => {
+    number = first + at
+    fits = if is_range { low <= number <= high } else { number % divisor == remainder }
+    (name_with(edit rng, number), if fits { 0 } else { 1 })
+  })
+
+  // Names with no digits are outside the pattern, whatever their kits are.
+  inside = boxes.count(box => box.1 == 0)
+  for at in 0..unnumbered { boxes.push((letters(edit rng, 12) + "{low}", at % 2)) }
+  found = audit_by_name(edit rng, field, boxes)
+  which = if is_range {
+    "is from {low} to {high}"
+  } else {
+    "leaves {remainder} when divided by {divisor}"
+  }
+
+  expect is_clue(field, found)
+  expect words_on(field, found)
+    .contains("{inside} of the {inside} kits whose {field.name}'s number {which} are placebo")
+}
+
+test "a range of names' numbers that only leans to one group is a CLUE" {
+  var rng = random.new(5)
+  field = each(Field.shipment, Field.site)
+  boxes = List.filled_by(200, at => {
+    (name_with(edit rng, at + 1), if (at < 85) == (at % 7 != 3) { 0 } else { 1 })
+  })
+
+  words = words_on(field, audit_by_name(edit rng, field, boxes))
+  expect words.contains("73 of the 85 kits whose {field.name}'s number is from 1 to 85 are placebo")
+  expect words.contains("of the 115 kits whose {field.name}'s number is from 86 to 200 are active")
+}
