@@ -67,6 +67,8 @@
   S-2, and counts have commas, as in "1,200 kits".
 - A range of kit numbers goes by the kits that are tested, so unused numbers don't break it. A
   group's longest stretch gets a finding of its own if luck can't explain it, after any stronger one.
+- Names with the same number, such as A-7 and B-007, count together in a range or a remainder. A
+  finding gives such numbers without leading zeros.
 - An audit counts only the kits on the manifests that it's given. It refuses a manifest that the old
   reader rejects, and a kit that's on them twice or isn't in the packing list.
 - An audit takes shipments and sites from the manifests' headers. The order in which manifests are

@@ -7,8 +7,8 @@ import ./separation { Cell, Finding, Kind }
 
 // Everything else on a manifest is fixed text, or the total of these fields' bytes.
 pub table Field | title: Str   | kind: Kind {
-  shipment      | "Shipment"   | :ordered
-  site          | "Site"       | :ordered
+  shipment      | "Shipment"   | :named
+  site          | "Site"       | :named
   kit_count     | "Kit count"  | :ordered
   row           | "Row"        | :position
   kit_number    | "Kit number" | :serial

@@ -140,12 +140,15 @@ fn describe(clue: Clue, audit: Audit) -> Text {
   overlap = finding.overlap
   group = audit.groups[finding.group].name
   doubt = if finding.is_beyond_luck { "" } else { " It may be luck." }
+  is_name = clue.field.kind is :named
+  number = if is_name { "{clue.field.name}'s number" } else { "number" }
   which = match finding.pattern {
     :value(value) => "with \"{value.trim_end()}\""
     :up_to(last) => "up to \"{last.trim_end()}\""
     :from(first) => "from \"{first.trim_end()}\" on"
+    :between(first, last) if is_name => "whose {number} is from {first} to {last}"
     :between(first, last) => "from \"{first}\" to \"{last}\""
-    :remainder(divisor, remainder) => "whose number leaves {remainder} when divided by {divisor}"
+    :remainder(divisor, remainder) => "whose {number} leaves {remainder} when divided by {divisor}"
     :character(column, byte) => "with \"{Char(byte)}\" as character {column + 1}"
     :own_values(count) => "with one of {count} values"
     :neighbors => return describe_runs(overlap, group)

@@ -2,7 +2,7 @@
 import random
 import ./chance { Overlap }
 
-// A field of well-mixed kits is reported as beyond luck at most this often.
+// Each round of a search reports well-mixed kits as beyond luck at most this often.
 const false_alarm_rate = 0.01
 
 const max_divisor = 12
@@ -14,10 +14,12 @@ pub data Cell { text: Text, group: Size }
 pub table Kind | is_ordered: Bool | is_counted: Bool {
   code         | false            | false
   ordered      | true             | false
-  serial       | true             | true  // each kit has its own
-  position     | true             | true  // its neighbors are the cells' own, as given
+  named        | true             | false  // its last run of digits is tried as a number too
+  serial       | true             | true   // each kit has its own
+  position     | true             | true   // its neighbors are the cells' own, as given
 }
 
+// In a name, `between` and `remainder` are about its number.
 pub type Pattern =
   | value(Text)
   | up_to(Text)
@@ -45,6 +47,7 @@ pub fn find(cells: [Cell], kind: Kind, group_sizes: [Size]) -> List<Finding> {
     group_sizes,
     best: List.filled(group_sizes.size, none),
     stretches: List.filled(group_sizes.size, none),
+    is_beyond_luck: List.filled(group_sizes.size, false),
   }
 
   if kind is :serial {
@@ -65,11 +68,23 @@ pub fn find(cells: [Cell], kind: Kind, group_sizes: [Size]) -> List<Finding> {
   search.try_neighbors(
     if kind is :position { cells.map(cell => cell.group) } else { groups_in_order(values) }
   )
+  search.end_round()
+  if kind is :named {
+    search.try_numbers(numbers_in(values))
+    search.end_round()
+  }
+
   search.findings(own_values(values, group_sizes))
 }
 
 // A value, and how many kits of each group show it.
 data Value { text: Str, kits: Size, tallies: List<(Size, Size)> }
+
+fn Value.new(text: Str, groups: [Size]) -> Value {
+  sorted = groups.sorted()
+  tallies: List<(Size, Size)> = sorted.chunks_by(group => group).map(run => (run[0], run.size))
+  Value { text, kits: groups.size, tallies }
+}
 
 fn Value.only_group(self) -> Size? {
   if @tallies is [(group, _)] { group } else { none }
@@ -78,16 +93,26 @@ fn Value.only_group(self) -> Size? {
 fn distinct_values(cells: [Cell]) -> List<Value> {
   var groups_by_text = Map<Str, List<Size>>()
   for cell in cells { groups_by_text.get_or_insert(cell.text, []).push(cell.group) }
-  values = groups_by_text.map((text, groups) => {
-    sorted = groups.sorted()
-    Value {
-      text,
-      kits: groups.size,
-      tallies: sorted.chunks_by(group => group).map(run => (run[0], run.size)),
-    }
-  })
+  groups_by_text.map((text, groups) => Value(text, groups)).sorted_by(value => value.text)
+}
 
-  values.sorted_by(value => value.text)
+// Returns the names' numbers, smallest first. Names may share one, or have none.
+fn numbers_in(names: [Value]) -> List<Value> {
+  var groups_by_number = Map<Str, List<Size>>()
+  for name in names {
+    edit groups = groups_by_number.get_or_insert(last_number(name.text) else continue, [])
+    for (group, kits) in name.tallies { groups.grow_by(kits, group) }
+  }
+
+  numbers = groups_by_number.map((number, groups) => Value(number, groups))
+  numbers.sorted_by(number => (number.text.size, number.text))
+}
+
+// The last run of digits, without its leading zeros.
+fn last_number(name: Str) -> Str? {
+  last = try name.bytes.find_last_where(byte => byte.is_digit())
+  start = (name.bytes[..last].find_last_where(byte => not byte.is_digit()) else -1) + 1
+  name[min(name.skip(start, "0"), last)..last + 1]
 }
 
 // Lists each kit's group, in the order of the values. Kits with the same value are shuffled, so
@@ -127,6 +152,7 @@ type Search {
   group_sizes: [Size],
   best: List<Candidate?>,
   stretches: List<Candidate?>,  // each group's best stretch of serial numbers
+  is_beyond_luck: List<Bool>,
   patterns_tried: Int = 0,
 }
 
@@ -151,9 +177,11 @@ fn Search.try_stretches(edit self, values: [Value]) {
 
 // Tries each range that starts with the first value. A group's best range ends at one of its kits.
 fn Search.try_ranges(edit self, values: [Value], ending_at: fn(Value) -> Pattern) {
-  @patterns_tried += values.size - 1
+  // A range of every kit would say nothing.
+  ends = if values.sum(value => value.kits) == @total { values.size - 1 } else { values.size }
+  @patterns_tried += ends
   var matches = 0, hits = List.filled(@group_sizes.size, 0)
-  for value in values[..values.size - 1] {
+  for value in values[..ends] {
     matches += value.kits
     for (group, kits) in value.tallies {
       hits[group] += kits
@@ -162,8 +190,18 @@ fn Search.try_ranges(edit self, values: [Value], ending_at: fn(Value) -> Pattern
   }
 }
 
+// Tries the ranges and remainders that a serial field gets.
+fn Search.try_numbers(edit self, numbers: [Value]) {
+  if numbers.is_empty() { return }
+  (lowest, highest) = (numbers[0].text, numbers[numbers.size - 1].text)
+  @try_stretches(numbers)
+  @try_ranges(numbers, number => :between(lowest, number.text))
+  @try_ranges(numbers.reversed(), number => :between(number.text, highest))
+  @try_remainders(numbers)
+}
+
 fn Search.try_remainders(edit self, values: [Value]) {
-  numbers = values.map(value => value.text.to_int() else panic("a serial field holds numbers"))
+  numbers = values.map(value => value.text.to_int() else panic("these values are numbers"))
   for divisor in 2..=max_divisor {
     @try_classes(
       values,
@@ -235,10 +273,19 @@ fn Search.ln_luck_limit(self) -> F64 {
   (false_alarm_rate / F64(@patterns_tried * @group_sizes.size)).ln()
 }
 
+// Judges the patterns so far, so that those that are still to be tried can't drown a clue.
+fn Search.end_round(edit self) {
+  for group, candidate in @best {
+    if candidate is some(best) and best.ln_chance <= @ln_luck_limit() {
+      @is_beyond_luck[group] = true
+    }
+  }
+}
+
 fn Search.findings(self, own_value_counts: [Size?]) -> List<Finding> {
   var findings = List<Finding>()
   for group, candidate in @best {
-    is_beyond_luck = candidate is some(best) and best.ln_chance <= @ln_luck_limit()
+    is_beyond_luck = @is_beyond_luck[group]
     if candidate is some(best) and @is_separated(best.overlap) {
       findings.push(Finding { group, pattern: best.pattern, overlap: best.overlap, is_beyond_luck })
     } else if own_value_counts[group] is some(count) {

@@ -232,3 +232,31 @@ test "it finds what trying every pattern on every kit finds" (seed: u32, noise: 
     }
   }
 }
+
+test "a name's number is its last run of digits" {
+  expect last_number("SHP-27-00101") == "101" and last_number("27-0104-A   ") == "104"
+  expect last_number("S-000") == "0" and last_number("999999999990") == "999999999990"
+  expect last_number("LEEDS") is none
+}
+
+// Gives each name one kit of the group that's beside it.
+fn search_names(names: [(Text, Size)]) -> List<Pattern> {
+  cells = names.map(((name, group)) => Cell { text: name.pad_end(12), group })
+  search(cells, :named).map(finding => finding.pattern)
+}
+
+test "names may share a number, and one that has none is in no range or remainder" {
+  expect search_names([("A-2", 0), ("B-1", 1), ("CC-02", 0), ("D-3", 1), ("EEE-01", 1)])
+    == [:between("2", "2"), :remainder(2, 1)]
+  expect search_names([("A-2", 0), ("B", 1), ("CC-5", 0), ("DDDDD", 1)]) == [:between("2", "5")]
+}
+
+test "trying names' numbers drowns no clue in their text" {
+  // Luck gives the first box 17 of 22 once in 2,800 times, which is only enough among few patterns.
+  cells = List.filled_by(44, at => Cell {
+    text: "S-{at / 22 + 1}",
+    group: if at % 22 < 17 { at / 22 } else { 1 - at / 22 },
+  })
+
+  expect strong_patterns(search(cells, :named)) == [:value("S-1"), :value("S-2")]
+}
