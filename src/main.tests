@@ -1499,3 +1499,21 @@ test "even shipments that get more placebo than odd ones are a CLUE" with scenar
     expect saved("report.txt").contains("Shipment     CLUE         CLUE\n")
   })
 }
+
+// The example's kits, and a box for YORK whose kits go active, placebo, active and so on.
+fn example_with_turns(count: Size) -> List<Kit> {
+  york = ListedShipment { name: "S-103", site: "YORK" }
+  PackingList.parse(example_list.utf8_lossy()).kits
+    + kits_from(1025, "AP".repeat(count)[..count], _ => york)
+}
+
+test "a box of 16 kits that take turns is reported, and one of 15 isn't" with scenarios {
+  found = "  Row\n    Shipment S-103 has active and placebo in turns: 16 kits.\n"
+    + "    Remedy: list the kits by number, and number them at random."
+  (count, outcome, verdict) =
+    each((16, (1, found), "possible"), (15, (0, "  None found."), "none found"))
+  with_kits([], () => {
+    expect outcome_for(example_with_turns(count)) == outcome
+    expect saved("report.txt").contains("Row          CLUE         {verdict}\n")
+  })
+}
