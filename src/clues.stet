@@ -100,6 +100,13 @@ pub fn audit(list: PackingList, papers: [Paper]) -> Audit {
     }
   }
 
+  // No box is called clean if its rows take turns between two groups.
+  claim if succeeds and result.is_clean() {
+    every paper in papers {
+      every first: Text, second: Text { not takes_turns(group_names(list), paper, first, second) }
+    }
+  }
+
   // The report has no room for them where it says that nothing could be tested.
   claim if succeeds and result.groups.size < 2 { result.unmixed.is_empty() }
 
@@ -239,6 +246,20 @@ spec fn is_for_namesake(
 spec fn is_listed(found: [Unmixed], field: Field, name: Str, group: Str, kits: Int) -> Bool {
   any each in found {
     each.field == field and each.name == name and each.group == group and each.kits == kits
+  }
+}
+
+// Whether a manifest has 16 or more rows, which take turns between two groups from top to bottom.
+// The groups are in order of name, whichever of them begins.
+pub spec fn takes_turns(names: GroupNames, paper: Paper, first: Str, second: Str) -> Bool {
+  paper.rows.size >= 16
+    and first < second
+    and (goes_by_turns(names, paper, first, second) or goes_by_turns(names, paper, second, first))
+}
+
+spec fn goes_by_turns(names: GroupNames, paper: Paper, even: Str, odd: Str) -> Bool {
+  every at in 0..paper.rows.size {
+    names.get(paper.rows[at].number) == if at % 2 == 0 { even } else { odd }
   }
 }
 

@@ -1517,3 +1517,59 @@ test "a box of 16 kits that take turns is reported, and one of 15 isn't" with sc
     expect saved("report.txt").contains("Row          CLUE         {verdict}\n")
   })
 }
+
+// A box to generate. Its rows take turns between two groups, which may be the same, except that
+// `stray` puts one row in any group.
+data Turns { shipment: Choice, groups: [Choice; 2], rows: TurnRows, stray: (u8, Choice)? }
+type TurnRows = Int where 14 <= it <= 19
+type AllTurns = List<Turns> where 1 <= it.size <= 5
+
+fn Turns.row_groups(self) -> List<Choice> {
+  var groups: List<Choice> = List.filled_by(@rows, at => @groups[at % 2])
+  if @stray is some((at, group)) { groups[Int(at) % @rows] = group }
+  groups
+}
+
+// Works out the lines about boxes in turns, with none of the program's code.
+fn model_turn_lines(boxes: [List<Kit>]) -> List<Text> {
+  boxes
+    .filter(box => box.size >= 16 and group_names(box).size == 2)
+    .filter(box => List.filled_by(box.size - 1, at => group_names(box[at..at + 2]).size).min() == 2)
+    .map(box => (box[0].shipment.name, group_names(box).sorted(), box.size))
+    .sorted()
+    .map(((name, groups, kits)) => {
+      "    Shipment {name} has {groups.join(" and ")} in turns: {kits} kits."
+    })
+}
+
+test "just the boxes of 16 or more kits in strict turns are named, after Row's findings" (
+  drawn: AllTurns,
+) with scenarios {
+  names: List<Name> = ["S-2", "S-10", "B", "A"]
+  labels: List<Label> = ["placebo", "active", "Placebo", "low dose"]
+  var number = 1
+  boxes = drawn.map(turns => turns.row_groups().map(group => {
+    number = number * 7919 % 99_991
+    kit(number, Assignment { ..placebo(), group: labels[group] }, names[turns.shipment])
+  }))
+
+  expected = model_turn_lines(boxes)
+  with_kits(boxes.join([]), () => {
+    for at, box in boxes {
+      numbers = box.map(each => each.number)
+      planned = Manifest {
+        shipment: box[0].shipment.shown(),
+        kits: numbers,
+        expiry: placebo().expiry,
+      }
+
+      write_file("sent/{at}.man", planned.text())
+    }
+
+    (exit_code, found) = audit_folders(["sent"])
+    expect found.lines().filter(line => line.contains(" in turns")).map(line => "{line}")
+      == expected
+    if expected.is_empty() { return }
+    expect exit_code == 1 and found.contains("{expected.join("\n")}\n    Remedy: list the kits by")
+  })
+}
