@@ -38,6 +38,8 @@
     same `--expiry`.
 12. A name of 12 characters or fewer is shown whole. Taking longer names changes no byte of the
     manifests or the report of a list that has none.
+13. The report names every manifest of 16 or more kits whose rows strictly take turns between two
+    groups, and the run isn't called clean. Nothing that's printed points one out.
 
 ## Other rules
 - The packing list's columns may come in any order. Other columns, blank rows and spaces around a
@@ -64,7 +66,7 @@
 - A report gives one finding for each field and group: a perfect split, or else the strongest.
   The lines for shipments or sites of one group come after the field's findings, in order of name,
   then of group, and then of count, smallest first. Names are ordered as text, so S-10 is before
-  S-2, and counts have commas, as in "1,200 kits".
+  S-2, and counts have commas, as in "1,200 kits". The lines for boxes in turns are ordered alike.
 - A range of kit numbers goes by the kits that are tested, so unused numbers don't break it. A
   group's longest stretch gets a finding of its own if luck can't explain it, after any stronger one.
 - Names with the same number, such as A-7 and B-007, count together in a range or a remainder. A

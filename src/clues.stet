@@ -5,6 +5,8 @@ import ./legacy { Legacy, Paper }
 import ./packing_list { PackingList }
 import ./separation { Cell, Finding, Kind }
 
+const min_kits_in_turns = 16
+
 // Everything else on a manifest is fixed text, or the total of these fields' bytes.
 pub table Field | title: Str   | kind: Kind {
   shipment      | "Shipment"   | :named
@@ -40,8 +42,17 @@ pub data Clue { field: Field, finding: Finding }
 pub data Unmixed { field: Field, name: Name, group: Text, kits: Int }
   where field is :shipment | :site
 
+// A manifest whose rows take turns between two groups, which are in order of name. It too counts
+// however likely that is by luck.
+pub data InTurns { shipment: Name, first: Text, second: Text, kits: Int }
+
 // A finding's group is a position in `groups`, which has those that are on the manifests.
-pub data Audit { groups: List<Group>, clues: List<Clue>, unmixed: List<Unmixed> }
+pub data Audit {
+  groups: List<Group>,
+  clues: List<Clue>,
+  unmixed: List<Unmixed>,
+  in_turns: List<InTurns>,
+}
 
 pub type Mismatch = unknown_kit(KitNumber) | repeated_kit(KitNumber)
 
@@ -107,6 +118,10 @@ pub fn audit(list: PackingList, papers: [Paper]) -> Audit {
     }
   }
 
+  // Just those boxes are listed, and the report has room for them.
+  claim if succeeds { lists_turns(result.in_turns, group_names(list), papers) }
+  claim if succeeds and result.groups.size < 2 { result.in_turns.is_empty() }
+
   // The report has no room for them where it says that nothing could be tested.
   claim if succeeds and result.groups.size < 2 { result.unmixed.is_empty() }
 
@@ -141,7 +156,7 @@ pub fn audit(list: PackingList, papers: [Paper]) -> Audit {
     }
   }
 
-  Audit { groups, clues, unmixed }
+  Audit { groups, clues, unmixed, in_turns: boxes_in_turns(names, papers) }
 }
 
 // Whether a shipment or a site of this name gets just `kits` kits, which is two or more, and all of
@@ -252,6 +267,11 @@ spec fn is_listed(found: [Unmixed], field: Field, name: Str, group: Str, kits: I
 // Whether a manifest has 16 or more rows, which take turns between two groups from top to bottom.
 // The groups are in order of name, whichever of them begins.
 pub spec fn takes_turns(names: GroupNames, paper: Paper, first: Str, second: Str) -> Bool {
+  // So it has kits of several groups.
+  claim if result {
+    paper.rows.size >= 2 and names.get(paper.rows[0].number) != names.get(paper.rows[1].number)
+  }
+
   paper.rows.size >= 16
     and first < second
     and (goes_by_turns(names, paper, first, second) or goes_by_turns(names, paper, second, first))
@@ -263,9 +283,31 @@ spec fn goes_by_turns(names: GroupNames, paper: Paper, even: Str, odd: Str) -> B
   }
 }
 
+// Whether `found` has each manifest that takes turns, and nothing else.
+spec fn lists_turns(found: [InTurns], names: GroupNames, papers: [Paper]) -> Bool {
+  (every paper in papers {
+    every first: Text, second: Text {
+      if takes_turns(names, paper, first, second) {
+        any each in found {
+          each.first == first and each.second == second and is_for_box(each, paper)
+        }
+      }
+    }
+  })
+    and every each in found {
+      any paper in papers {
+        takes_turns(names, paper, each.first, each.second) and is_for_box(each, paper)
+      }
+    }
+}
+
+spec fn is_for_box(found: InTurns, paper: Paper) -> Bool {
+  found.shipment == paper.shipment.name and found.kits == paper.rows.size
+}
+
 // Whether the tests could run, and found nothing. One group alone has none to be compared with.
 pub fn Audit.is_clean(self) -> Bool {
-  @groups.size >= 2 and @clues.is_empty() and @unmixed.is_empty()
+  @groups.size >= 2 and @clues.is_empty() and @unmixed.is_empty() and @in_turns.is_empty()
 }
 
 // The name of each kit's group. "Placebo" is "placebo".
@@ -491,6 +533,32 @@ fn only_group(names: GroupNames, paper: Paper) -> Text? {
 
   first = names[paper.rows[0].number]
   if paper.rows.all(row => names[row.number] == first) { first } else { none }
+}
+
+// Returns the manifests that take turns, in order of name, then of groups and then of count.
+fn boxes_in_turns(names: GroupNames, papers: [Paper]) -> List<InTurns> {
+  claim lists_turns(result, names, papers)
+
+  found = papers.filter_map(paper => turns_in(names, paper))
+  found.sorted_by(each => (each.shipment[..], each.first[..], each.second[..], each.kits))
+}
+
+fn turns_in(names: GroupNames, paper: Paper) -> InTurns? {
+  claim if result is some(found) { is_for_box(found, paper) }
+  claim every first: Text, second: Text {
+    takes_turns(names, paper, first, second)
+      == (result is some(found) and found.first == first and found.second == second)
+  }
+
+  if paper.rows.size < min_kits_in_turns { return none }
+  (even, odd) = (names[paper.rows[0].number], names[paper.rows[1].number])
+  if even == odd { return none }
+  for at, row in paper.rows {
+    if names[row.number] != if at % 2 == 0 { even } else { odd } { return none }
+  }
+
+  (first, second) = if even < odd { (even, odd) } else { (odd, even) }
+  InTurns { shipment: paper.shipment.name, first, second, kits: paper.rows.size }
 }
 
 // What the old writer would have sent, as the old reader sees it.

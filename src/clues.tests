@@ -106,7 +106,8 @@ test "a row is known by the number that's printed on it" {
 test "one group, however it's spelled, can't be tested and isn't called clean" {
   list = list_of([kit(1, placebo()), kit(2, Assignment { ..placebo(), group: "PLACEBO" })])
   found = audit(list, new_papers(list))
-  expect found == Audit { groups: [Group { name: "placebo", kits: 2 }], clues: [], unmixed: [] }
+  expect found
+    == Audit { groups: [Group { name: "placebo", kits: 2 }], clues: [], unmixed: [], in_turns: [] }
   expect not found.is_clean()
 }
 

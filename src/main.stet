@@ -7,7 +7,7 @@ import file_trees
 import io
 import system
 import time { Date }
-import ./clues { Field, GroupNames, has_only, is_all_in, namesake_has_only }
+import ./clues { Field, GroupNames, has_only, is_all_in, namesake_has_only, takes_turns }
 import ./kits { FullName, shown_name }
 import ./legacy { Legacy, Paper }
 import ./manifest { Manifest }
@@ -188,7 +188,7 @@ data Outcome { report_text: Text, is_clean: Bool }
 
 // Tests the `new` manifests, with any that were `sent`, and compares them with the old writer's.
 fn review(list: PackingList, sent: [Paper], new: [Paper], printed: Date) -> Outcome {
-  // A shipment or a site of one group is in the report, and in the answer.
+  // A shipment or a site of one group, or a box in turns, is in the report and in the answer.
   claim is_candid(result.is_clean, result.report_text, list, sent + new)
   claim if needs_own_test(sent, new) { is_candid(result.is_clean, result.report_text, list, new) }
 
@@ -262,10 +262,12 @@ fn read_sent_paper(entry: Path) -> Paper {
 }
 
 // Whether a run owns up to each shipment and site on `papers` that has only one group: it isn't
-// called clean, and the report has its line, unless there's no other group at all.
+// called clean, and the report has its line, unless there's no other group at all. The same goes
+// for each box in turns.
 spec fn is_candid(is_clean: Bool, report_text: Str, list: PackingList, papers: [Paper]) -> Bool {
   names = clues.group_names(list)
   is_candid_by_headers(is_clean, report_text, names, papers)
+    and is_candid_about_turns(is_clean, report_text, names, papers)
     and every site: FullName, group: Text, kits: Int {
       if namesake_has_only(list, names, papers, site, group, kits) {
         line = report.unmixed_line(:site, shown_name(site), group, kits)
@@ -291,12 +293,31 @@ spec fn is_candid_by_headers(
   }
 }
 
+spec fn is_candid_about_turns(
+  is_clean: Bool,
+  report_text: Str,
+  names: GroupNames,
+  papers: [Paper],
+) -> Bool {
+  every paper in papers {
+    every first: Text, second: Text {
+      if takes_turns(names, paper, first, second) {
+        line = report.turns_line(paper.shipment.name, first, second, paper.rows.size)
+        not is_clean and report_text.contains(line)
+      }
+    }
+  }
+}
+
 spec fn needs_own_test(sent: [Paper], new: [Paper]) -> Bool {
   sent.size > 0 and new.sum(paper => paper.rows.size) >= 10
 }
 
 spec fn is_clear(found: clues.Audit) -> Bool {
-  found.groups.size >= 2 and found.clues.size == 0 and found.unmixed.size == 0
+  found.groups.size >= 2
+    and found.clues.size == 0
+    and found.unmixed.size == 0
+    and found.in_turns.size == 0
 }
 
 fn check_destinations(list_path: Path, out: Path, report_path: Path) {
@@ -414,7 +435,7 @@ fn is_in_dev(path: Str) -> Bool {
 
 // Returns whether the manifests are clean.
 fn audit(list_path: Path, manifests: [cli.File], report_path: Path) -> Bool {
-  // A shipment or a site of one group is in the report that's saved, and in the answer.
+  // A shipment or a site of one group, or a box in turns, is in the saved report and in the answer.
   claim if succeeds {
     any read_list(_) returned list {
       any read_papers(given) returned papers {

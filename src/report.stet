@@ -1,14 +1,14 @@
 // Words the private report.
 import time { Date }
 import ./chance { Overlap }
-import ./clues { Audit, Clue, Field, Unmixed }
+import ./clues { Audit, Clue, Field, InTurns, Unmixed }
 import ./legacy { Paper }
 import ./packing_list { PackingList }
 import ./resupply
 
 // The report of a run that wrote manifests, with what the old writer would have shown.
 pub fn of_rewrite(list: PackingList, printed: Date, before: Audit, after: Audit) -> Text {
-  claim names_each_unmixed(result, after)
+  claim names_each_giveaway(result, after)
 
   [
     heading(after),
@@ -30,8 +30,8 @@ pub fn of_resupply(
   after: Audit,
   alone: Audit?,
 ) -> Text {
-  claim names_each_unmixed(result, after)
-  claim if alone is some(audit) { names_each_unmixed(result, audit) }
+  claim names_each_giveaway(result, after)
+  claim if alone is some(audit) { names_each_giveaway(result, audit) }
 
   [
     heading(after),
@@ -46,22 +46,42 @@ pub fn of_resupply(
 
 // The report on manifests that were written earlier, by either writer.
 pub fn of_audit(audit: Audit) -> Text {
-  claim names_each_unmixed(result, audit)
+  claim names_each_giveaway(result, audit)
 
   [heading(audit), section("Clues", audit), caution].join("\n")
 }
 
-// Whether `text` has a line for each shipment and site of one group that the audit found.
-pub spec fn names_each_unmixed(text: [u8], audit: Audit) -> Bool {
-  audit.groups.size < 2 or every each in audit.unmixed {
-    text.contains(unmixed_line(each.field, each.name, each.group, each.kits))
-  }
+// Whether `text` has a line for each shipment and site of one group that the audit found, and for
+// each box in turns.
+pub spec fn names_each_giveaway(text: [u8], audit: Audit) -> Bool {
+  audit.groups.size < 2
+    or ((every each in audit.unmixed {
+      text.contains(unmixed_line(each.field, each.name, each.group, each.kits))
+    })
+      and every each in audit.in_turns {
+        text.contains(turns_line(each.shipment, each.first, each.second, each.kits))
+      })
 }
 
 pub spec fn unmixed_line(field: Field, name: [u8], group: [u8], kits: Int) -> [u8] {
   title = if field is :site { "Site " } else { "Shipment " }
-  count = decimal_with_commas(kits) + if kits == 1 { " kit" } else { " kits" }
-  "    " + title + name + " has only " + group + ": " + count + ".\n"
+  "    " + title + name + " has only " + group + ": " + kit_count(kits) + ".\n"
+}
+
+pub spec fn turns_line(name: [u8], first: [u8], second: [u8], kits: Int) -> [u8] {
+  "    Shipment "
+    + name
+    + " has "
+    + first
+    + " and "
+    + second
+    + " in turns: "
+    + kit_count(kits)
+    + ".\n"
+}
+
+spec fn kit_count(kits: Int) -> [u8] {
+  decimal_with_commas(kits) + if kits == 1 { " kit" } else { " kits" }
 }
 
 const caution = """
@@ -93,12 +113,14 @@ fn comparison(before: Audit, after: Audit, after_title: Str) -> Text {
 fn verdict(audit: Audit, field: Field) -> Str {
   found = audit.clues.filter(clue => clue.field == field)
   if audit.groups.size < 2 { return "untested" }
-  if found.is_empty() and not audit.unmixed.any(each => each.field == field) { return "none found" }
+  has_giveaway = audit.unmixed.any(each => each.field == field)
+    or (field is :row and not audit.in_turns.is_empty())
+  if found.is_empty() and not has_giveaway { return "none found" }
   if found.any(clue => clue.finding.is_beyond_luck) { "CLUE" } else { "possible" }
 }
 
 fn section(title: Str, audit: Audit) -> Text {
-  claim names_each_unmixed(result, audit)
+  claim names_each_giveaway(result, audit)
 
   var text = "{title}\n"
   if audit.groups.size < 2 {
@@ -111,7 +133,7 @@ fn section(title: Str, audit: Audit) -> Text {
 }
 
 fn alone_section(alone: Audit?) -> Text {
-  claim if alone is some(audit) { names_each_unmixed(result, audit) }
+  claim if alone is some(audit) { names_each_giveaway(result, audit) }
 
   title = "Clues in the new manifests alone"
   if alone is some(audit) { return section("{title} ({group_counts(audit)})", audit) }
@@ -127,8 +149,15 @@ fn findings_in(field: Field, audit: Audit) -> Text {
     }
   }
 
+  claim every each in audit.in_turns {
+    if field is :row {
+      result.contains(turns_line(each.shipment, each.first, each.second, each.kits))
+    }
+  }
+
   lines = audit.clues.filter(clue => clue.field == field).map(clue => describe(clue, audit))
     + audit.unmixed.filter(each => each.field == field).map(each => describe_unmixed(each))
+    + audit.in_turns.filter(_ => field is :row).map(each => describe_turns(each))
   if lines.is_empty() { return "" }
   indented = lines.map(line => "    {line}\n")
   proof join_keeps_parts(indented.map(part => part.bytes), "")
@@ -171,6 +200,13 @@ fn describe_unmixed(unmixed: Unmixed) -> Text {
 
   kits = unmixed.kits.with_noun("kit", "kits")
   "{unmixed.field.title} {unmixed.name} has only {unmixed.group}: {kits}."
+}
+
+fn describe_turns(box: InTurns) -> Text {
+  claim "    " + result + "\n" == turns_line(box.shipment, box.first, box.second, box.kits)
+
+  kits = box.kits.with_noun("kit", "kits")
+  "Shipment {box.shipment} has {box.first} and {box.second} in turns: {kits}."
 }
 
 table remedy(field: Field) -> Str {

@@ -8,6 +8,7 @@ fn audit_with(take found: List<Clue>) -> Audit {
     groups: [Group { name: "active", kits: 30 }, Group { name: "placebo", kits: 20 }],
     clues: found,
     unmixed: [],
+    in_turns: [],
   }
 }
 
@@ -82,6 +83,23 @@ test "shipments and sites of one group follow the field's other clues, and leave
     """
 }
 
+test "boxes in turns follow Row's other clues, and leave a CLUE" {
+  audit = Audit {
+    ..audit_with([clue(:row, :up_to("00019"))]),
+    in_turns: [InTurns { shipment: "S-1", first: "active", second: "placebo", kits: 1200 }],
+  }
+
+  expect verdict(audit, :row) == "CLUE" and verdict(audit, :shipment) == "none found"
+  expect section("Clues", audit) == """
+    Clues
+      Row
+        18 of the 19 kits up to "00019" are placebo, against 2 of the other 31.
+        Shipment S-1 has active and placebo in turns: 1,200 kits.
+        Remedy: list the kits by number, and number them at random.
+
+    """
+}
+
 fn words(take pattern: Pattern) -> Text { describe(clue(:row, pattern), audit_with([])) }
 
 test "each pattern has its words" {
@@ -94,7 +112,13 @@ test "each pattern has its words" {
 }
 
 test "a report on one group says that nothing was tested, and warns of its own expiry" {
-  alone = Audit { groups: [Group { name: "placebo", kits: 1 }], clues: [], unmixed: [] }
+  alone = Audit {
+    groups: [Group { name: "placebo", kits: 1 }],
+    clues: [],
+    unmixed: [],
+    in_turns: [],
+  }
+
   text = of_rewrite(list_of([kit(1, placebo())]), date("2028-03-31"), alone, alone)
   expect text.contains("Expiry       untested     untested\n")
   expect text.contains("Remaining clues\n  Nothing could be tested")
