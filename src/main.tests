@@ -1220,7 +1220,7 @@ test "a site of one group isn't hidden by another that's shown alike" with scena
   other = each("ARY-PERTH", "")
   gone = [royal(987, "ARY-HULL", placebo()), royal(994, other, active())]
   all = gone[..] + [royal(1031, "ARY-HULL", placebo())]
-  found = "  Site\n    Site ROYAL-INFIRM has only placebo: 2 kits.\n"
+  found = "  Site\n    Site ROYAL-INFIRMARY-HULL has only placebo: 2 kits.\n"
     + "    Remedy: send a mix of the groups in each shipment."
   with_example(() => {
     expect resupply_with(all, "--out whole")
@@ -1571,5 +1571,71 @@ test "just the boxes of 16 or more kits in strict turns are named, after Row's f
       == expected
     if expected.is_empty() { return }
     expect exit_code == 1 and found.contains("{expected.join("\n")}\n    Remedy: list the kits by")
+  })
+}
+
+test "sites that begin alike are a CLUE if one gets mostly placebo, as with short names"
+    with scenarios {
+  boxes = [
+    "PERTH A2134 P4106 A4561 A5164",
+    "PERTH P4565 A5377 A5847 A7769",
+    "PERTH P3352 A4912 A6276 A8906",
+    "HULL P2989 P3017 P8604 A9686",
+    "PERTH A1737 A3780 A5178 P6135",
+    "PERTH A1378 A5392 A6033 P8855",
+    "HULL P1594 P2454 P9377 A9667",
+    "PERTH P2407 A2490 A4002 A7935",
+    "HULL P1460 A5295 P6334 P7131",
+    "HULL P2885 P5661 A5905 P8895",
+    "HULL P3945 P5095 A7450 P8440",
+    "PERTH A4806 A6158 A9447 P9815",
+    "PERTH A1112 A1481 P6430 A6485",
+    "HULL P3631 P4854 P7763 A7803",
+    "HULL P3232 A3401 P4263 P5380",
+    "HULL A2001 P2636 P2748 P4904",
+    "PERTH P2277 A7220 A8147 A8960",
+    "PERTH P1602 A3252 A4066 A5237",
+    "PERTH A3822 A4287 P6905 A7270",
+    "PERTH A2952 P5501 A6223 A9918",
+    "HULL P1384 A1417 P2987 P6594",
+    "PERTH A1591 P6515 A6843 A8411",
+    "PERTH A1751 A4761 P4846 A8657",
+    "PERTH P3054 A4442 A7404 A9027",
+    "PERTH A2587 A5111 A9642 P9645",
+    "HULL P2570 P3446 P3663 A9158",
+    "HULL P1080 P2689 A3351 P8758",
+    "PERTH A2517 A2932 A5328 P5780",
+    "HULL P2364 P7149 P7852 A9197",
+    "HULL A4049 P8258 P8921 P9474",
+    "HULL A3135 P4677 P7961 P7977",
+    "HULL P2267 P3956 A4966 P6312",
+    "HULL P5143 A6739 P7020 P7498",
+    "HULL P3558 A7570 P8925 P9472",
+    "PERTH A4371 A7855 P8668 A8857",
+    "HULL P1726 P4866 P7368 A9637",
+    "PERTH A1454 A2185 P7557 A8885",
+    "PERTH A2249 A2843 A8087 P8183",
+    "HULL P2504 P2626 A3935 P7156",
+    "HULL P2779 P6216 P7167 A9715",
+  ]
+
+  start = each("ROYAL-INFIRMARY-", "RI-")
+  all = List.filled_by(40, at => {
+    (site, some(box)) = boxes[at].cut(' ') else panic("a box has kits")
+    box_of(box, ListedShipment { name: "S-{101 + at}", site: "{start}{site}" })
+  })
+
+  with_kits([], () => {
+    expect outcome_for(all.join([]))
+      == (
+        1,
+        """
+            Site
+              60 of the 80 kits with "{start}PERTH" are active, against 20 of the other 80.
+              60 of the 80 kits with "{start}HULL" are placebo, against 20 of the other 80.
+              Remedy: send a mix of the groups in each shipment.
+          """,
+      )
+    expect saved("report.txt").contains("Site         CLUE         CLUE\n")
   })
 }
