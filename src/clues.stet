@@ -92,12 +92,12 @@ pub fn audit(list: PackingList, papers: [Paper]) -> Audit {
     }
   }
 
-  // A site can't hide behind another that's shown alike.
+  // A site can't hide behind another that's shown alike, and is listed by its full name.
   claim if succeeds {
     every site: FullName, group: Text, kits: Int {
       if namesake_has_only(list, group_names(list), papers, site, group, kits) {
         not result.is_clean()
-          and (is_listed(result.unmixed, :site, shown_name(site), group, kits)
+          and (is_listed(result.unmixed, :site, site, group, kits)
             or every paper in papers { is_all_in(group_names(list), paper, group) })
       }
     }

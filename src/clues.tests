@@ -336,3 +336,42 @@ test "a range of names' numbers that only leans to one group is a CLUE" {
   expect words.contains("73 of the 85 kits whose {field.name}'s number is from 1 to 85 are placebo")
   expect words.contains("of the 115 kits whose {field.name}'s number is from 86 to 200 are active")
 }
+
+// What a site gets, to generate: so many tens of kits, with so many placebo in ten.
+data Supply { begins_alike: Bool, tens: Choice, placebo: Tenths }
+type Tenths = Int where 0 <= it <= 10
+type Supplies = List<Supply> where 2 <= it.size <= 6
+
+// The sites that begin alike, which the first two always do, have names that begin with `start`.
+fn audit_supplies(supplies: [Supply], start: Str) -> Audit {
+  var all = List<Kit>()
+  for at, supply in supplies {
+    letter = Char('A' + u8(at))
+    site: FullName = if at < 2 or supply.begins_alike { "{start}{letter}" } else { "YORK-{letter}" }
+    for kit_at in 0..10 * (supply.tens + 1) {
+      all.push(kit_in(if kit_at % 10 < supply.placebo { 0 } else { 1 }, all.size, "S-{at}", site))
+    }
+  }
+
+  audit_of(all)
+}
+
+test "a finding about one site is the same if its name begins like another's" (supplies: Supplies) {
+  short = audit_supplies(supplies, "RI-")
+  long = audit_supplies(supplies, "ROYAL-INFIRMARY-")
+  for line in words_on(:site, short).lines().filter(line => line.contains(`with "RI-`)) {
+    expect words_on(:site, long).contains(line.replace("RI-", "ROYAL-INFIRMARY-"))
+    if is_clue(:site, short) { expect is_clue(:site, long) }
+  }
+}
+
+test "a site is given by its full name, though the one that begins like it has no manifest" {
+  all = List.filled_by(161, at => {
+    site: FullName = ["ROYAL-INFIRMARY-HULL", "YORK", "ROYAL-INFIRMARY-PERTH"][at / 80]
+    kit_in(if (at < 80) == (at % 4 > 0) { 0 } else { 1 }, at, "S-{at / 80}", site)
+  })
+
+  list = list_of(all)
+  expect words_on(:site, audit(list, new_papers(list)[..2]))
+    .contains(`60 of the 80 kits with "ROYAL-INFIRMARY-HULL" are placebo`)
+}

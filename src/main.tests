@@ -1263,19 +1263,22 @@ test "a site is counted across runs, though its name was cut by hand in the firs
 }
 
 // Works out the lines about sites of one group, with none of the program's code.
-fn model_site_lines(sent: [Kit]) -> List<Text> {
+fn model_site_lines(sent: [Kit], listed: [Kit]) -> List<Text> {
   if group_names(sent).size == 1 { return [] }
   var loads = List<List<Kit>>()
-  for _, together in sent.group_by(each => cut_by_hand(each.shipment.site)) {
+  for name, together in sent.group_by(each => cut_by_hand(each.shipment.site)) {
     apart = together.group_by(each => each.shipment.site).values()
-    loads.push(together)
-    if apart.size > 1 { loads += apart }
+    alike = Set.of(listed.map(each => each.shipment.site).filter(site => cut_by_hand(site) == name))
+    if alike.size > 1 { loads += apart }
+    if alike.size == 1 or apart.size > 1 { loads.push(together.map(each => as_shown(each))) }
   }
 
-  model_lines_for("Site", loads, to => cut_by_hand(to.site))
+  model_lines_for("Site", loads, to => to.site)
 }
 
 fn cut_by_hand(name: Str) -> Text { name[..min(name.size, 12)] }
+
+fn royals_cut(text: Str) -> Text { text.replace("ARY-HULL", "").replace("ARY-PERTH", "") }
 
 test "sites that are shown alike are counted together and apart" (parcels: Parcels, unsent: Parcel)
     with scenarios {
@@ -1288,16 +1291,19 @@ test "sites that are shown alike are counted together and apart" (parcels: Parce
   })
 
   sent = boxes[..parcels.size].join([])
-  expected = model_site_lines(sent)
+  expected = model_site_lines(sent, sent)
   with_kits(sent, () => {
     result = run_command(write_command)
     written = findings(saved("report.txt"), "Remaining clues")
     expect one_group_lines(written).filter(line => line.starts_with("    Site")) == expected
     if not expected.is_empty() { expect result.exit_code == 1 }
 
-    // A kit that's only in the list makes no difference.
+    // A kit that's only in the list makes no difference, except that a site may need its full name.
     write_file("list.csv", csv_of(boxes.join([])))
-    expect audit_folders(["out"]) == (result.exit_code, written)
+    (exit_code, audited) = audit_folders(["out"])
+    expect (exit_code, royals_cut(audited)) == (result.exit_code, royals_cut(written))
+    expect one_group_lines(audited).filter(line => line.starts_with("    Site"))
+      == model_site_lines(sent, boxes.join([]))
   })
 }
 
