@@ -1,12 +1,7 @@
 # Notes
 
 ## Open questions about the spec
-- What should two shipments get if their names have the same first 12 characters, as
-  `SHP-27-00101-AMBIENT` and `SHP-27-00101-COLD` do? The ticket on long names gives both one file,
-  which would break rule 2. For now `write` refuses a list in which both need a manifest.
-- Should the report give a site's full name if another has the same first 12 characters? Rule 7
-  needs each to be counted by itself, and it is. But the ticket has the report give names as the
-  manifests do, so only the packing list shows which of them a line is about.
+None.
 
 ## Rules that must always hold
 1. Swapping two kits' secret assignments never changes a byte of any manifest. An assignment is the
@@ -76,8 +71,9 @@
 - An audit takes shipments and sites from the manifests' headers. The order in which manifests are
   given changes no finding: rows are searched for runs in order of shipment name.
 - Sites whose names begin with the same 12 characters are counted together, since they may be one
-  site whose name was once cut by hand. Each is also counted by itself: that's the kits that the
-  list sends there, on manifests that show its name. If that gives the same line, it isn't repeated.
+  site whose name was once cut by hand. Each is also tested by itself, under its full name: that's
+  the kits that the list sends there, on manifests that show its name. If it has all of them, there's
+  no line under the short name. The other site only has to be in the list, and not on a manifest.
 - In a `--sent` folder, a manifest is anything named `*.man` that isn't a folder, as beside a
   report. A link is followed wherever it leads. A broken link, a pipe or a device is refused. A
   folder that's given twice has its kits sent twice.

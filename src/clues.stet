@@ -38,8 +38,9 @@ pub data Clue { field: Field, finding: Finding }
 
 // A shipment or a site, as `field` says, whose kits are all in one group. It counts however likely
 // that is by luck, since unblinding one kit there unblinds them all. Each manifest travels with its
-// own box, so it's a shipment of its own, whatever its name.
-pub data Unmixed { field: Field, name: Name, group: Text, kits: Int }
+// own box, so it's a shipment of its own, whatever its name. A name is as the manifests show it,
+// unless it's that of one site among several that are shown alike.
+pub data Unmixed { field: Field, name: FullName, group: Text, kits: Int }
   where field is :shipment | :site
 
 // A manifest whose rows take turns between two groups, which are in order of name. It too counts
@@ -83,10 +84,12 @@ pub fn audit(list: PackingList, papers: [Paper]) -> Audit {
   }
 
   // Each such shipment and site is listed, unless all the kits on the manifests are in its group.
+  // If a site's kits are all for one namesake, the next claim has it listed by that one's name.
   claim if succeeds {
     every field: Field, name: Text, group: Text, kits: Int {
       if has_only(group_names(list), papers, field, name, group, kits) {
         is_listed(result.unmixed, field, name, group, kits)
+          or is_one_namesake(list, group_names(list), papers, field, name, group, kits)
           or every paper in papers { is_all_in(group_names(list), paper, group) }
       }
     }
@@ -151,7 +154,8 @@ pub fn audit(list: PackingList, papers: [Paper]) -> Audit {
       }
     }
 
-    for finding in separation.find(cells, field.kind, groups.map(group => group.kits)) {
+    parts = if field is :site { namesake_cells(list, papers, row_groups) } else { [] }
+    for finding in separation.find(cells, field.kind, groups.map(group => group.kits), parts) {
       clues.push(Clue { field, finding })
     }
   }
@@ -221,6 +225,21 @@ pub spec fn namesake_has_only(
     and is_all_for_in(names, list.kits, papers, site, group)
 }
 
+// Whether a site that's shown as `name`, and like another, has just these kits by itself.
+pub spec fn is_one_namesake(
+  list: PackingList,
+  names: GroupNames,
+  papers: [Paper],
+  field: Field,
+  name: Str,
+  group: Str,
+  kits: Int,
+) -> Bool {
+  field == :site and any site: FullName {
+    shown_name(site) == name and namesake_has_only(list, names, papers, site, group, kits)
+  }
+}
+
 spec fn is_all_for_in(
   names: GroupNames,
   kits: [Kit],
@@ -253,8 +272,7 @@ spec fn is_for_namesake(
   papers: [Paper],
 ) -> Bool {
   found.field == :site and any site: FullName {
-    found.name == shown_name(site)
-      and namesake_has_only(list, names, papers, site, found.group, found.kits)
+    found.name == site and namesake_has_only(list, names, papers, site, found.group, found.kits)
   }
 }
 
@@ -388,12 +406,13 @@ fn all_unmixed_sites(list: PackingList, names: GroupNames, papers: [Paper]) -> L
   claim every name: Text, group: Text, kits: Int {
     if has_only(names, papers, :site, name, group, kits) {
       is_listed(result, :site, name, group, kits)
+        or is_one_namesake(list, names, papers, :site, name, group, kits)
     }
   }
 
   claim every site: FullName, group: Text, kits: Int {
     if namesake_has_only(list, names, papers, site, group, kits) {
-      is_listed(result, :site, shown_name(site), group, kits)
+      is_listed(result, :site, site, group, kits)
     }
   }
 
@@ -402,9 +421,10 @@ fn all_unmixed_sites(list: PackingList, names: GroupNames, papers: [Paper]) -> L
       or is_for_namesake(each, list, names, papers)
   }
 
-  together = unmixed_sites(names, papers)
-  known = Set.of(together)
-  apart = unmixed_namesakes(list, names, papers).filter(each => not known.has(each))
+  // If one of them has all the kits, its own line is enough.
+  apart = unmixed_namesakes(list, names, papers)
+  known = Set.of(apart.map(each => Unmixed { ..each, name: shown_name(each.name) }))
+  together = unmixed_sites(names, papers).filter(each => not known.has(each))
   (together + apart).sorted_by(each => (each.name[..], each.group[..], each.kits))
 }
 
@@ -416,7 +436,7 @@ fn Load.add(edit self, kits: Size, only_group: Text?) {
   if @only_group != only_group { @only_group = none }
 }
 
-fn Load.unmixed(self, site: Name) -> Unmixed? {
+fn Load.unmixed(self, site: FullName) -> Unmixed? {
   if @kits < 2 { return none }
   Unmixed { field: :site, name: site, group: try @only_group, kits: @kits }
 }
@@ -459,7 +479,7 @@ fn unmixed_sites(names: GroupNames, papers: [Paper]) -> List<Unmixed> {
 fn unmixed_namesakes(list: PackingList, names: GroupNames, papers: [Paper]) -> List<Unmixed> {
   claim every site: FullName, group: Text, kits: Int {
     if namesake_has_only(list, names, papers, site, group, kits) {
-      is_listed(result, :site, shown_name(site), group, kits)
+      is_listed(result, :site, site, group, kits)
     }
   }
 
@@ -496,7 +516,25 @@ fn unmixed_namesakes(list: PackingList, names: GroupNames, papers: [Paper]) -> L
     loads.get_or_insert(site, Load { kits: 0, only_group: group }).add(1, group)
   }
 
-  loads.filter_map((site, load) => load.unmixed(shown_name(site)))
+  loads.filter_map((site, load) => load.unmixed(site))
+}
+
+// Gives the full name of each kit's site, if that's shown like another and its manifest shows it.
+fn namesake_cells(list: PackingList, papers: [Paper], row_groups: [List<Size>]) -> List<Cell> {
+  sites = namesakes(list)
+  if sites.is_empty() { return [] }
+  site_of = Map.of(list.kits, kit => (kit.number, kit.shipment.site[..]))
+  var cells = List<Cell>()
+  for paper_at, paper in papers {
+    for at, row in paper.rows {
+      site = site_of[row.number]
+      if sites.has(site) and shown_name(site) == paper.shipment.site {
+        cells.push(Cell { text: site, group: row_groups[paper_at][at] })
+      }
+    }
+  }
+
+  cells
 }
 
 // Returns each of the list's sites that's shown like another.

@@ -7,8 +7,10 @@ import file_trees
 import io
 import system
 import time { Date }
-import ./clues { Field, GroupNames, has_only, is_all_in, namesake_has_only, takes_turns }
-import ./kits { FullName, shown_name }
+import ./clues {
+  Field, GroupNames, has_only, is_all_in, is_one_namesake, namesake_has_only, takes_turns,
+}
+import ./kits { FullName }
 import ./legacy { Legacy, Paper }
 import ./manifest { Manifest }
 import ./neutral
@@ -266,11 +268,11 @@ fn read_sent_paper(entry: Path) -> Paper {
 // for each box in turns.
 spec fn is_candid(is_clean: Bool, report_text: Str, list: PackingList, papers: [Paper]) -> Bool {
   names = clues.group_names(list)
-  is_candid_by_headers(is_clean, report_text, names, papers)
+  is_candid_by_headers(is_clean, report_text, list, names, papers)
     and is_candid_about_turns(is_clean, report_text, names, papers)
     and every site: FullName, group: Text, kits: Int {
       if namesake_has_only(list, names, papers, site, group, kits) {
-        line = report.unmixed_line(:site, shown_name(site), group, kits)
+        line = report.unmixed_line(:site, site, group, kits)
         not is_clean
           and (report_text.contains(line)
             or every paper in papers { is_all_in(names, paper, group) })
@@ -281,6 +283,7 @@ spec fn is_candid(is_clean: Bool, report_text: Str, list: PackingList, papers: [
 spec fn is_candid_by_headers(
   is_clean: Bool,
   report_text: Str,
+  list: PackingList,
   names: GroupNames,
   papers: [Paper],
 ) -> Bool {
@@ -288,7 +291,9 @@ spec fn is_candid_by_headers(
     if has_only(names, papers, field, name, group, kits) {
       line = report.unmixed_line(field, name, group, kits)
       not is_clean
-        and (report_text.contains(line) or every paper in papers { is_all_in(names, paper, group) })
+        and (report_text.contains(line)
+          or is_one_namesake(list, names, papers, field, name, group, kits)
+          or every paper in papers { is_all_in(names, paper, group) })
     }
   }
 }

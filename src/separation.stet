@@ -35,11 +35,13 @@ pub data Finding { group: Size, pattern: Pattern, overlap: Overlap, is_beyond_lu
 // Returns the strongest pattern for each group that has one. A pattern counts if luck can't explain
 // it, or if it fits exactly one group, which is all that a short list can show. A stretch of serial
 // numbers that luck can't explain is returned too, even if it isn't the strongest.
-pub fn find(cells: [Cell], kind: Kind, group_sizes: [Size]) -> List<Finding> {
+//
+// `parts` has some of the kits again, each with a fuller text that begins with its cell's.
+pub fn find(cells: [Cell], kind: Kind, group_sizes: [Size], parts: [Cell] = []) -> List<Finding> {
   require group_sizes.all(size => size > 0)
 
   values = distinct_values(cells)
-  if values.size < 2 { return [] }
+  if values.size < 2 and parts.is_empty() { return [] }
 
   var search = Search {
     kind,
@@ -68,6 +70,8 @@ pub fn find(cells: [Cell], kind: Kind, group_sizes: [Size]) -> List<Finding> {
   search.try_neighbors(
     if kind is :position { cells.map(cell => cell.group) } else { groups_in_order(values) }
   )
+  search.end_round()
+  search.try_parts(distinct_values(parts), values[0].text.size)
   search.end_round()
   if kind is :named {
     search.try_numbers(numbers_in(values))
@@ -163,6 +167,21 @@ fn Search.try_values(edit self, values: [Value]) {
       @consider(group, hits, value.kits, () => :value(value.text))
     }
   }
+}
+
+// Tries each part of a value by itself. The first `width` bytes of its text are that value.
+fn Search.try_parts(edit self, parts: [Value], width: Size) {
+  // A part that has all of its value's kits is the better name for them.
+  fuller = Map.of(parts, part => ((part.text.first_bytes(width), part.kits), part.text))
+  for edit candidate in @best {
+    if edit candidate is some(best)
+        and best.pattern is :value(text)
+        and fuller.get((text[..], best.overlap.matches)) is some(full) {
+      best.pattern = :value(full)
+    }
+  }
+
+  @try_values(parts)
 }
 
 // Tries each stretch of values that one group has to itself. Any value could have begun one.
