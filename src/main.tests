@@ -1645,3 +1645,15 @@ test "sites that begin alike are a CLUE if one gets mostly placebo, as with shor
     expect saved("report.txt").contains("Site         CLUE         CLUE\n")
   })
 }
+
+test "two boxes that each have 88 active and 88 placebo are clean" with scenarios {
+  leeds = "APAPAAPAAPPAAPPAPAAAAPAPAPAAAPPAAPAAAPAAPPAAAPPPPPAPAPAPAPPA"
+    + "PAAAAPAAAPAPPPPPPAAAPAPPAAAPAAPPAPAAPAAPPPAPPPAPPAAPPAPPPPAA"
+    + "PPAAAAPAPPAPPAAAPPPAPAAPAPPPPPAAAAPAAAPPPPPAPAPPPAPAAPAP"
+  oslo = "APPPAAPPPAPAPPAAPAAPPAPPAPPPPAPPPAAPAAPAAAPAAAAAAAAPPAAPAAAP"
+    + "APPAAPAAPPAPPAPPAPPAPAPAPAAPPPPPAAAPAPAPPPAAPPPAAAAAAAPPPAPP"
+    + "AAAPPPAPPPAPPAPPAPPPPAAPAPAAAPAAPPAPAAAPAAAAPPAPPAAAAPPP"
+  all = kits_from(1001, leeds, _ => ListedShipment { name: "S-1", site: "LEEDS" })
+    + kits_from(2001, oslo, _ => ListedShipment { name: "S-2", site: "OSLO" })
+  with_kits([], () => { expect outcome_for(all) == (0, "  None found.") })
+}
