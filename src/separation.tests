@@ -260,3 +260,55 @@ test "trying names' numbers drowns no clue in their text" {
 
   expect strong_patterns(search(cells, :named)) == [:value("S-1"), :value("S-2")]
 }
+
+// Gives each box its own value, and as many kits of each group as it lists.
+fn boxed(boxes: [List<Int>]) -> List<Cell> {
+  var cells = List<Cell>()
+  for at, box in boxes {
+    for group, kits in box { cells.grow_by(kits, Cell { text: at.zero_pad(3), group }) }
+  }
+
+  cells
+}
+
+const unordered_kinds: List<Kind> = [:code, :ordered, :named]
+
+test "values that all have the groups in the same proportions get no finding" {
+  mixes: List<List<Int>> = [[1, 1], [2, 1], [1, 3], [1, 1, 1], [2, 1, 4]]
+  mix = each(mixes)
+  for kind in unordered_kinds {
+    for first in 1..=90 {
+      for scales in [[first, first], [first, 18], [2, first]] {
+        boxes = scales.map(scale => mix.map(kits => kits * scale))
+        expect search(boxed(boxes), kind) == []
+        expect search(boxed(boxes + boxes + boxes), kind) == []
+      }
+    }
+  }
+}
+
+test "runs are only counted if no order of the kits within a value changes them" (seed: u32) {
+  // The boxes lean one way for a while, and then the other. In half the lists, some are mixed.
+  var rng = random.new(seed)
+  (length, mixed_in_ten) = (1 + rng.below(8), rng.below(2) * rng.below(10))
+  cells = boxed(List.filled_by(120, at => {
+    (many, few) = (3 + rng.below(8), if rng.below(10) < mixed_in_ten { 1 } else { 0 })
+    if at / length % 2 == 0 { [many, few] } else { [few, many] }
+  }))
+
+  var shuffled = copy cells
+  rng.shuffle(edit shuffled)
+  shuffled.sort_by(cell => cell.text[..])
+  for finding in search(cells, each(unordered_kinds)) {
+    if finding.pattern is :neighbors {
+      expect finding.overlap == overlap_of(cells, :neighbors, finding.group)
+      expect finding.overlap == overlap_of(shuffled, :neighbors, finding.group)
+    }
+  }
+}
+
+test "many boxes that each lean to one group or the other are found, though no one box would be" {
+  var rng = random.new(3)
+  cells = boxed(List.filled_by(60, _ => if rng.below(2) == 0 { [9, 1] } else { [1, 9] }))
+  expect strong_patterns(search(cells, each(unordered_kinds))).size == 2
+}
