@@ -35,6 +35,9 @@ None.
     manifests or the report of a list that has none.
 13. The report names every manifest of 16 or more kits whose rows strictly take turns between two
     groups, and the run isn't called clean. Nothing that's printed points one out.
+14. No finding rests on an order that the manifests don't have, so kits that show the same value are
+    never put in one. Boxes that all hold several groups in the same proportions get no finding for
+    Shipment, Site or Kit count, unless a box has the kits of two sites that begin alike (rule 7).
 
 ## Other rules
 - The packing list's columns may come in any order. Other columns, blank rows and spaces around a

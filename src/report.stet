@@ -181,6 +181,7 @@ fn describe(clue: Clue, audit: Audit) -> Text {
     :character(column, byte) => "with \"{Char(byte)}\" as character {column + 1}"
     :own_values(count) => "with one of {count} values"
     :neighbors => return describe_runs(overlap, group)
+    :bunched => return "The {group} kits are bunched in some values, or in neighboring ones."
   }
 
   inside = "{overlap.hits} of the {overlap.matches} kits {which}"

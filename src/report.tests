@@ -109,6 +109,7 @@ test "each pattern has its words" {
   expect words(:own_values(3)).contains("kits with one of 3 values are")
   expect words(:neighbors)
     == "In this order, the placebo kits come in 2 runs. Mixed kits would make about 12."
+  expect words(:bunched) == "The placebo kits are bunched in some values, or in neighboring ones."
 }
 
 test "a report on one group says that nothing was tested, and warns of its own expiry" {

@@ -1,5 +1,4 @@
 // Searches one field's values for a pattern that picks out a group.
-import random
 import ./chance { Overlap }
 
 // Each round of a search reports well-mixed kits as beyond luck at most this often.
@@ -28,6 +27,7 @@ pub type Pattern =
   | remainder(divisor: Int, remainder: Int)
   | character(column: Int, u8)
   | neighbors         // The kit before it is in the group.
+  | bunched           // So it is on average, among kits that have no one order.
   | own_values(Size)  // It shows one of this many values, which no other group does.
 
 pub data Finding { group: Size, pattern: Pattern, overlap: Overlap, is_beyond_luck: Bool }
@@ -67,9 +67,12 @@ pub fn find(cells: [Cell], kind: Kind, group_sizes: [Size], parts: [Cell] = []) 
 
   if kind.is_counted { search.try_remainders(values) }
   search.try_characters(values)
-  search.try_neighbors(
-    if kind is :position { cells.map(cell => cell.group) } else { groups_in_order(values) }
-  )
+  if kind is :position {
+    search.try_neighbors(cells)
+  } else {
+    search.try_neighboring_values(values)
+  }
+
   search.end_round()
   search.try_parts(distinct_values(parts), values[0].text.size)
   search.end_round()
@@ -92,6 +95,16 @@ fn Value.new(text: Str, groups: [Size]) -> Value {
 
 fn Value.only_group(self) -> Size? {
   if @tallies is [(group, _)] { group } else { none }
+}
+
+// What fraction of the value's kits are in a group. The tallies are in order of group.
+fn Value.share_of(self, group: Size) -> F64 {
+  at = @tallies.partition_point(tally => tally.0 < group)
+  if @tallies.get(at) is some((found, kits)) and found == group {
+    F64(kits) / F64(@kits)
+  } else {
+    0.0
+  }
 }
 
 fn distinct_values(cells: [Cell]) -> List<Value> {
@@ -117,19 +130,6 @@ fn last_number(name: Str) -> Str? {
   last = try name.bytes.find_last_where(byte => byte.is_digit())
   start = (name.bytes[..last].find_last_where(byte => not byte.is_digit()) else -1) + 1
   name[min(name.skip(start, "0"), last)..last + 1]
-}
-
-// Lists each kit's group, in the order of the values. Kits with the same value are shuffled, so
-// that another field's clue can't show up as this one's. The seed is fixed, so that reports repeat.
-fn groups_in_order(values: [Value]) -> List<Size> {
-  var rng = random.new(1), groups = List<Size>()
-  for value in values {
-    start = groups.size
-    for (group, kits) in value.tallies { groups.grow_by(kits, group) }
-    rng.shuffle(edit groups[start..])
-  }
-
-  groups
 }
 
 // For each group that shares no value with another, returns how many values it has, as long as
@@ -258,15 +258,35 @@ fn Search.try_classes(edit self, values: [Value], classes: [Int], pattern_of: fn
 
 // The runs test, which finds blocks of any length. If a group has m kits, the number that follow
 // another of them is distributed as the hits of a pattern that matches m - 1.
-fn Search.try_neighbors(edit self, groups: [Size]) {
+fn Search.try_neighbors(edit self, cells: [Cell]) {
   @patterns_tried += 1
   var pairs = List.filled(@group_sizes.size, 0)
-  for at in 1..groups.size {
-    if groups[at] == groups[at - 1] { pairs[groups[at]] += 1 }
+  for at in 1..cells.size {
+    if cells[at].group == cells[at - 1].group { pairs[cells[at].group] += 1 }
   }
 
   for group, hits in pairs {
     @consider(group, hits, @group_sizes[group] - 1, () => :neighbors)
+  }
+}
+
+// The same test, in the order of the values. Kits with one value have no order, so this takes the
+// average over all that they could have. That's a count of runs only if a group shares no value.
+fn Search.try_neighboring_values(edit self, values: [Value]) {
+  @patterns_tried += 1
+  var pairs = List.filled(@group_sizes.size, 0.0), shares = List.filled(@group_sizes.size, false)
+  for at, value in values {
+    for (group, kits) in value.tallies {
+      before = if at == 0 { 0.0 } else { values[at - 1].share_of(group) }
+      pairs[group] += (before + F64(kits - 1)) * F64(kits) / F64(value.kits)
+      if kits < value.kits { shares[group] = true }
+    }
+  }
+
+  for group, average in pairs {
+    hits = average.round().to_int() else panic("there are fewer pairs than kits")
+    pattern: Pattern = if shares[group] { :bunched } else { :neighbors }
+    @consider(group, hits, @group_sizes[group] - 1, () => pattern)
   }
 }
 

@@ -140,7 +140,7 @@ fn fits(pattern: Pattern, text: Str) -> Bool {
     :remainder(divisor, remainder) =>
       text.to_int().map(number => number % divisor) == some(remainder)
     :character(column, byte) => text[column] == byte
-    :neighbors | :own_values(_) => panic("that pattern isn't about one value")
+    :neighbors | :bunched | :own_values(_) => panic("that pattern isn't about one value")
   }
 }
 
@@ -291,8 +291,9 @@ test "runs are only counted if no order of the kits within a value changes them"
   // The boxes lean one way for a while, and then the other. In half the lists, some are mixed.
   var rng = random.new(seed)
   (length, mixed_in_ten) = (1 + rng.below(8), rng.below(2) * rng.below(10))
+  largest = [1, 2, 10][rng.below(3)]
   cells = boxed(List.filled_by(120, at => {
-    (many, few) = (3 + rng.below(8), if rng.below(10) < mixed_in_ten { 1 } else { 0 })
+    (many, few) = (1 + rng.below(largest), if rng.below(10) < mixed_in_ten { 1 } else { 0 })
     if at / length % 2 == 0 { [many, few] } else { [few, many] }
   }))
 
@@ -310,5 +311,25 @@ test "runs are only counted if no order of the kits within a value changes them"
 test "many boxes that each lean to one group or the other are found, though no one box would be" {
   var rng = random.new(3)
   cells = boxed(List.filled_by(60, _ => if rng.below(2) == 0 { [9, 1] } else { [1, 9] }))
-  expect strong_patterns(search(cells, each(unordered_kinds))).size == 2
+  expect strong_patterns(search(cells, each(unordered_kinds))) == [:bunched, :bunched]
+}
+
+test "bunching goes by the neighbors that an average order has" {
+  var rng = random.new(4), hits = 0
+  var cells = boxed(List.filled_by(90, at => if at / 3 % 2 == 0 { [7, 1] } else { [1, 4] }))
+  finding = search(cells, :code)[0]
+  for _ in 0..400 {
+    rng.shuffle(edit cells)
+    cells.sort_by(cell => cell.text[..])
+    hits += overlap_of(cells, :neighbors, finding.group).hits
+  }
+
+  expect finding.pattern == :bunched and (finding.overlap.hits * 400 - hits).abs() < 400
+}
+
+test "blocks of boxes that each have one group are counted as runs" {
+  cells = boxed(List.filled_by(90, at => if at / 7 % 2 == 0 { [1, 0] } else { [0, 1] }))
+  findings = search(cells, each(unordered_kinds))
+  expect strong_patterns(findings) == [:neighbors, :neighbors]
+  expect findings.map(finding => finding.overlap.members - finding.overlap.hits) == [7, 6]
 }
