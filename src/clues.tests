@@ -356,13 +356,37 @@ fn audit_supplies(supplies: [Supply], start: Str) -> Audit {
   audit_of(all)
 }
 
-test "a finding about one site is the same if its name begins like another's" (supplies: Supplies) {
+test "a finding about one site isn't lost if its name begins like another's" (supplies: Supplies) {
   short = audit_supplies(supplies, "RI-")
   long = audit_supplies(supplies, "ROYAL-INFIRMARY-")
-  for line in words_on(:site, short).lines().filter(line => line.contains(`with "RI-`)) {
-    expect words_on(:site, long).contains(line.replace("RI-", "ROYAL-INFIRMARY-"))
-    if is_clue(:site, short) { expect is_clue(:site, long) }
+  for clue in short.clues {
+    expected = clue.finding
+    if expected.pattern is :value(site) and site.starts_with("RI-") {
+      found =
+        long.clues.first_where(each => each.field is :site and each.finding.group == expected.group)
+      finding = found?.finding else panic("nothing was found for {site}")
+      expect finding.is_beyond_luck or not expected.is_beyond_luck
+
+      // Only a pattern that's as strong may take its place, such as a site with the same counts.
+      expect finding.overlap.ln_chance_of_at_least() <= expected.overlap.ln_chance_of_at_least()
+      if finding.pattern is :value(named) and named.starts_with("ROYAL-INFIRMARY-") {
+        expect named == site.trim_end().replace("RI-", "ROYAL-INFIRMARY-")
+        expect finding.overlap == expected.overlap
+      }
+    }
   }
+}
+
+test "a site's clue isn't drowned by the many characters in which long names differ" {
+  supplies = [
+    Supply { begins_alike: true, tens: 2, placebo: 7 },
+    Supply { begins_alike: true, tens: 1, placebo: 10 },
+    Supply { begins_alike: false, tens: 1, placebo: 10 },
+  ]
+
+  start = each("RI-", "ROYAL-INFIRMARY-")
+  expect words_on(:site, audit_supplies(supplies, start))
+    .contains("9 of the 30 kits with \"{start}A\" are active, against 0 of the other 40.\n")
 }
 
 test "a site is given by its full name, though the one that begins like it has no manifest" {

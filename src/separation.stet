@@ -36,7 +36,7 @@ pub data Finding { group: Size, pattern: Pattern, overlap: Overlap, is_beyond_lu
 // it, or if it fits exactly one group, which is all that a short list can show. A stretch of serial
 // numbers that luck can't explain is returned too, even if it isn't the strongest.
 //
-// `parts` has some of the kits again, each with a fuller text that begins with its cell's.
+// For names, `parts` has some kits again, each with a fuller name that begins with its cell's.
 pub fn find(cells: [Cell], kind: Kind, group_sizes: [Size], parts: [Cell] = []) -> List<Finding> {
   require group_sizes.all(size => size > 0)
 
@@ -50,6 +50,7 @@ pub fn find(cells: [Cell], kind: Kind, group_sizes: [Size], parts: [Cell] = []) 
     best: List.filled(group_sizes.size, none),
     stretches: List.filled(group_sizes.size, none),
     is_beyond_luck: List.filled(group_sizes.size, false),
+    least_ln_chances: List.filled(group_sizes.size, 0.0),
   }
 
   if kind is :serial {
@@ -74,9 +75,12 @@ pub fn find(cells: [Cell], kind: Kind, group_sizes: [Size], parts: [Cell] = []) 
   }
 
   search.end_round()
-  search.try_parts(distinct_values(parts), values[0].text.size)
-  search.end_round()
   if kind is :named {
+    search.start_round()
+    search.try_parts(distinct_values(parts), values[0].text.size)
+    search.end_round()
+
+    search.start_round()
     search.try_numbers(numbers_in(values))
     search.end_round()
   }
@@ -157,7 +161,8 @@ type Search {
   best: List<Candidate?>,
   stretches: List<Candidate?>,  // each group's best stretch of serial numbers
   is_beyond_luck: List<Bool>,
-  patterns_tried: Int = 0,
+  patterns_tried: Int = 0,      // in this round
+  least_ln_chances: List<F64>,  // each group's, in this round
 }
 
 fn Search.try_values(edit self, values: [Value]) {
@@ -298,6 +303,7 @@ fn Search.consider(edit self, group: Size, hits: Size, matches: Size, pattern: f
   // The sum's first term is quick to get, and rules out most patterns.
   if not @is_separated(overlap) and overlap.ln_chance_of_exactly() > @ln_luck_limit() { return }
   ln_chance = overlap.ln_chance_of_at_least()
+  @least_ln_chances[group] = min(@least_ln_chances[group], ln_chance)
   if @best[group] is some(best) and best.ln_chance <= ln_chance { return }
   @best[group] = Candidate { pattern: pattern(), overlap, ln_chance }
 }
@@ -312,12 +318,16 @@ fn Search.ln_luck_limit(self) -> F64 {
   (false_alarm_rate / F64(@patterns_tried * @group_sizes.size)).ln()
 }
 
-// Judges the patterns so far, so that those that are still to be tried can't drown a clue.
+// Each round's patterns are judged by themselves, so that another's can't drown a clue.
+fn Search.start_round(edit self) {
+  @patterns_tried = 0
+  @least_ln_chances = List.filled(@group_sizes.size, 0.0)
+}
+
 fn Search.end_round(edit self) {
-  for group, candidate in @best {
-    if candidate is some(best) and best.ln_chance <= @ln_luck_limit() {
-      @is_beyond_luck[group] = true
-    }
+  if @patterns_tried == 0 { return }
+  for group, ln_chance in @least_ln_chances {
+    if ln_chance <= @ln_luck_limit() { @is_beyond_luck[group] = true }
   }
 }
 
