@@ -43,6 +43,11 @@ expect_clues audit unmixed.csv first/*.man --report audit.txt
 test "$(grep 'has only' audit.txt)" = '    Shipment S-0 has only placebo: 99,999 kits.
     Site SITE-0 has only placebo: 99,999 kits.'
 
+# The same manifests, if the kits of S-1 took turns.
+awk -F , -v OFS=, '$1 == "S-1" { $4 = $3 % 2 ? "active" : "placebo" } 1' list.csv > turns.csv
+expect_clues audit turns.csv first/*.man --report audit.txt
+test "$(grep 'in turns' audit.txt)" = '    Shipment S-1 has active and placebo in turns: 99,999 kits.'
+
 # A resupply of S-1 and S-2, after S-0 has gone, gives the manifests that one run did.
 mkdir sent
 cp first/S-0.man sent
@@ -61,4 +66,4 @@ expect_clues write long.csv --out long --report report.txt
 test "$(head -n 1 long/S-0-REPLACEM.man)" = 'H KITMAN1 S-0-REPLACEM ROYAL-LIVERP     '
 cat long/*.man | grep '^K' | cmp - rows
 test "$(grep 'has only' report.txt | sort -u)" = '    Shipment S-0-REPLACEM has only placebo: 99,999 kits.
-    Site ROYAL-LIVERP has only placebo: 99,999 kits.'
+    Site ROYAL-LIVERPOOL-UNIVERSITY-HOSPITAL-NO-0 has only placebo: 99,999 kits.'
