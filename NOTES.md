@@ -1,7 +1,9 @@
 # Notes
 
 ## Open questions about the spec
-None.
+- Should rule 15 hold for lists whose last box has only a few kits, or that are mostly one group?
+  Those often have a box of one group by luck, as half of all boxes of two do. Rule 7 says to report
+  it, so for now rule 7 wins.
 
 ## Rules that must always hold
 1. Swapping two kits' secret assignments never changes a byte of any manifest. An assignment is the
@@ -38,6 +40,8 @@ None.
 14. No finding rests on an order that the manifests don't have, so kits that show the same value are
     never put in one. Boxes that all hold several groups in the same proportions get no finding for
     Shipment, Site or Kit count, unless a box has the kits of two sites that begin alike (rule 7).
+15. Lists of 100 to 1,000 kits, in boxes of 20, are called clean at least 95 times in 100 if their
+    groups are drawn at random, or shuffled in blocks of four.
 
 ## Other rules
 - The packing list's columns may come in any order. Other columns, blank rows and spaces around a
@@ -66,7 +70,7 @@ None.
   then of group, and then of count, smallest first. Names are ordered as text, so S-10 is before
   S-2, and counts have commas, as in "1,200 kits". The lines for boxes in turns are ordered alike.
 - A range of kit numbers goes by the kits that are tested, so unused numbers don't break it. A
-  group's longest stretch gets a finding of its own if luck can't explain it, after any stronger one.
+  group's longest stretch gets its own finding if luck can't explain it, after any stronger one.
 - Names with the same number, such as A-7 and B-007, count together in a range or a remainder. A
   finding gives such numbers without leading zeros.
 - An audit counts only the kits on the manifests that it's given. It refuses a manifest that the old
@@ -75,8 +79,8 @@ None.
   given changes no finding: rows are searched for runs in order of shipment name.
 - Sites whose names begin with the same 12 characters are counted together, since they may be one
   site whose name was once cut by hand. Each is also tested by itself, under its full name: that's
-  the kits that the list sends there, on manifests that show its name. If it has all of them, there's
-  no line under the short name. The other site only has to be in the list, and not on a manifest.
+  the kits that the list sends there, on manifests that show its name. If it has all of them, no line
+  has the short name. The other site only has to be in the list, and not on a manifest.
 - In a `--sent` folder, a manifest is anything named `*.man` that isn't a folder, as beside a
   report. A link is followed wherever it leads. A broken link, a pipe or a device is refused. A
   folder that's given twice has its kits sent twice.

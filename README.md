@@ -43,7 +43,7 @@ A manifest, its file's name and the report have the first 12 characters of a nam
 is a hyphen. So `SHP-27-00101-AMBIENT` to `LEEDS-GENERAL-INFIRMARY` gets SHP-27-00101.man, whose
 header says `SHP-27-00101` and `LEEDS-GENERA`. **`write` refuses a list in which two shipments would
 get the same file,** such as that one and `SHP-27-00101-COLD`. Sites may begin alike, but then
-their manifests show the same name.
+their manifests show the same name, and the report gives one's full name when it means that one.
 
 Each kit has one line. A list is refused if any cell runs over more than one, even a heading or a
 note, since stray quotes such as ditto marks would hide the kits between them. The message gives the
@@ -99,6 +99,26 @@ One is a `CLUE` if Fisher's exact test, corrected for the number of patterns tri
 1 in 100 for that field. A perfect split of too few kits for that is `possible`. So a well-mixed
 list is sometimes flagged, and a pattern of another kind, or across two fields, can be missed.
 
+A range has to reach the field's first or last value, except in kit numbers and the numbers in
+names. There a stretch of one group is tried wherever it lies. So a group of two or more kits that
+has one range of kit numbers to itself is always reported, with the range's two ends. **A range in
+the middle that only leans to one group can be missed.**
+
+Kits that show the same value, as those in one box do for Shipment, are never put in an order. If a
+group is more bunched than luck allows, on average over all their orders, the report says so and
+gives no count of runs. Boxes that all hold the groups in the same proportions get no such finding.
+
+A shipment's or a site's number is the last run of digits in the name on its manifest, so S-7, S-007
+and 27-7-COLD all have 7. It's tested for ranges and remainders, as kit numbers are. **Earlier
+digits, and those after the 12th character, aren't part of it,** and a name with no digits is in no
+such range or remainder. These tests, and those below of sites that begin alike, each have a 1 in
+100 of their own, so that they can't drown another clue.
+
+A manifest of 16 or more kits whose rows strictly take turns between two groups is reported however
+likely that is by luck: `Shipment S-103 has active and placebo in turns: 16 kits.` That makes Row at
+least `possible`. **This rule doesn't report a box of 15 or fewer, or one that misses a single
+turn,** nor turns among three groups or two kits at a time.
+
 A shipment or a site whose kits are all in one group is reported however likely that is by luck,
 since unblinding one kit there unblinds them all: `Site YORK has only placebo: 6 kits.` That makes
 its field at least `possible`. Each manifest travels with its own box, so it's a shipment of its own
@@ -106,10 +126,10 @@ and gets its own line, even if another has its name. A site's shipments are coun
 audit goes by the manifests that it's given. **A shipment or a site with a single kit isn't reported
 by this rule,** and none is if all the kits are in one group.
 
-Sites whose names have the same first 12 characters are counted together. For this rule each is also
-counted by itself, so a site of one group can't hide behind another. Their lines all give the short
-name, so look in the packing list to see which site a line is about. **The other tests take them as
-one site,** so they can miss that one gets mostly placebo and the other mostly medicine.
+Sites whose names have the same first 12 characters are counted together. Each is also tested by
+itself, so one that gets only or mostly placebo can't hide behind another, and a line about it gives
+its full name: `Site ROYAL-INFIRMARY-PERTH has only placebo: 2 kits.` **The tests that span several
+sites,** such as ranges and runs, **take them as one.**
 
 ## What it doesn't check
 
@@ -165,12 +185,16 @@ one site,** so they can miss that one gets mostly placebo and the other mostly m
 - A run that finishes exits with 1.
 - The saved report has a line with its name, group and count, unless every kit tested is in that
   group.
-- A site can't hide behind another whose name begins with the same 12 characters. Its own kits are
-  those that the list sends there, on manifests that show its name.
+- A site can't hide behind another whose name begins with the same 12 characters, and its line has
+  its full name. Its own kits are those that the list sends there, on manifests that show its name.
 - The search behind those lines finds only such manifests and sites.
 
 That goes by the manifests as the old reader has read them, and not by the list's shipments. So if
 an existing manifest has the kits of two shipments, one that has only placebo can be missed.
+
+**Proved,** of a manifest of 16 or more kits whose rows take turns between two groups: a run that
+finishes exits with 1, and the saved report has a line with its name, groups and count. The search
+behind those lines finds only such manifests.
 
 For a resupply, what's proved of clues and exit codes holds of the sent and new manifests together.
 With 10 or more new kits it holds of the new ones alone too, and 0 means that both tests were clean.
@@ -188,11 +212,15 @@ reads back the intended shipment, site, kits and expiry.
 - Reading the command line and the manifests that `audit` is given, and finding and reading all
   those in the `--sent` folders.
 - The C code, which runs in a sandbox.
-- Finding the other clues, in any order of the manifests, and that well-mixed kits are called clean.
-  So exit code 0 is no proof that the groups can't be told apart.
+- Finding the other clues, in any order of the manifests. That includes a group's own range of kit
+  numbers, the numbers in names, and a site that gets mostly one group. So exit code 0 is no proof
+  that the groups can't be told apart.
+- That boxes in equal proportions get no finding for their headers or counts, and that well-mixed
+  kits are called clean. Lists of 100 to 1,000 kits in full boxes of 20, drawn one to one at random
+  or in blocks of four, are clean 98 or 99 times in 100.
 - The rest of the report's words and its order, that two manifests whose lines read the same get one
-  each, that it has no other line about a shipment or site of one group, and that nothing printed
-  points one out.
+  each, that it has no other line about a shipment or site of one group or a box in turns, and that
+  nothing printed points one out.
 - Whether a failure exits with 2 or with 3.
 - Saving: that each manifest gets its own file with its own text, that the report is private to its
   owner and never replaces an input or a manifest, and that the manifests appear all together, with
