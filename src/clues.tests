@@ -1,10 +1,10 @@
 import random
-import ./kits { Assignment, Kit, Label, ListedShipment, Shipment }
+import ./kits { Assignment, Kit, ListedShipment, Shipment }
 import ./legacy { Row }
 import ./neutral
 import ./report
 import ./separation { Pattern }
-import ./samples { Choice, active, blocked_kits, date, kit, list_of, mixed_kits, placebo }
+import ./samples { Choice, active, blocked_kits, date, in_group, kit, list_of, mixed_kits, placebo }
 
 fn new_papers(list: PackingList) -> List<Paper> {
   all = neutral.manifests(list, none) else panic("no date was chosen")
@@ -167,16 +167,6 @@ test "manifests with one name are each listed, by group and then by count" {
     == ["S-1 active 10", "S-1 placebo 2", "S-1 placebo 2", "S-1 placebo 10"]
 }
 
-const group_labels: List<Label> = ["placebo", "active", "low dose", "high dose"]
-
-fn kit_in(group: Size, number: Int, name: FullName = "S-1", site: FullName = "LEEDS") -> Kit {
-  Kit {
-    number,
-    shipment: ListedShipment { name, site },
-    assignment: Assignment { ..placebo(), group: group_labels[group] },
-  }
-}
-
 fn audit_of(all: [Kit]) -> Audit {
   list = list_of(all)
   audit(list, new_papers(list))
@@ -224,7 +214,7 @@ test "a group's own range of kit numbers is reported with its ends, wherever it 
   numbers = rising_numbers(edit rng, end + if before == 0 { after + 1 } else { after })
   found = audit_of(List.filled_by(numbers.size, at => {
     group = if before <= at < end { 0 } else { 1 + rng.below(max(other_groups, 1)) }
-    kit_in(group, numbers[at], "S-{rng.below(3)}")
+    kit(numbers[at], in_group(group), "S-{rng.below(3)}")
   }))
 
   expect not found.is_clean()
@@ -238,7 +228,7 @@ test "a long stretch of one group is a CLUE, wherever it lies among mixed kits" 
   length = 40 + rng.below(20)
   groups = groups[..start] + [1] + List.filled(length, 0) + [1] + groups[start..]
   numbers = rising_numbers(edit rng, groups.size)
-  found = audit_of(List.filled_by(groups.size, at => kit_in(groups[at], numbers[at])))
+  found = audit_of(List.filled_by(groups.size, at => kit(numbers[at], in_group(groups[at]))))
   expect is_clue(:kit_number, found)
   expect words_on(:kit_number, found).contains(range_words(numbers[start + 1..start + 1 + length]))
 }
@@ -258,7 +248,7 @@ test "lists in boxes of 20 are clean 95 times in 100, if drawn at random or in b
     sites = 1 + rng.below(12)
     site_name = ["SITE-", "ROYAL-INFIRMARY-"][rng.below(2)]
     all = List.filled_by(groups.size, at => {
-      kit_in(groups[at], 1001 + at, "S-{at / 20 + 1}", "{site_name}{at / 20 % sites}")
+      kit(1001 + at, in_group(groups[at]), "S-{at / 20 + 1}", "{site_name}{at / 20 % sites}")
     })
 
     if not audit_of(all).is_clean() { alarms += 1 }
@@ -286,9 +276,9 @@ fn audit_by_name(edit rng: random.Rng, field: Field, boxes: [(FullName, Int)]) -
   audit_of(List.filled_by(boxes.size, at => {
     (name, group) = boxes[at]
     if field is :shipment {
-      kit_in(group, numbers[at], name)
+      kit(numbers[at], in_group(group), name)
     } else {
-      kit_in(group, numbers[at], "S-{numbers[at]}", name)
+      kit(numbers[at], in_group(group), "S-{numbers[at]}", name)
     }
   }))
 }
@@ -349,7 +339,8 @@ fn audit_supplies(supplies: [Supply], start: Str) -> Audit {
     letter = Char('A' + u8(at))
     site: FullName = if at < 2 or supply.begins_alike { "{start}{letter}" } else { "YORK-{letter}" }
     for kit_at in 0..10 * (supply.tens + 1) {
-      all.push(kit_in(if kit_at % 10 < supply.placebo { 0 } else { 1 }, all.size, "S-{at}", site))
+      group = if kit_at % 10 < supply.placebo { 0 } else { 1 }
+      all.push(kit(all.size, in_group(group), "S-{at}", site))
     }
   }
 
@@ -392,7 +383,7 @@ test "a site's clue isn't drowned by the many characters in which long names dif
 test "a site is given by its full name, though the one that begins like it has no manifest" {
   all = List.filled_by(161, at => {
     site: FullName = ["ROYAL-INFIRMARY-HULL", "YORK", "ROYAL-INFIRMARY-PERTH"][at / 80]
-    kit_in(if (at < 80) == (at % 4 > 0) { 0 } else { 1 }, at, "S-{at / 80}", site)
+    kit(at, in_group(if (at < 80) == (at % 4 > 0) { 0 } else { 1 }), "S-{at / 80}", site)
   })
 
   list = list_of(all)

@@ -5,8 +5,11 @@ import server/scenarios {
   CommandResult, check_all_or_nothing, check_concurrent, main_host, read_file, run_command,
   write_file,
 }
-import ./kits { Assignment, FullName, Kit, Label, ListedShipment, Name }
-import ./samples { Choice, Pick, active, blocked_kits, csv_of, kit, kits_of, mixed_kits, placebo }
+import ./kits { Assignment, FullName, Kit, ListedShipment, Name }
+import ./samples {
+  Choice, DrawnBox, Pick, active, blocked_kits, box_of, csv_of, kit, kits_of, mixed_kits, placebo,
+  scatter, scattered_kits,
+}
 
 const write_command = "write list.csv --out out --report report.txt"
 
@@ -450,20 +453,11 @@ data Parcel { shipment: Choice, site: Choice, groups: GroupPicks }
 type GroupPicks = List<Choice> where 1 <= it.size <= 6
 type Parcels = List<Parcel> where 1 <= it.size <= 8
 
-// Gives each parcel's kits. Their numbers are scattered, so that those are seldom a clue too.
-fn kits_in(parcels: [Parcel]) -> List<List<Kit>> {
-  names: List<Name> = ["B", "A1", "A-2", "A"]
-  groups: List<Label> = ["placebo", "active", "Placebo", "low dose"]
-  var number = 1
-  parcels.map(parcel => parcel.groups.map(group => {
-    number = number * 7919 % 99_991
-    Kit {
-      number,
-      shipment: ListedShipment { name: names[parcel.shipment], site: names[parcel.site] },
-      assignment: Assignment { ..placebo(), group: groups[group] },
-    }
-  }))
+fn Parcel.sent_as(self, name: FullName, site: FullName) -> DrawnBox {
+  DrawnBox { name, site, groups: @groups }
 }
+
+const few_names: List<FullName> = ["B", "A1", "A-2", "A"]
 
 // Works out the report's lines about shipments and sites of one group, with none of its code.
 // Each box has the kits of one manifest.
@@ -499,7 +493,9 @@ test "write names each shipment and site of one group, in the report alone" (
   sites: [Choice; 4],
 ) with scenarios {
   // A packing list gives a shipment one site.
-  sent = kits_in(parcels.map(each => Parcel { ..each, site: sites[each.shipment] })).join([])
+  boxes =
+    parcels.map(each => each.sent_as(few_names[each.shipment], few_names[sites[each.shipment]]))
+  sent = scattered_kits(boxes).join([])
   expected = model_lines(sent.group_by(each => each.shipment.name).values())
   with_kits(sent, () => {
     result = run_command(write_command)
@@ -522,7 +518,10 @@ test "audit names each shipment and site of one group, by the manifests that it'
   parcels: Parcels,
   unsent: Parcel,
 ) with scenarios {
-  all = kits_in(parcels + [unsent])
+  drawn = parcels + [unsent]
+  all = scattered_kits(
+    drawn.map(each => each.sent_as(few_names[each.shipment], few_names[each.site]))
+  )
   given = all[..parcels.size]
   expected = model_lines(given)
 
@@ -895,20 +894,10 @@ test "a sent manifest may be a link, and neither it nor its folder takes the rep
 
 // Four well-mixed shipments, of kits 2001 to 2048.
 fn first_supply() -> List<Kit> {
-  groups = "APPPAPAAPPAP" + "APAAPPPPAPAA" + "APAPPAAAAAPP" + "PAPAAPAAPAPP"
-  kits_from(2001, groups, at => ListedShipment {
-    name: "S-{201 + at / 12}",
-    site: if at / 12 % 2 == 0 { "LEEDS" } else { "OSLO" },
-  })
-}
-
-// Numbers a kit for each letter, which is A for active or P for placebo.
-fn kits_from(first: Int, groups: Str, shipment_at: fn(Size) -> ListedShipment) -> List<Kit> {
-  List.filled_by(groups.size, at => Kit {
-    number: first + at,
-    shipment: shipment_at(at),
-    assignment: if groups[at] == 'A' { active() } else { placebo() },
-  })
+  box_of("APPPAPAAPPAP2001", "S-201", "LEEDS")
+    + box_of("APAAPPPPAPAA2013", "S-202", "OSLO")
+    + box_of("APAPPAAAAAPP2025", "S-203", "LEEDS")
+    + box_of("PAPAAPAAPAPP2037", "S-204", "OSLO")
 }
 
 // Writes a resupply of `new`, after one run has sent `gone`.
@@ -926,7 +915,7 @@ test "ten new kits are tested alone too, and nine aren't" with scenarios {
     ("AAAAAPPPP", true, "\n  There were too few new kits for this test"),
   )
   with_kits([], () => {
-    new = kits_from(2049, groups, _ => samples.listed("S-205"))
+    new = box_of("{groups}2049", "S-205")
     expect resupply_after(first_supply(), new)
       == resupplied("4 manifests of 48 kits", "1 manifest of {groups.size} kits", is_clean)
     expect saved("report.txt")
@@ -947,7 +936,7 @@ test "ten new kits of one group aren't called clean, though each has its own box
 
 test "a clean test of the new kits alone doesn't excuse the sent ones" with scenarios {
   with_kits([], () => {
-    new = kits_from(2049, "APPAAPAPPA", _ => samples.listed("S-205"))
+    new = box_of("APPAAPAPPA2049", "S-205")
     expect resupply_after(blocked_kits(), new)
       == resupplied("3 manifests of 60 kits", "1 manifest of 10 kits", is_clean: false)
     expect saved("report.txt").contains("alone (10 kits: 5 active, 5 placebo)\n  None found.\n")
@@ -1024,14 +1013,11 @@ test "a resupply finds what audits of all its manifests, and of the new ones, do
   gone: Parcels,
   new: Parcels,
 ) with scenarios {
-  boxes = kits_in(gone + new)
-  var sent_kits = List<Kit>(), new_kits = List<Kit>()
-  for at, box in boxes {
-    name: Name = "S-{at}"
-    renamed = box.map(each => Kit { ..each, shipment: ListedShipment { ..each.shipment, name } })
-    if at < gone.size { sent_kits += renamed } else { new_kits += renamed }
-  }
-
+  all = gone + new
+  boxes = scattered_kits(
+    List.filled_by(all.size, at => all[at].sent_as("S-{at}", few_names[all[at].site]))
+  )
+  (sent_kits, new_kits) = (boxes[..gone.size].join([]), boxes[gone.size..].join([]))
   with_kits([], () => {
     result = resupply_after(sent_kits, new_kits)
     text = saved("report.txt")
@@ -1284,12 +1270,8 @@ test "sites that are shown alike are counted together and apart" (parcels: Parce
     with scenarios {
   sites: List<FullName> = ["ROYAL-INFIRMARY-PERTH", "ROYAL-INFIRM", "YORK", "ROYAL-INFIRMARY-HULL"]
   all = parcels + [unsent]
-  groups = kits_in(all)
-  boxes = List.filled_by(all.size, at => {
-    shipment = ListedShipment { name: "S-{at}", site: sites[all[at].site] }
-    groups[at].map(each => Kit { ..each, shipment })
-  })
-
+  boxes =
+    scattered_kits(List.filled_by(all.size, at => all[at].sent_as("S-{at}", sites[all[at].site])))
   sent = boxes[..parcels.size].join([])
   expected = model_site_lines(sent, sent)
   with_kits(sent, () => {
@@ -1396,8 +1378,7 @@ fn as_shown(listed: Kit) -> Kit {
 
 test "a group's own range is reported amid the kit numbers" with scenarios {
   with_kits([], () => {
-    (exit_code, found) =
-      outcome_for(kits_from(1001, "AAAAAAPPPPPPAAAAAA", _ => samples.listed("S-1")))
+    (exit_code, found) = outcome_for(box_of("AAAAAAPPPPPPAAAAAA1001", "S-1"))
     expect exit_code == 1
     expect found.contains(`6 of the 6 kits from "00001007" to "00001012" are placebo, against 0 of`)
     expect saved("report.txt").contains("Kit number   possible     possible\n")
@@ -1411,7 +1392,7 @@ test "a long stretch of placebo is a CLUE among mixed kits" with scenarios {
     + "PPAPAAAAPPPAAAAAAAAPPAAPPAAPPAPAPAAPAAAAPPPAPPPPAAPPAAAPPPPAPAAPAAPPPAPAPAAPAAPP"
     + "PPPAAPPPPAPAPPAPPAAPAAAAAAPAAPPPPAPAPAPAPAPAAAPAAPPPAAAAAAPPPAAPAPPPPPPAAAPPPAAP"
   with_kits([], () => {
-    (exit_code, found) = outcome_for(kits_from(1001, groups, _ => samples.listed("S-1")))
+    (exit_code, found) = outcome_for(box_of("{groups}1001", "S-1"))
     expect exit_code == 1
     expect found.contains(`40 of the 40 kits from "00001181" to "00001220" are placebo`)
     expect saved("report.txt").contains("Kit number   CLUE         CLUE\n")
@@ -1420,7 +1401,7 @@ test "a long stretch of placebo is a CLUE among mixed kits" with scenarios {
 
 test "a group's own range is reported amid a resupply's new kits" with scenarios {
   with_kits([], () => {
-    new = kits_from(2049, "AAAAPPPPPPAAAA", _ => samples.listed("S-205"))
+    new = box_of("AAAAPPPPPPAAAA2049", "S-205")
     expect resupply_after(first_supply(), new)
       == resupplied("4 manifests of 48 kits", "1 manifest of 14 kits", is_clean: false)
     expect findings(saved("report.txt"), "Clues in the new manifests alone")
@@ -1431,7 +1412,7 @@ test "a group's own range is reported amid a resupply's new kits" with scenarios
 test "shipments that are numbered by group are a CLUE" with scenarios {
   all = List.filled_by(24, at => {
     n = at + 1
-    kit(n * n * 7919 % 99_991, if n <= 12 { placebo() } else { active() }, "S-{n}")
+    kit(scatter(n * n), if n <= 12 { placebo() } else { active() }, "S-{n}")
   })
 
   with_kits([], () => {
@@ -1439,15 +1420,6 @@ test "shipments that are numbered by group are a CLUE" with scenarios {
     expect exit_code == 1
     expect found.contains("12 of the 12 kits whose shipment's number is from 1 to 12 are placebo")
     expect saved("report.txt").contains("Shipment     CLUE         CLUE\n")
-  })
-}
-
-// Reads a box such as "P1187 A7802", which has placebo kit 1187 and active kit 7802.
-fn box_of(text: Str, shipment: ListedShipment) -> List<Kit> {
-  text.words().map(word => Kit {
-    number: word[1..].to_int() else panic("not a number"),
-    shipment,
-    assignment: if word[0] == 'A' { active() } else { placebo() },
   })
 }
 
@@ -1495,7 +1467,7 @@ test "even shipments that get more placebo than odd ones are a CLUE" with scenar
     "P6154 P2175 A6755 P7320",
   ]
 
-  all = List.filled_by(40, at => box_of(boxes[at], samples.listed("S-{101 + at}"))).join([])
+  all = List.filled_by(40, at => box_of(boxes[at], "S-{101 + at}")).join([])
   with_kits([], () => {
     (exit_code, found) = outcome_for(all)
     expect exit_code == 1
@@ -1508,9 +1480,8 @@ test "even shipments that get more placebo than odd ones are a CLUE" with scenar
 
 // The example's kits, and a box for YORK whose kits go active, placebo, active and so on.
 fn example_with_turns(count: Size) -> List<Kit> {
-  york = ListedShipment { name: "S-103", site: "YORK" }
   PackingList.parse(example_list.utf8_lossy()).kits
-    + kits_from(1025, "AP".repeat(count)[..count], _ => york)
+    + box_of("AP".repeat(count)[..count] + "1025", "S-103", "YORK")
 }
 
 test "a box of 16 kits that take turns is reported, and one of 15 isn't" with scenarios {
@@ -1552,11 +1523,9 @@ test "just the boxes of 16 or more kits in strict turns are named, after Row's f
   drawn: AllTurns,
 ) with scenarios {
   names: List<Name> = ["S-2", "S-10", "B", "A"]
-  labels: List<Label> = ["placebo", "active", "Placebo", "low dose"]
-  var number = 1
-  boxes = drawn.map(turns => turns.row_groups().map(group => {
-    number = number * 7919 % 99_991
-    kit(number, Assignment { ..placebo(), group: labels[group] }, names[turns.shipment])
+  boxes = scattered_kits(drawn.map(turns => DrawnBox {
+    name: names[turns.shipment],
+    groups: turns.row_groups(),
   }))
 
   expected = model_turn_lines(boxes)
@@ -1628,7 +1597,7 @@ test "sites that begin alike are a CLUE if one gets mostly placebo, as with shor
   start = each("ROYAL-INFIRMARY-", "RI-")
   all = List.filled_by(40, at => {
     (site, some(box)) = boxes[at].cut(' ') else panic("a box has kits")
-    box_of(box, ListedShipment { name: "S-{101 + at}", site: "{start}{site}" })
+    box_of(box, "S-{101 + at}", "{start}{site}")
   })
 
   with_kits([], () => {
@@ -1653,7 +1622,6 @@ test "two boxes that each have 88 active and 88 placebo are clean" with scenario
   oslo = "APPPAAPPPAPAPPAAPAAPPAPPAPPPPAPPPAAPAAPAAAPAAAAAAAAPPAAPAAAP"
     + "APPAAPAAPPAPPAPPAPPAPAPAPAAPPPPPAAAPAPAPPPAAPPPAAAAAAAPPPAPP"
     + "AAAPPPAPPPAPPAPPAPPPPAAPAPAAAPAAPPAPAAAPAAAAPPAPPAAAAPPP"
-  all = kits_from(1001, leeds, _ => ListedShipment { name: "S-1", site: "LEEDS" })
-    + kits_from(2001, oslo, _ => ListedShipment { name: "S-2", site: "OSLO" })
+  all = box_of("{leeds}1001", "S-1", "LEEDS") + box_of("{oslo}2001", "S-2", "OSLO")
   with_kits([], () => { expect outcome_for(all) == (0, "  None found.") })
 }

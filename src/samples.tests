@@ -1,7 +1,7 @@
 // Kits for the other tests.
 import random
 import time { Date }
-import ./kits { Assignment, FullName, Kit, KitNumber, ListedShipment, Name, Shipment }
+import ./kits { Assignment, FullName, Kit, KitNumber, Label, ListedShipment, Name, Shipment }
 import ./legacy { Legacy, Paper }
 import ./packing_list { PackingList }
 
@@ -15,12 +15,52 @@ pub fn placebo() -> Assignment {
   Assignment { group: "placebo", lot: "PB-0417", expiry: date("2028-03-31") }
 }
 
+// One of four groups, which only differ in name. The first is placebo, and the second is active.
+pub fn in_group(at: Size) -> Assignment {
+  groups: List<Label> = ["placebo", "active", "low dose", "high dose"]
+  Assignment { ..placebo(), group: groups[at] }
+}
+
 pub fn shipment(name: Name) -> Shipment { Shipment { name, site: "LEEDS" } }
 
 pub fn listed(name: FullName) -> ListedShipment { ListedShipment { name, site: "LEEDS" } }
 
-pub fn kit(number: KitNumber, take assignment: Assignment, name: FullName = "S-1") -> Kit {
-  Kit { number, shipment: listed(name), assignment }
+pub fn kit(
+  number: KitNumber,
+  take assignment: Assignment,
+  name: FullName = "S-1",
+  site: FullName = "LEEDS",
+) -> Kit {
+  Kit { number, shipment: ListedShipment { name, site }, assignment }
+}
+
+// Reads a shipment's kits, where A is active and P is placebo. "P987 A994" has two kits. Several
+// letters count up from their number, so "APP1001" is "A1001 P1002 P1003".
+pub fn box_of(text: Str, name: FullName = "S-1", site: FullName = "LEEDS") -> List<Kit> {
+  text.words().list().flat_map(word => {
+    letters = word.bytes.count(byte => byte is 'A' | 'P')
+    first = word[letters..].to_int() else panic("not a number")
+    List.filled_by(letters, at => {
+      kit(first + at, if word[at] == 'A' { active() } else { placebo() }, name, site)
+    })
+  })
+}
+
+// Takes a number far from its neighbors, so that kit numbers are seldom a clue too. The modulus is
+// prime, so no two numbers below it get the same one.
+pub fn scatter(number: Int) -> KitNumber { number * 7919 % 99_991 }
+
+// A box whose groups were drawn. Two of the four choices are spellings of placebo.
+pub data DrawnBox { name: FullName, site: FullName = "LEEDS", groups: List<Choice> }
+
+// Gives each box's kits, with scattered numbers.
+pub fn scattered_kits(boxes: [DrawnBox]) -> List<List<Kit>> {
+  groups: List<Label> = ["placebo", "active", "Placebo", "low dose"]
+  var number = 1
+  boxes.map(box => box.groups.map(group => {
+    number = scatter(number)
+    kit(number, Assignment { ..placebo(), group: groups[group] }, box.name, box.site)
+  }))
 }
 
 pub fn csv_of(all: [Kit]) -> Text {
