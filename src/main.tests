@@ -7,8 +7,8 @@ import server/scenarios {
 }
 import ./kits { Assignment, FullName, Kit, ListedShipment, Name }
 import ./samples {
-  Choice, DrawnBox, Pick, active, blocked_kits, box_of, csv_of, kit, kits_of, mixed_kits, placebo,
-  scatter, scattered_kits,
+  Choice, DrawnBox, Pick, active, blocked_kits, box_of, csv_of, date, example_kits, example_list,
+  kit, kits_of, mixed_kits, placebo, scatter, scattered_kits,
 }
 
 const write_command = "write list.csv --out out --report report.txt"
@@ -213,8 +213,7 @@ test "a second run for a folder leaves its manifests and their report alone" wit
   with_kits(mixed_kits(), () => {
     expect run_command(write_command).exit_code == 0
     (manifests, report_text) = (saved_folder("out"), saved("report.txt"))
-    write_file("list.csv", csv_of([kit(1, active(), "S-9"), kit(2, placebo(), "S-9")]))
-    expect run_command(write_command)
+    expect write_kits(box_of("AP1", "S-9"))
       == refusal("out already exists, and --out has to be a new folder")
     expect saved_folder("out") == manifests and saved("report.txt") == report_text
   })
@@ -239,13 +238,11 @@ test "whatever fails, manifests are never left without their report" with scenar
   })
 }
 
-const example_list: [u8] = embed "../examples/packing-list.csv"
 const old_101: [u8] = embed "../examples/old/S-101.man"
 const old_102: [u8] = embed "../examples/old/S-102.man"
 
 test "the example's old manifests are what the old writer writes" {
-  all = PackingList.parse(example_list.utf8_lossy()).kits
-  written = all
+  written = example_kits()
     .group_by(each => each.shipment)
     .map((to, kits) => Legacy.write(to.shown(), kits).into_bytes())
   expect written == [copy old_101, copy old_102]
@@ -373,18 +370,10 @@ test "no run changes a manifest that's there, and any other report is saved" (st
 
 const warning = "The groups may still be told apart. Read the report before you send anything.\n"
 
-// Writes the example's manifests, with more lines on its packing list.
-fn write_example_with(lines: [Text]) -> CommandResult {
-  write_file("list.csv", concat([example_list, lines.join("\n")]))
-  run_command(write_command)
-}
-
-fn placebo_line(start: Str) -> Text { "{start},placebo,PB-0417,2028-03-31" }
-
-fn active_line(start: Str) -> Text { "{start},active,AX-2291,2028-09-30" }
-
-fn york_placebos() -> List<Text> {
-  [987, 994, 1000, 1031, 1040, 1052].map(number => placebo_line("S-103,YORK,{number}"))
+// Runs `write` on a list of these kits.
+fn write_kits(all: [Kit], options: Str = "--out out") -> CommandResult {
+  write_file("list.csv", csv_of(all))
+  run_command("write list.csv {options} --report report.txt")
 }
 
 test "a shipment of nothing but placebo is reported, and so is its site" with scenarios {
@@ -398,7 +387,7 @@ test "a shipment of nothing but placebo is reported, and so is its site" with sc
 
     """
   with_example(() => {
-    expect write_example_with(york_placebos())
+    expect write_kits(example_kits() + box_of("P987 P994 P1000 P1031 P1040 P1052", "S-103", "YORK"))
       == CommandResult { exit_code: 1, stdout: "Wrote 3 manifests of 30 kits.\n{warning}" }
     text = saved("report.txt")
     expect text.contains("Shipment     possible     possible\nSite         possible     possible\n")
@@ -415,8 +404,8 @@ test "a shipment of nothing but placebo is reported, and so is its site" with sc
 
 test "two kits of one group are reported, though their site gets a mix" with scenarios {
   with_example(() => {
-    lines = [active_line("S-103,LEEDS,994"), "S-103,LEEDS,1031,Active,AX-2291,2028-09-30"]
-    expect write_example_with(lines)
+    respelled = Assignment { ..active(), group: "Active" }
+    expect write_kits(example_kits() + [kit(994, active(), "S-103"), kit(1031, respelled, "S-103")])
       == CommandResult { exit_code: 1, stdout: "Wrote 3 manifests of 26 kits.\n{warning}" }
     expect saved("report.txt").contains("    Shipment S-103 has only active: 2 kits.\n")
     expect saved("report.txt").contains("Site         none found   none found\n")
@@ -424,8 +413,9 @@ test "two kits of one group are reported, though their site gets a mix" with sce
 }
 
 test "a site's shipments are counted together" with scenarios {
+  york = box_of("P994", "S-103", "YORK") + box_of("P1031", "S-104", "YORK")
   with_example(() => {
-    expect write_example_with([placebo_line("S-103,YORK,994"), placebo_line("S-104,YORK,1031")])
+    expect write_kits(example_kits() + york)
       == CommandResult { exit_code: 1, stdout: "Wrote 4 manifests of 26 kits.\n{warning}" }
     expect saved("report.txt").contains("    Site YORK has only placebo: 2 kits.\n")
     expect saved("report.txt").contains("Shipment     none found   none found\n")
@@ -433,17 +423,13 @@ test "a site's shipments are counted together" with scenarios {
 }
 
 test "one kit of another group makes a mix, and a single kit isn't reported" with scenarios {
-  var nearly_all = york_placebos()
-  nearly_all[3] = active_line("S-103,YORK,1031")
-  cases: List<(List<Text>, Text)> = [
-    (nearly_all, "3 manifests of 30"),
-    ([placebo_line("S-103,YORK,994"), active_line("S-104,YORK,1031")], "4 manifests of 26"),
-    ([placebo_line("S-103,YORK,994")], "3 manifests of 25"),
-  ]
-
-  (lines, written) = each(cases)
+  (more, written) = each(
+    (box_of("P987 P994 P1000 A1031 P1040 P1052", "S-103", "YORK"), "3 manifests of 30"),
+    (box_of("P994", "S-103", "YORK") + box_of("A1031", "S-104", "YORK"), "4 manifests of 26"),
+    (box_of("P994", "S-103", "YORK"), "3 manifests of 25"),
+  )
   with_example(() => {
-    expect write_example_with(lines)
+    expect write_kits(example_kits() + more)
       == CommandResult { stdout: "Wrote {written} kits.\nNo clues were found.\n" }
   })
 }
@@ -514,6 +500,24 @@ test "write names each shipment and site of one group, in the report alone" (
   })
 }
 
+// Audits a manifest for each box, whose rows are in the box's own order.
+fn audit_boxes(boxes: [List<Kit>]) -> CommandResult {
+  var command = "audit list.csv --report report.txt"
+  for at, box in boxes {
+    numbers = box.map(each => each.number)
+    planned = Manifest {
+      shipment: box[0].shipment.shown(),
+      kits: numbers,
+      expiry: placebo().expiry,
+    }
+
+    write_file("sent/{at}.man", planned.text())
+    command += " sent/{at}.man"
+  }
+
+  run_command(command)
+}
+
 test "audit names each shipment and site of one group, by the manifests that it's given" (
   parcels: Parcels,
   unsent: Parcel,
@@ -527,20 +531,7 @@ test "audit names each shipment and site of one group, by the manifests that it'
 
   // The list puts every kit in one shipment, which no header agrees with.
   with_kits(all.join([]).map(each => kit(each.number, each.assignment)), () => {
-    var command = "audit list.csv --report report.txt"
-    for at, sent in given {
-      numbers = sent.map(each => each.number)
-      planned = Manifest {
-        shipment: sent[0].shipment.shown(),
-        kits: numbers,
-        expiry: placebo().expiry,
-      }
-
-      write_file("sent/{at}.man", planned.text())
-      command += " sent/{at}.man"
-    }
-
-    result = run_command(command)
+    result = audit_boxes(given)
     expect one_group_lines(saved("report.txt")) == expected
     if not expected.is_empty() {
       expect result == CommandResult { exit_code: 1, stdout: warning }
@@ -579,24 +570,21 @@ test "a quoted note on one line may have commas and doubled quotes" with scenari
 
 // Audits the example's manifests with those of two more runs, which both used the name S-103. The
 // audit's list calls February's shipment S-104.
-fn audit_with_reused_name(january: [Text], february: [Text]) -> CommandResult {
+fn audit_with_reused_name(january: [Kit], february: [Kit]) -> CommandResult {
   expect run_command(write_command).exit_code == 0
-  for (folder, lines) in [("jan", january), ("feb", february)] {
-    write_file("run.csv", csv_of([]) + lines.join("\n").replace("S-104", "S-103"))
-    expect run_command(
-      "write run.csv --out {folder} --report report.txt --expiry 2028-03-31"
-    ).stderr == ""
+  for (folder, sent) in [("jan", january), ("feb", february)] {
+    renamed = sent.map(each => kit(each.number, each.assignment, "S-103", each.shipment.site))
+    expect write_kits(renamed, "--out {folder} --expiry 2028-03-31").stderr == ""
   }
 
-  write_file("list.csv", concat([example_list, (january + february).join("\n")]))
+  write_file("list.csv", csv_of(example_kits() + january + february))
   run_command(
     "audit list.csv out/S-101.man out/S-102.man jan/S-103.man feb/S-103.man --report audit.txt"
   )
 }
 
 test "a box of placebo is reported, though a box of active kits has its name" with scenarios {
-  january = [987, 1031, 1040].map(number => placebo_line("S-103,LEEDS,{number}"))
-  february = [994, 1000, 1052].map(number => active_line("S-104,LEEDS,{number}"))
+  (january, february) = (box_of("P987 P1031 P1040", "S-103"), box_of("A994 A1000 A1052", "S-104"))
   with_example(() => {
     expect audit_with_reused_name(january, february)
       == CommandResult { exit_code: 1, stdout: warning }
@@ -608,23 +596,10 @@ test "a box of placebo is reported, though a box of active kits has its name" wi
 }
 
 test "manifests that share a name are clean if each is a mix, or has one kit" with scenarios {
-  cases: List<(List<Text>, List<Text>)> = [
-    (
-      [
-        placebo_line("S-103,LEEDS,987"),
-        active_line("S-103,LEEDS,1000"),
-        placebo_line("S-103,LEEDS,1040"),
-      ],
-      [
-        active_line("S-104,LEEDS,994"),
-        placebo_line("S-104,LEEDS,1031"),
-        active_line("S-104,LEEDS,1052"),
-      ],
-    ),
-    ([placebo_line("S-103,LEEDS,994")], [placebo_line("S-104,OSLO,1031")]),
-  ]
-
-  (january, february) = each(cases)
+  (january, february) = each(
+    (box_of("P987 A1000 P1040", "S-103"), box_of("A994 P1031 A1052", "S-104")),
+    (box_of("P994", "S-103"), box_of("P1031", "S-104", "OSLO")),
+  )
   with_example(() => {
     expect audit_with_reused_name(january, february)
       == CommandResult { stdout: "No clues were found.\n" }
@@ -729,18 +704,8 @@ test "saving fails if the report's folder can't be listed" with scenarios {
 
 const clean = "No clues were found.\n"
 
-fn fresh_active_line(start: Str) -> Text { "{start},active,AX-3050,2029-09-30" }
-
-fn fresh_placebo_line(start: Str) -> Text { "{start},placebo,PB-0533,2029-06-30" }
-
-fn february() -> List<Text> {
-  [
-    active_line("S-103,LEEDS,987"),
-    placebo_line("S-103,LEEDS,994"),
-    placebo_line("S-103,LEEDS,1031"),
-    active_line("S-103,LEEDS,1040"),
-  ]
-}
+// The example's kits, and one more box.
+fn february() -> List<Kit> { example_kits() + box_of("A987 P994 P1031 A1040", "S-103") }
 
 // The example's kits have been sent, and their manifests are in jan.
 fn with_january(scene: fn()) {
@@ -749,12 +714,6 @@ fn with_january(scene: fn()) {
     write_file("jan/courier.txt", "Collected on Monday.\n")
     scene()
   })
-}
-
-// Runs `write` on the example's list, with more lines.
-fn resupply_with(lines: [Text], options: Str) -> CommandResult {
-  write_file("list.csv", concat([example_list, lines.join("\n")]))
-  run_command("write list.csv {options} --report report.txt")
 }
 
 fn resupplied(sent: Str, written: Str, is_clean: Bool = true) -> CommandResult {
@@ -774,41 +733,44 @@ const several_dates = "the sent manifests have several dates, so choose one with
 const too_late = "the date to print is too late for a new kit, so give an earlier --expiry"
 
 test "each resupply follows on from all that was sent before it" with scenarios {
+  fresh_active = Assignment { ..active(), lot: "AX-3050", expiry: date("2029-09-30") }
+  fresh_placebo = Assignment { ..placebo(), lot: "PB-0533", expiry: date("2029-06-30") }
+  old_placebo = Assignment { ..placebo(), lot: "PB-0398", expiry: date("2028-03-30") }
   with_january(() => {
     january = saved_folder("jan")
-    expect resupply_with(february(), "--sent jan --out feb")
+    expect write_kits(february(), "--sent jan --out feb")
       == resupplied("2 manifests of 24 kits", "1 manifest of 4 kits")
     expect rows_in("feb")
       == ["S-103.man: 987 2028-03-31, 994 2028-03-31, 1031 2028-03-31, 1040 2028-03-31"]
-    expect resupply_with(february(), "--sent jan --sent feb --out again")
+    expect write_kits(february(), "--sent jan --sent feb --out again")
       == refusal("there are no new kits: every kit in the list has been sent")
-    late = february() + [active_line("S-101,LEEDS,1083")]
-    expect resupply_with(late, "--sent jan --sent feb --out mar")
+    late = february() + box_of("A1083", "S-101")
+    expect write_kits(late, "--sent jan --sent feb --out mar")
       == refusal("shipment S-101 has already been sent, so it can't take a new kit")
 
-    march = february() + [active_line("S-104,OSLO,1052")]
-    expect resupply_with(march, "--sent feb --sent jan --out mar")
+    march = february() + box_of("A1052", "S-104", "OSLO")
+    expect write_kits(march, "--sent feb --sent jan --out mar")
       == resupplied("3 manifests of 28 kits", "1 manifest of 1 kit")
     expect rows_in("mar") == ["S-104.man: 1052 2028-03-31"]
 
     sent = "--sent jan --sent feb --sent mar"
-    short = [active_line("S-106,LEEDS,1083"), "S-106,LEEDS,1090,placebo,PB-0398,2028-03-30"]
-    expect resupply_with(march + short, "{sent} --out apr") == refusal(too_late)
+    short = [kit(1083, active(), "S-106"), kit(1090, old_placebo, "S-106")]
+    expect write_kits(march + short, "{sent} --out apr") == refusal(too_late)
     april = march + [
-      fresh_placebo_line("S-105,OSLO,1000"),
-      fresh_active_line("S-105,OSLO,1061"),
-      fresh_placebo_line("S-105,OSLO,1075"),
+      kit(1000, fresh_placebo, "S-105", "OSLO"),
+      kit(1061, fresh_active, "S-105", "OSLO"),
+      kit(1075, fresh_placebo, "S-105", "OSLO"),
     ]
 
-    expect resupply_with(april, "{sent} --expiry 2029-07-01 --out apr") == refusal(too_late)
-    expect resupply_with(april, "{sent} --expiry 2029-03-31 --out apr")
+    expect write_kits(april, "{sent} --expiry 2029-07-01 --out apr") == refusal(too_late)
+    expect write_kits(april, "{sent} --expiry 2029-03-31 --out apr")
       == resupplied("4 manifests of 29 kits", "1 manifest of 3 kits")
     expect rows_in("apr") == ["S-105.man: 1000 2029-03-31, 1061 2029-03-31, 1075 2029-03-31"]
     expect saved("report.txt")
       .contains("isn't the only date in the trial: sent rows say 2028-03-31.")
 
-    may = april + [fresh_active_line("S-106,LEEDS,1083"), fresh_placebo_line("S-106,LEEDS,1090")]
-    expect resupply_with(may, "{sent} --sent apr --out may") == refusal(several_dates)
+    may = april + [kit(1083, fresh_active, "S-106"), kit(1090, fresh_placebo, "S-106")]
+    expect write_kits(may, "{sent} --sent apr --out may") == refusal(several_dates)
     expect saved_folder("jan") == january
   })
 }
@@ -831,7 +793,7 @@ test "a resupply that can't follow on is refused, and changes nothing" with scen
     ("--sent old", several_dates),
   )
   with_january(() => {
-    write_file("list.csv", concat([example_list, february().join("\n")]))
+    write_file("list.csv", csv_of(february()))
     for path in [
       "locked/a.man", "notes/a.MAN", "notes/a.man.bak", "notes/b.man/a.man", "broken/a",
     ] {
@@ -854,7 +816,7 @@ test "a resupply that can't follow on is refused, and changes nothing" with scen
 
 test "a clue among the old writer's sent manifests still counts" with scenarios {
   with_example(() => {
-    expect resupply_with(february(), "--sent old --expiry 2028-03-31 --out feb")
+    expect write_kits(february(), "--sent old --expiry 2028-03-31 --out feb")
       == resupplied("2 manifests of 24 kits", "1 manifest of 4 kits", is_clean: false)
     expect saved_folder("feb").keys() == ["S-103.man"]
     expect saved("report.txt").contains("Padding      CLUE         CLUE\n")
@@ -864,12 +826,10 @@ test "a clue among the old writer's sent manifests still counts" with scenarios 
 
 test "a site's kits are counted across runs" with scenarios {
   with_january(() => {
-    first = [placebo_line("S-103,YORK,994")]
-    expect resupply_with(first, "--sent jan --out feb").exit_code == 0
-    expect resupply_with(
-      first + [placebo_line("S-104,YORK,1031")],
-      "--sent jan --sent feb --out mar",
-    ) == resupplied("3 manifests of 25 kits", "1 manifest of 1 kit", is_clean: false)
+    first = example_kits() + box_of("P994", "S-103", "YORK")
+    expect write_kits(first, "--sent jan --out feb").exit_code == 0
+    expect write_kits(first + box_of("P1031", "S-104", "YORK"), "--sent jan --sent feb --out mar")
+      == resupplied("3 manifests of 25 kits", "1 manifest of 1 kit", is_clean: false)
     expect saved("report.txt")
       .contains("together\n  Site\n    Site YORK has only placebo: 2 kits.\n")
   })
@@ -878,7 +838,7 @@ test "a site's kits are counted across runs" with scenarios {
 test "a sent manifest may be a link, and neither it nor its folder takes the report"
     with scenarios {
   with_january(() => {
-    write_file("list.csv", concat([example_list, february().join("\n")]))
+    write_file("list.csv", csv_of(february()))
     write_file("archive/first", saved("jan/S-101.man"))
     write_file("links/b.man", saved("jan/S-102.man"))
     make_link("../archive/first", "links/a.man")
@@ -902,10 +862,8 @@ fn first_supply() -> List<Kit> {
 
 // Writes a resupply of `new`, after one run has sent `gone`.
 fn resupply_after(gone: [Kit], new: [Kit]) -> CommandResult {
-  write_file("list.csv", csv_of(gone))
-  expect run_command("write list.csv --out first --report report.txt").stderr == ""
-  write_file("list.csv", csv_of(gone + new))
-  run_command("write list.csv --sent first --out next --report report.txt")
+  expect write_kits(gone, "--out first").stderr == ""
+  write_kits(gone + new, "--sent first --out next")
 }
 
 test "ten new kits are tested alone too, and nine aren't" with scenarios {
@@ -1056,18 +1014,18 @@ test "of two resupplies for one folder, the manifests and the report are the sam
   })
 }
 
-// The example's list with long names, and then more lines.
-fn long_list(lines: [Text]) -> Text {
-  example_list.utf8_lossy()
-      .replace("S-101,LEEDS", "SHP-27-00101-AMBIENT,LEEDS-GENERAL-INFIRMARY")
-      .replace("S-102,OSLO", "SHP-27-00102-AMBIENT,OSLO-UNIVERSITY-HOSPITAL")
-    + lines.join("\n")
+// The example's kits, with long names.
+fn long_example() -> List<Kit> {
+  example_kits().map(each => if each.shipment.name == "S-101" {
+    kit(each.number, each.assignment, "SHP-27-00101-AMBIENT", "LEEDS-GENERAL-INFIRMARY")
+  } else {
+    kit(each.number, each.assignment, "SHP-27-00102-AMBIENT", "OSLO-UNIVERSITY-HOSPITAL")
+  })
 }
 
-// The kits of that list have been sent, and their manifests are in jan.
+// Those kits have been sent, and their manifests are in jan.
 fn with_long_january(scene: fn()) {
-  with_kits([], () => {
-    write_file("list.csv", long_list([]))
+  with_kits(long_example(), () => {
     expect run_command("write list.csv --out jan --report jan.txt")
       == CommandResult { stdout: "Wrote 2 manifests of 24 kits.\n{clean}" }
     scene()
@@ -1092,9 +1050,8 @@ test "a manifest and its file have the first 12 characters of a long name" with 
 }
 
 test "the report gives long names as the manifests do" with scenarios {
-  york = [994, 1031].map(kit => placebo_line("SHP-27-00105-AMBIENT,YORK-DISTRICT-HOSPITAL,{kit}"))
-  with_kits([], () => {
-    write_file("list.csv", long_list(york))
+  york = box_of("P994 P1031", "SHP-27-00105-AMBIENT", "YORK-DISTRICT-HOSPITAL")
+  with_kits(long_example() + york, () => {
     expect run_command(write_command)
       == CommandResult { exit_code: 1, stdout: "Wrote 3 manifests of 26 kits.\n{warning}" }
     expect one_group_lines(findings(saved("report.txt"), "Remaining clues")) == [
@@ -1112,7 +1069,7 @@ test "both commands refuse a name that's too long, or goes wrong after 12 charac
     ("SHP-27-00101-Ambient,LEEDS,3", "shipment"),
   )
   with_example(() => {
-    write_file("list.csv", csv_of([kit(1, active())]) + placebo_line(start))
+    write_file("list.csv", csv_of([kit(1, active())]) + "{start},placebo,PB-0417,2028-03-31")
     expect run_command(command)
       == refusal("list.csv: {column}: has to be 1 to 40 capitals, digits or hyphens, on line 3")
     expect read_file("report.txt") is none and saved_folder("out").is_empty()
@@ -1120,26 +1077,24 @@ test "both commands refuse a name that's too long, or goes wrong after 12 charac
 }
 
 test "a resupply matches long names by their first 12 characters" with scenarios {
-  lines = february().map(line => {
-    line.replace("S-103,LEEDS", "SHP-27-00103-AMBIENT,LEEDS-GENERAL-INFIRMARY")
-  })
-
-  command = "{write_command} --sent jan"
+  all = long_example()
+    + box_of("A987 P994 P1031 A1040", "SHP-27-00103-AMBIENT", "LEEDS-GENERAL-INFIRMARY")
   with_long_january(() => {
-    write_file("list.csv", long_list(lines).replace("LEEDS-GENERAL", "YORK-DISTRICT"))
-    expect run_command(command) == refusal(
+    write_file("list.csv", csv_of(all).replace("LEEDS-GENERAL", "YORK-DISTRICT"))
+    expect run_command("{write_command} --sent jan") == refusal(
       "kit 1001 was sent in SHP-27-00101 to LEEDS-GENERA, "
         + "but is listed in SHP-27-00101-AMBIENT to YORK-DISTRICT-INFIRMARY"
     )
 
-    for name in ["SHP-27-00101-AMBIENT", "SHP-27-00101-COLD"] {
-      write_file("list.csv", long_list([active_line("{name},LEEDS-GENERAL-INFIRMARY,987")]))
-      expect run_command(command)
+    names: List<FullName> = ["SHP-27-00101-AMBIENT", "SHP-27-00101-COLD"]
+    for name in names {
+      late = box_of("A987", name, "LEEDS-GENERAL-INFIRMARY")
+      expect write_kits(long_example() + late, "--sent jan --out out")
         == refusal("shipment SHP-27-00101 has already been sent, so it can't take a new kit")
     }
 
-    write_file("list.csv", long_list(lines))
-    expect run_command(command) == resupplied("2 manifests of 24 kits", "1 manifest of 4 kits")
+    expect write_kits(all, "--sent jan --out out")
+      == resupplied("2 manifests of 24 kits", "1 manifest of 4 kits")
     expect headers_in("out") == ["SHP-27-00103.man: H KITMAN1 SHP-27-00103 LEEDS-GENERA"]
   })
 }
@@ -1147,12 +1102,11 @@ test "a resupply matches long names by their first 12 characters" with scenarios
 test "full names follow on from ones that were cut by hand, and may be cut at a hyphen"
     with scenarios {
   with_kits([], () => {
-    by_hand = long_list([]).replace("-AMBIENT", "").replace("L-INFIRMARY", "")
+    by_hand = csv_of(long_example()).replace("-AMBIENT", "").replace("L-INFIRMARY", "")
     write_file("list.csv", by_hand.replace("ITY-HOSPITAL", ""))
     expect run_command("write list.csv --out first --report report.txt").exit_code == 0
-    replacement = active_line("SHP-27-0104-REPLACEMENT-FOR-DAMAGED-KITS,OSLO-CLINIC-2,1052")
-    write_file("list.csv", long_list([replacement]))
-    expect run_command("{write_command} --sent first")
+    replacement = box_of("A1052", "SHP-27-0104-REPLACEMENT-FOR-DAMAGED-KITS", "OSLO-CLINIC-2")
+    expect write_kits(long_example() + replacement, "--sent first --out out")
       == resupplied("2 manifests of 24 kits", "1 manifest of 1 kit")
     expect headers_in("out") == ["SHP-27-0104-.man: H KITMAN1 SHP-27-0104- OSLO-CLINIC-"]
   })
@@ -1166,29 +1120,23 @@ fn clash(first: Str, second: Str) -> CommandResult {
 }
 
 test "two shipments are never merged, nor one's manifest saved over the other's" with scenarios {
-  second = each("SHP-27-00103-COLD", "SHP-27-00103", "SHP-27-00103-AMBIENT-2")
-  lines = [
-    active_line("SHP-27-00103-AMBIENT,LEEDS,987"),
-    placebo_line("S-104,LEEDS,1031"),
-    placebo_line("{second},{each("LEEDS", "OSLO")},994"),
-  ]
-
+  second: FullName = each("SHP-27-00103-COLD", "SHP-27-00103", "SHP-27-00103-AMBIENT-2")
+  all = long_example()
+    + box_of("A987", "SHP-27-00103-AMBIENT")
+    + box_of("P1031", "S-104")
+    + box_of("P994", second, each("LEEDS", "OSLO"))
   options = each("", " --sent jan", " --sent jan --expiry 2030-01-01")
   with_long_january(() => {
-    write_file("list.csv", long_list(lines))
-    expect run_command(write_command + options) == clash("SHP-27-00103-AMBIENT", second)
+    expect write_kits(all, "--out out{options}") == clash("SHP-27-00103-AMBIENT", second)
     expect read_file("report.txt") is none and saved_folder("out").is_empty()
   })
 }
 
 test "shipments that were sent under one name can be audited, and followed on from" with scenarios {
-  site = each("LEEDS-GENERAL-INFIRMARY", "YORK")
-  cold = [987, 994].map(kit => "SHP-27-00101-COLD,{site},{kit}")
-  lines = [active_line(cold[0]), placebo_line(cold[1])]
+  cold = box_of("A987 P994", "SHP-27-00101-COLD", each("LEEDS-GENERAL-INFIRMARY", "YORK"))
   with_long_january(() => {
-    write_file("cold.csv", csv_of([]) + lines.join("\n"))
-    expect run_command("write cold.csv --out cold --report report.txt").exit_code == 0
-    write_file("list.csv", long_list(lines + [active_line("S-104,OSLO,1052")]))
+    expect write_kits(cold, "--out cold").exit_code == 0
+    write_file("list.csv", csv_of(long_example() + cold + box_of("A1052", "S-104", "OSLO")))
     expect run_command("audit list.csv jan/SHP-27-00101.man cold/SHP-27-00101.man --report a.txt")
       == CommandResult { stdout: clean }
     expect run_command("{write_command} --sent jan --sent cold")
@@ -1196,27 +1144,26 @@ test "shipments that were sent under one name can be audited, and followed on fr
   })
 }
 
-// A kit in a shipment of its own, for a site whose manifests say ROYAL-INFIRM.
-fn royal(number: Int, site_end: Str, assignment: Assignment) -> Text {
-  start = "S-{number},ROYAL-INFIRM{site_end},{number}"
-  if assignment == active() { active_line(start) } else { placebo_line(start) }
-}
+// Manifests show all three of these as ROYAL-INFIRM.
+const hull: FullName = "ROYAL-INFIRMARY-HULL"
+const perth: FullName = "ROYAL-INFIRMARY-PERTH"
+const royal: FullName = "ROYAL-INFIRM"
 
 test "a site of one group isn't hidden by another that's shown alike" with scenarios {
-  other = each("ARY-PERTH", "")
-  gone = [royal(987, "ARY-HULL", placebo()), royal(994, other, active())]
-  all = gone[..] + [royal(1031, "ARY-HULL", placebo())]
+  other = each(perth, royal)
+  gone = example_kits() + box_of("P987", "S-987", hull) + box_of("A994", "S-994", other)
+  all = gone + box_of("P1031", "S-1031", hull)
   found = "  Site\n    Site ROYAL-INFIRMARY-HULL has only placebo: 2 kits.\n"
     + "    Remedy: send a mix of the groups in each shipment."
   with_example(() => {
-    expect resupply_with(all, "--out whole")
+    expect write_kits(all, "--out whole")
       == CommandResult { exit_code: 1, stdout: "Wrote 5 manifests of 27 kits.\n{warning}" }
     expect findings(saved("report.txt"), "Remaining clues") == found
     expect audit_folders(["whole"]) == (1, found)
 
     // An audit still counts only the kits that it's given.
-    expect resupply_with(gone, "--out first").exit_code == 0
-    expect resupply_with(all, "--sent first --out next")
+    expect write_kits(gone, "--out first").exit_code == 0
+    expect write_kits(all, "--sent first --out next")
       == resupplied("4 manifests of 26 kits", "1 manifest of 1 kit", is_clean: false)
     expect findings(saved("report.txt"), "Remaining clues") == found
     expect audit_folders(["first"]) == (0, "  None found.")
@@ -1224,24 +1171,21 @@ test "a site of one group isn't hidden by another that's shown alike" with scena
 }
 
 test "sites that are shown alike are clean if each gets a mix" with scenarios {
-  lines = [
-    royal(987, "ARY-HULL", placebo()),
-    royal(994, "ARY-PERTH", active()),
-    royal(1031, "ARY-HULL", active()),
-    royal(1040, "ARY-PERTH", placebo()),
-  ]
-
+  more = box_of("P987", "S-987", hull)
+    + box_of("A994", "S-994", perth)
+    + box_of("A1031", "S-1031", hull)
+    + box_of("P1040", "S-1040", perth)
   with_example(() => {
-    expect write_example_with(lines)
+    expect write_kits(example_kits() + more)
       == CommandResult { stdout: "Wrote 6 manifests of 28 kits.\n{clean}" }
   })
 }
 
 test "a site is counted across runs, though its name was cut by hand in the first" with scenarios {
-  gone = [royal(994, "", placebo())]
+  gone = example_kits() + box_of("P994", "S-994", royal)
   with_example(() => {
-    expect resupply_with(gone, "--out first").exit_code == 0
-    expect resupply_with(gone[..] + [royal(1031, "ARY-HULL", placebo())], "--sent first --out next")
+    expect write_kits(gone, "--out first").exit_code == 0
+    expect write_kits(gone + box_of("P1031", "S-1031", hull), "--sent first --out next")
       == resupplied("3 manifests of 25 kits", "1 manifest of 1 kit", is_clean: false)
     expect one_group_lines(findings(saved("report.txt"), "Remaining clues"))
       == ["    Site ROYAL-INFIRM has only placebo: 2 kits."]
@@ -1268,7 +1212,7 @@ fn royals_cut(text: Str) -> Text { text.replace("ARY-HULL", "").replace("ARY-PER
 
 test "sites that are shown alike are counted together and apart" (parcels: Parcels, unsent: Parcel)
     with scenarios {
-  sites: List<FullName> = ["ROYAL-INFIRMARY-PERTH", "ROYAL-INFIRM", "YORK", "ROYAL-INFIRMARY-HULL"]
+  sites: List<FullName> = [perth, royal, "YORK", hull]
   all = parcels + [unsent]
   boxes =
     scattered_kits(List.filled_by(all.size, at => all[at].sent_as("S-{at}", sites[all[at].site])))
@@ -1342,7 +1286,7 @@ test "any names get the manifests and reports that cutting them by hand does" (
 
 test "a sent manifest may have the kits of two shipments that were cut to one name" with scenarios {
   with_long_january(() => {
-    listed = long_list([active_line("S-104,OSLO,1052")])
+    listed = csv_of(long_example() + box_of("A1052", "S-104", "OSLO"))
     line = "LEEDS-GENERAL-INFIRMARY,1001"
     expect listed.contains("AMBIENT,{line}")
     write_file("list.csv", listed.replace("AMBIENT,{line}", "COLD,{line}"))
@@ -1354,8 +1298,7 @@ test "a sent manifest may have the kits of two shipments that were cut to one na
 // Returns the exit code and the findings for these kits. Those have to be the same from `write`,
 // from `audit` and, if there are several shipments, from a resupply after the first has gone.
 fn outcome_for(all: [Kit]) -> (Int, Text) {
-  write_file("list.csv", csv_of(all))
-  result = run_command(write_command)
+  result = write_kits(all)
   outcome = (result.exit_code, findings(saved("report.txt"), "Remaining clues"))
   expect saved_folder("out") == model_folder(all.map(each => as_shown(each)), placebo().expiry)
   boxes = all.group_by(each => each.shipment).values()
@@ -1480,8 +1423,7 @@ test "even shipments that get more placebo than odd ones are a CLUE" with scenar
 
 // The example's kits, and a box for YORK whose kits go active, placebo, active and so on.
 fn example_with_turns(count: Size) -> List<Kit> {
-  PackingList.parse(example_list.utf8_lossy()).kits
-    + box_of("AP".repeat(count)[..count] + "1025", "S-103", "YORK")
+  example_kits() + box_of("AP".repeat(count)[..count] + "1025", "S-103", "YORK")
 }
 
 test "a box of 16 kits that take turns is reported, and one of 15 isn't" with scenarios {
@@ -1530,18 +1472,8 @@ test "just the boxes of 16 or more kits in strict turns are named, after Row's f
 
   expected = model_turn_lines(boxes)
   with_kits(boxes.join([]), () => {
-    for at, box in boxes {
-      numbers = box.map(each => each.number)
-      planned = Manifest {
-        shipment: box[0].shipment.shown(),
-        kits: numbers,
-        expiry: placebo().expiry,
-      }
-
-      write_file("sent/{at}.man", planned.text())
-    }
-
-    (exit_code, found) = audit_folders(["sent"])
+    exit_code = audit_boxes(boxes).exit_code
+    found = findings(saved("report.txt"), "Clues")
     expect found.lines().filter(line => line.contains(" in turns")).map(line => "{line}")
       == expected
     if expected.is_empty() { return }

@@ -121,3 +121,8 @@ pub fn blocked_kits() -> List<Kit> {
     at => kit(1001 + at, if at < 30 { active() } else { placebo() }, "S-{at % 3 + 1}"),
   )
 }
+
+pub const example_list: [u8] = embed "../examples/packing-list.csv"
+
+// Kits 1001 to 1024, well mixed, in S-101 to LEEDS and S-102 to OSLO.
+pub fn example_kits() -> List<Kit> { PackingList.parse(example_list.utf8_lossy()).kits }
