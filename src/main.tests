@@ -5,22 +5,31 @@ import server/scenarios {
   CommandResult, check_all_or_nothing, check_concurrent, main_host, read_file, run_command,
   write_file,
 }
+import ./end_to_end/helpers {
+  audit_boxes, audit_folders, beside_manifests, clean, findings, make_link, old_101, old_102,
+  one_group_lines, outcome_for, refusal, resupplied, resupply_after, save_as_sent, saved,
+  saved_folder, warning, write_command, write_kits,
+}
+import ./end_to_end/models { as_shown, cut_by_hand, group_names, model_folder, model_lines_for }
 import ./kits { Assignment, FullName, Kit, ListedShipment, Name }
 import ./samples {
-  Choice, DrawnBox, Pick, active, blocked_kits, box_of, csv_of, date, example_kits, example_list,
-  kit, kits_of, mixed_kits, placebo, scatter, scattered_kits,
+  Choice, DrawnBox, Parcel, Parcels, Pick, active, blocked_kits, box_of, csv_of, date, example_kits,
+  example_list, few_names, kit, kits_of, mixed_kits, placebo, scatter, scattered_kits,
 }
 
-const write_command = "write list.csv --out out --report report.txt"
-
-fn with_kits(all: [Kit], scene: fn()) {
+// list.csv has these kits.
+pub fn with_kits(all: [Kit], scene: fn()) {
   scenarios.run(main, autostart: false, files: [("list.csv", csv_of(all))], scene)
 }
 
-fn saved(path: Str) -> Text { read_file(path) else panic("{path} wasn't saved") }
-
-fn refusal(message: Str) -> CommandResult {
-  CommandResult { exit_code: 2, stderr: "kit-manifest: {message}\n" }
+// list.csv is the example, and old/ has the old writer's manifests for it.
+pub fn with_example(scene: fn()) {
+  scenarios.run(main, autostart: false, () => {
+    write_file("list.csv", example_list)
+    write_file("old/a.man", old_101)
+    write_file("old/b.man", old_102)
+    scene()
+  })
 }
 
 test "well-mixed kits get manifests and a clean report" with scenarios {
@@ -41,30 +50,6 @@ test "kits that are numbered by group get manifests too, and exit code 1" with s
     expect saved("report.txt")
       .contains(`30 of the 30 kits from "00001031" to "00001060" are placebo`)
   })
-}
-
-// Works out each manifest from the format's description, with none of the program's code.
-fn model_folder(all: [Kit], expiry: Date) -> Map<Text, Text> {
-  digits = "{expiry}".replace("-", "")
-  Map.of(all, first => {
-    to = first.shipment
-    numbers = all.filter(each => each.shipment.name == to.name).map(each => each.number).sorted()
-    var text = "H KITMAN1 {to.name.pad_end(12)} {to.site}".pad_end(40) + "\n"
-    for at, number in numbers {
-      text += "K {(at + 1).zero_pad(5)} {number.zero_pad(8)} L00000 {digits}".pad_end(40) + "\n"
-    }
-
-    total = text.bytes.sum(byte => Int(byte))
-    text += "T {numbers.size.zero_pad(5)} {total.zero_pad(10)}".pad_end(40) + "\n"
-    ("{to.name}.man", text)
-  })
-}
-
-// Every file in a folder, by name.
-fn saved_folder(folder: Str) -> Map<Text, Text> {
-  paths = main_host().edit_disk(disk => disk.files.keys())
-  names = paths.filter_map(path => path.strip_prefix("{folder}/").map(name => "{name}"))
-  Map.of(names, name => (name, saved("{folder}/{name}")))
 }
 
 test "the saved files match a model, before and after a swap and a shuffle" (
@@ -238,23 +223,11 @@ test "whatever fails, manifests are never left without their report" with scenar
   })
 }
 
-const old_101: [u8] = embed "../examples/old/S-101.man"
-const old_102: [u8] = embed "../examples/old/S-102.man"
-
 test "the example's old manifests are what the old writer writes" {
   written = example_kits()
     .group_by(each => each.shipment)
     .map((to, kits) => Legacy.write(to.shown(), kits).into_bytes())
   expect written == [copy old_101, copy old_102]
-}
-
-fn with_example(scene: fn()) {
-  scenarios.run(main, autostart: false, () => {
-    write_file("list.csv", example_list)
-    write_file("old/a.man", old_101)
-    write_file("old/b.man", old_102)
-    scene()
-  })
 }
 
 test "an audit finds the clues in old manifests, and none in their replacements" with scenarios {
@@ -320,14 +293,6 @@ test "a report doesn't replace a manifest that the run wasn't given" with scenar
 data Step { is_audit: Bool, report: u8, is_through_link: Bool }
 type Steps = List<Step> where 1 <= it.size <= 4
 
-fn make_link(target: Str, name: Str) {
-  main_host().edit_disk(disk => {
-    with Fs, Disk, FileInfo, FileControl = edit disk {
-      file_details.make_symlink(system.any_path(target), system.any_path(name))
-    }
-  })
-}
-
 // Every file that the old reader accepts, by path.
 fn manifests_on_disk() -> Map<Text, Text> {
   var found = Map<Text, Text>()
@@ -366,14 +331,6 @@ test "no run changes a manifest that's there, and any other report is saved" (st
       }
     }
   })
-}
-
-const warning = "The groups may still be told apart. Read the report before you send anything.\n"
-
-// Runs `write` on a list of these kits.
-fn write_kits(all: [Kit], options: Str = "--out out") -> CommandResult {
-  write_file("list.csv", csv_of(all))
-  run_command("write list.csv {options} --report report.txt")
 }
 
 test "a shipment of nothing but placebo is reported, and so is its site" with scenarios {
@@ -434,17 +391,6 @@ test "one kit of another group makes a mix, and a single kit isn't reported" wit
   })
 }
 
-// A manifest to generate. With so few names and groups, they're often shared.
-data Parcel { shipment: Choice, site: Choice, groups: GroupPicks }
-type GroupPicks = List<Choice> where 1 <= it.size <= 6
-type Parcels = List<Parcel> where 1 <= it.size <= 8
-
-fn Parcel.sent_as(self, name: FullName, site: FullName) -> DrawnBox {
-  DrawnBox { name, site, groups: @groups }
-}
-
-const few_names: List<FullName> = ["B", "A1", "A-2", "A"]
-
 // Works out the report's lines about shipments and sites of one group, with none of its code.
 // Each box has the kits of one manifest.
 fn model_lines(boxes: [List<Kit>]) -> List<Text> {
@@ -452,26 +398,6 @@ fn model_lines(boxes: [List<Kit>]) -> List<Text> {
   if group_names(sent).size == 1 { return [] }
   model_lines_for("Shipment", boxes, to => to.name)
     + model_lines_for("Site", sent.group_by(each => each.shipment.site).values(), to => to.site)
-}
-
-fn model_lines_for(
-  title: Str,
-  loads: [List<Kit>],
-  name_of: fn(ListedShipment) -> Text,
-) -> List<Text> {
-  loads
-    .filter(load => load.size >= 2 and group_names(load).size == 1)
-    .map(load => (name_of(load[0].shipment), group_names(load)[0], load.size))
-    .sorted()
-    .map(((name, group, kits)) => "    {title} {name} has only {group}: {kits} kits.")
-}
-
-fn group_names(all: [Kit]) -> List<Text> {
-  Set.of(all.map(each => each.assignment.group.lower_ascii())).keys()
-}
-
-fn one_group_lines(report_text: Str) -> List<Text> {
-  report_text.lines().filter(line => line.contains(" has only ")).map(line => "{line}")
 }
 
 test "write names each shipment and site of one group, in the report alone" (
@@ -498,24 +424,6 @@ test "write names each shipment and site of one group, in the report alone" (
       expect verdicts.words().list()[1..].all(verdict => verdict is "possible" | "CLUE")
     }
   })
-}
-
-// Audits a manifest for each box, whose rows are in the box's own order.
-fn audit_boxes(boxes: [List<Kit>]) -> CommandResult {
-  var command = "audit list.csv --report report.txt"
-  for at, box in boxes {
-    numbers = box.map(each => each.number)
-    planned = Manifest {
-      shipment: box[0].shipment.shown(),
-      kits: numbers,
-      expiry: placebo().expiry,
-    }
-
-    write_file("sent/{at}.man", planned.text())
-    command += " sent/{at}.man"
-  }
-
-  run_command(command)
 }
 
 test "audit names each shipment and site of one group, by the manifests that it's given" (
@@ -605,8 +513,6 @@ test "manifests that share a name are clean if each is a mix, or has one kit" wi
       == CommandResult { stdout: "No clues were found.\n" }
   })
 }
-
-const beside_manifests = "the report is private, so it can't go in a folder that has a .man file"
 
 test "a report isn't saved among the manifests of an earlier run" with scenarios {
   command = each(
@@ -702,8 +608,6 @@ test "saving fails if the report's folder can't be listed" with scenarios {
   })
 }
 
-const clean = "No clues were found.\n"
-
 // The example's kits, and one more box.
 fn february() -> List<Kit> { example_kits() + box_of("A987 P994 P1031 A1040", "S-103") }
 
@@ -714,11 +618,6 @@ fn with_january(scene: fn()) {
     write_file("jan/courier.txt", "Collected on Monday.\n")
     scene()
   })
-}
-
-fn resupplied(sent: Str, written: Str, is_clean: Bool = true) -> CommandResult {
-  stdout = "Already sent: {sent}.\nWrote {written}.\n{if is_clean { clean } else { warning }}"
-  CommandResult { exit_code: if is_clean { 0 } else { 1 }, stdout }
 }
 
 // Each manifest's name in a folder, with the kit and the date on each of its rows.
@@ -860,12 +759,6 @@ fn first_supply() -> List<Kit> {
     + box_of("PAPAAPAAPAPP2037", "S-204", "OSLO")
 }
 
-// Writes a resupply of `new`, after one run has sent `gone`.
-fn resupply_after(gone: [Kit], new: [Kit]) -> CommandResult {
-  expect write_kits(gone, "--out first").stderr == ""
-  write_kits(gone + new, "--sent first --out next")
-}
-
 test "ten new kits are tested alone too, and nine aren't" with scenarios {
   (groups, is_clean, finding) = each(
     ("AAAAAPPPPP", false, " (10 kits: 5 active, 5 placebo)\n  Row\n    5 of the 5 kits up to"),
@@ -899,14 +792,6 @@ test "a clean test of the new kits alone doesn't excuse the sent ones" with scen
       == resupplied("3 manifests of 60 kits", "1 manifest of 10 kits", is_clean: false)
     expect saved("report.txt").contains("alone (10 kits: 5 active, 5 placebo)\n  None found.\n")
   })
-}
-
-// Saves the manifests of `gone` in two folders, under names that aren't their shipments'. Returns
-// the options that name those folders.
-fn save_as_sent(gone: [Kit], printed: Date) -> Text {
-  texts = model_folder(gone, printed).values()
-  for at, text in texts { write_file("sent-{at % 2}/{at}.man", text) }
-  if texts.size > 1 { "--sent sent-1 --sent sent-0" } else { "--sent sent-0" }
 }
 
 test "a resupply matches a model, before and after a swap" (
@@ -953,18 +838,6 @@ test "a resupply matches a model, before and after a swap" (
 
     expect (saved_folder("sent-0"), saved_folder("sent-1")) == before
   })
-}
-
-// The findings under a report's heading, which begins with `title`.
-fn findings(report_text: Str, title: Str) -> Text {
-  part = report_text.split_text("\n\n").first_where(each => each.starts_with(title))
-  (part else panic("no such heading")).lines()[1..].join("\n")
-}
-
-fn audit_folders(names: [Str]) -> (Int, Text) {
-  paths = names.flat_map(folder => saved_folder(folder).keys().map(name => "{folder}/{name}"))
-  result = run_command("audit list.csv {paths.join(" ")} --report audit.txt")
-  (result.exit_code, findings(saved("audit.txt"), "Clues"))
 }
 
 test "a resupply finds what audits of all its manifests, and of the new ones, do" (
@@ -1206,8 +1079,6 @@ fn model_site_lines(sent: [Kit], listed: [Kit]) -> List<Text> {
   model_lines_for("Site", loads, to => to.site)
 }
 
-fn cut_by_hand(name: Str) -> Text { name[..min(name.size, 12)] }
-
 fn royals_cut(text: Str) -> Text { text.replace("ARY-HULL", "").replace("ARY-PERTH", "") }
 
 test "sites that are shown alike are counted together and apart" (parcels: Parcels, unsent: Parcel)
@@ -1293,30 +1164,6 @@ test "a sent manifest may have the kits of two shipments that were cut to one na
     expect run_command("{write_command} --sent jan")
       == resupplied("2 manifests of 24 kits", "1 manifest of 1 kit")
   })
-}
-
-// Returns the exit code and the findings for these kits. Those have to be the same from `write`,
-// from `audit` and, if there are several shipments, from a resupply after the first has gone.
-fn outcome_for(all: [Kit]) -> (Int, Text) {
-  result = write_kits(all)
-  outcome = (result.exit_code, findings(saved("report.txt"), "Remaining clues"))
-  expect saved_folder("out") == model_folder(all.map(each => as_shown(each)), placebo().expiry)
-  boxes = all.group_by(each => each.shipment).values()
-  ending = if result.exit_code == 0 { clean } else { warning }
-  expect result.stdout == "Wrote {boxes.size.with_noun("manifest")} of {all.size} kits.\n{ending}"
-  expect result.stderr == "" and audit_folders(["out"]) == outcome
-  if boxes.size > 1 {
-    write_file("sent/first.man", saved("out/{boxes[0][0].shipment.name}.man"))
-    resupplied_code = run_command("write list.csv --sent sent --out next --report r.txt").exit_code
-    expect (resupplied_code, findings(saved("r.txt"), "Remaining clues")) == outcome
-  }
-
-  outcome
-}
-
-fn as_shown(listed: Kit) -> Kit {
-  to = listed.shipment
-  Kit { ..listed, shipment: ListedShipment { name: to.name, site: cut_by_hand(to.site) } }
 }
 
 test "a group's own range is reported amid the kit numbers" with scenarios {

@@ -126,3 +126,14 @@ pub const example_list: [u8] = embed "../examples/packing-list.csv"
 
 // Kits 1001 to 1024, well mixed, in S-101 to LEEDS and S-102 to OSLO.
 pub fn example_kits() -> List<Kit> { PackingList.parse(example_list.utf8_lossy()).kits }
+
+// A manifest to generate. With so few names and groups, they're often shared.
+pub data Parcel { shipment: Choice, site: Choice, groups: GroupPicks }
+pub type GroupPicks = List<Choice> where 1 <= it.size <= 6
+pub type Parcels = List<Parcel> where 1 <= it.size <= 8
+
+pub fn Parcel.sent_as(self, name: FullName, site: FullName) -> DrawnBox {
+  DrawnBox { name, site, groups: @groups }
+}
+
+pub const few_names: List<FullName> = ["B", "A1", "A-2", "A"]
