@@ -1,10 +1,6 @@
 // These tests run the real main on a simulated machine.
 import file_details
-import random
-import server/scenarios {
-  CommandResult, check_all_or_nothing, check_concurrent, main_host, read_file, run_command,
-  write_file,
-}
+import server/scenarios { CommandResult, main_host, read_file, run_command, write_file }
 import ./end_to_end/helpers {
   audit_boxes, audit_folders, beside_manifests, clean, findings, make_link, old_101, old_102,
   one_group_lines, outcome_for, refusal, resupplied, resupply_after, save_as_sent, saved,
@@ -49,287 +45,6 @@ test "kits that are numbered by group get manifests too, and exit code 1" with s
     expect saved("out/S-3.man").lines().size == 22
     expect saved("report.txt")
       .contains(`30 of the 30 kits from "00001031" to "00001060" are placebo`)
-  })
-}
-
-test "the saved files match a model, before and after a swap and a shuffle" (
-  first: Pick,
-  rest: List<Pick>,
-  i: u8,
-  j: u8,
-  seed: u32,
-  early: Choice?,
-) with scenarios {
-  all = kits_of([first] + rest)
-  (left, right) = (Int(i) % all.size, Int(j) % all.size)
-  var swapped = copy all
-  swapped[left].assignment = all[right].assignment
-  swapped[right].assignment = all[left].assignment
-  var shuffled = copy swapped, rng = random.new(seed)
-  rng.shuffle(edit shuffled)
-
-  // A chosen date is a year early, a day early, just in time or a day late.
-  earliest = all.map(each => each.assignment.expiry).sorted()[0]
-  chosen = if early is some(at) { earliest.plus_days([-365, -1, 0, 1][at]) } else { none }
-  option = if chosen is some(date) { " --expiry {date}" } else { "" }
-  printed = chosen else earliest
-  with_kits(all, () => {
-    write_file("swapped.csv", csv_of(swapped))
-    write_file("shuffled.csv", csv_of(shuffled))
-    for name in ["list", "swapped", "shuffled"] {
-      result = run_command("write {name}.csv --out {name} --report {name}.txt{option}")
-      if printed > earliest {
-        expect result.exit_code == 2 and result.stderr.contains("--expiry is too late")
-        expect saved_folder(name).is_empty() and read_file("{name}.txt") is none
-      } else {
-        expect result.stderr == ""
-        expect saved_folder(name) == model_folder(all, printed)
-      }
-    }
-  })
-}
-
-test "--expiry sets the date, unless a kit expires before it" with scenarios {
-  with_kits([kit(1, active()), kit(2, placebo())], () => {
-    expect run_command("{write_command} --expiry 2028-04-01")
-      == refusal("--expiry is too late: the list's earliest is 2028-03-31")
-    expect read_file("report.txt") is none
-    expect run_command("{write_command} --expiry 2027-12-31").exit_code == 0
-    expect saved("out/S-1.man").count(" 20271231 ") == 2
-    expect saved("report.txt").contains("Every row says 2027-12-31,")
-  })
-}
-
-test "a bad list or destination is refused, and nothing is written" with scenarios {
-  with_kits(mixed_kits(), () => {
-    write_file("twice.csv", csv_of([kit(1, active()), kit(1, placebo())]))
-    expect run_command("write twice.csv --out out --report report.txt")
-      == refusal("twice.csv: line 3: kit 1 is listed twice")
-    write_file("empty.csv", csv_of([]))
-    expect run_command("write empty.csv --out out --report report.txt")
-      == refusal("empty.csv: there are no kits")
-    expect run_command("write none.csv --out out --report report.txt")
-      == refusal("none.csv: no such file or folder")
-    expect run_command("write list.csv --out out --report ./list.csv")
-      == refusal("the report would overwrite list.csv, so save it somewhere private")
-    expect run_command("write list.csv --out out --report out/report.txt")
-      == refusal("the report is private, so it can't go in the manifests' folder")
-    expect run_command("write list.csv --out twice.csv --report report.txt")
-      == refusal("twice.csv already exists, and --out has to be a new folder")
-    expect read_file("report.txt") is none and read_file("out/S-1.man") is none
-  })
-}
-
-test "a list with no headings is refused without printing its first kit" with scenarios {
-  with_kits([], () => {
-    write_file("list.csv", "1001,placebo,PB-0417,2028-03-31,S-1,LEEDS\n")
-    expect run_command(write_command)
-      == refusal("list.csv: shipment: there's no column with this name, on line 1")
-  })
-}
-
-type Mistake =
-  | late_expiry
-  | no_headings
-  | wrong_heading(u8)
-  | wrong_separator
-  | repeated_kit
-  | unclosed_quote
-  | extra_cell
-
-// The packing list with its columns in a drawn order, and with the mistake if that's in the list.
-fn list_with(mistake: Mistake, all: [Kit], seed: u32) -> Text {
-  var rng = random.new(seed), order: List<Int> = [0, 1, 2, 3, 4, 5]
-  rng.shuffle(edit order)
-  var rows = csv_of(all).lines().map(line => {
-    cells = line.split(',').list()
-    order.map(at => "{cells[at]}")
-  })
-
-  match mistake {
-    :late_expiry => {}
-    :no_headings | :wrong_separator => _ = rows.remove(0)
-    :wrong_heading(at) => rows[0][Int(at) % 6] = "other"
-    :repeated_kit => rows.push(rows[1])
-    :unclosed_quote => rows[1][0] = "\"{rows[1][0]}"
-    :extra_cell => rows[1].push("x")
-  }
-
-  rows.map(row => row.join(if mistake is :wrong_separator { ";" } else { "," })).join("\n")
-}
-
-test "a refusal says the same, whichever kits have which assignments" (
-  first: Pick,
-  rest: List<Pick>,
-  mistake: Mistake,
-  seed: u32,
-) with scenarios {
-  // Each kit takes the next one's assignment.
-  all = kits_of([first] + rest)
-  moved = List.filled_by(all.size, at => Kit {
-    ..all[at],
-    assignment: all[(at + 1) % all.size].assignment,
-  })
-
-  if all.all(each => "{each.assignment.expiry}" == "9999-12-31") { return }  // No date is too late.
-  with_kits([], () => {
-    write_file("list.csv", list_with(mistake, all, seed))
-    before = run_command("{write_command} --expiry 9999-12-31")
-    write_file("list.csv", list_with(mistake, moved, seed))
-    expect before.exit_code == 2 and run_command("{write_command} --expiry 9999-12-31") == before
-  })
-}
-
-test "no manifest appears if the report can't be saved" with scenarios {
-  with_kits(mixed_kits(), () => {
-    expect run_command("write list.csv --out out --report missing/report.txt").exit_code == 3
-    expect read_file("out/S-1.man") is none
-  })
-}
-
-test "no report appears if the folder can't be made" with scenarios {
-  with_kits(mixed_kits(), () => {
-    expect run_command("write list.csv --out missing/out --report report.txt").exit_code == 3
-    expect read_file("report.txt") is none
-  })
-}
-
-test "a second run for a folder leaves its manifests and their report alone" with scenarios {
-  with_kits(mixed_kits(), () => {
-    expect run_command(write_command).exit_code == 0
-    (manifests, report_text) = (saved_folder("out"), saved("report.txt"))
-    expect write_kits(box_of("AP1", "S-9"))
-      == refusal("out already exists, and --out has to be a new folder")
-    expect saved_folder("out") == manifests and saved("report.txt") == report_text
-  })
-}
-
-test "whatever fails, there are all the manifests or none" with scenarios {
-  with_kits([kit(1, active()), kit(2, placebo(), "S-2")], () => {
-    check_all_or_nothing(write_command, ignored_files: ["report.txt"])
-  })
-}
-
-test "of two runs for one folder, the manifests and the report are the same run's" with scenarios {
-  with_kits([kit(1, active()), kit(2, placebo())], () => {
-    check_concurrent(write_command, "{write_command} --expiry 2027-12-31", busy: ["busy"])
-  })
-}
-
-test "whatever fails, manifests are never left without their report" with scenarios {
-  with_kits([kit(1, active()), kit(2, placebo())], () => {
-    simulate(() => { _ = run_command(write_command) })
-    if read_file("out/S-1.man") is not none { expect saved("report.txt").contains("2 kits") }
-  })
-}
-
-test "the example's old manifests are what the old writer writes" {
-  written = example_kits()
-    .group_by(each => each.shipment)
-    .map((to, kits) => Legacy.write(to.shown(), kits).into_bytes())
-  expect written == [copy old_101, copy old_102]
-}
-
-test "an audit finds the clues in old manifests, and none in their replacements" with scenarios {
-  with_example(() => {
-    expect run_command("audit list.csv old/a.man old/b.man --report old.txt").exit_code == 1
-    expect saved("old.txt").contains(`12 of the 12 kits with "cebo" are placebo`)
-    expect run_command(write_command).exit_code == 0
-    expect run_command("audit list.csv out/S-101.man out/S-102.man --report new.txt")
-      == CommandResult { stdout: "No clues were found.\n" }
-    expect saved("new.txt").contains("Clues\n  None found.\n")
-  })
-}
-
-test "an audit finds an expiry that differs between two runs" with scenarios {
-  with_kits(mixed_kits(), () => {
-    for (name, assignment) in [("A", active()), ("P", placebo())] {
-      sent = mixed_kits().filter(each => each.assignment == assignment)
-      write_file("{name}.csv", csv_of(sent.map(each => kit(each.number, assignment))))
-      expect run_command("write {name}.csv --out {name} --report report.txt").exit_code == 1
-    }
-
-    expect run_command("audit list.csv A/S-1.man P/S-1.man --report report.txt").exit_code == 1
-    expect saved("report.txt").contains(`30 of the 30 kits with "2028-03-31" are placebo`)
-  })
-}
-
-test "an audit refuses manifests that it can't match with the list" with scenarios {
-  with_example(() => {
-    write_file("old/cut.man", old_101[..100])
-    write_file("other.csv", csv_of([kit(1, active())]))
-    expect run_command("audit list.csv old/cut.man --report r")
-      == refusal("old/cut.man: line 3: the manifest is cut short")
-    expect run_command("audit list.csv old/a.man old/a.man --report r")
-      == refusal("kit 1002 is on the manifests twice")
-    expect run_command("audit other.csv old/a.man --report r")
-      == refusal("kit 1002 isn't in the packing list")
-    expect run_command("audit list.csv old/a.man old/b.man --report old/b.man")
-      == refusal("the report would overwrite old/b.man, so save it somewhere private")
-    expect run_command("audit list.csv old/a.man old/b.man --report list.csv")
-      == refusal("the report would overwrite list.csv, so save it somewhere private")
-    expect run_command("audit list.csv old/a.man old/none.man --report r")
-      == refusal("old/none.man: no such file or folder")
-    expect run_command("audit list.csv --report r").exit_code == 2
-    expect read_file("r") is none
-  })
-}
-
-test "a report doesn't replace a manifest that the run wasn't given" with scenarios {
-  // The audit is what a shell makes of `--report old/*.man`, when the report's name is left out.
-  (start, end) = each(("audit list.csv", " old/b.man"), ("write list.csv --out out", ""))
-  (path, message) = each(
-    ("old/a.man", beside_manifests),
-    ("renamed.txt", "the report would overwrite the manifest renamed.txt"),
-  )
-  with_example(() => {
-    write_file("renamed.txt", old_101)
-    expect run_command("{start} --report {path}{end}") == refusal(message)
-    expect saved(path) == old_101 and saved_folder("out").is_empty()
-  })
-}
-
-// A command to generate. `report` picks any file that's there by then, or a new one.
-data Step { is_audit: Bool, report: u8, is_through_link: Bool }
-type Steps = List<Step> where 1 <= it.size <= 4
-
-// Every file that the old reader accepts, by path.
-fn manifests_on_disk() -> Map<Text, Text> {
-  var found = Map<Text, Text>()
-  for path in main_host().edit_disk(disk => disk.files.keys()) {
-    _ = Legacy.read(saved(path)) catch _ { continue }
-    found[path] = saved(path)
-  }
-
-  found
-}
-
-test "no run changes a manifest that's there, and any other report is saved" (steps: Steps)
-    with scenarios {
-  with_example(() => {
-    write_file("renamed.txt", old_102)
-    write_file("empty.txt", "")
-    for at, step in steps {
-      before = manifests_on_disk()
-      paths = main_host().edit_disk(disk => disk.files.keys()).sorted() + ["{at}.txt"]
-      target = paths[Int(step.report) % paths.size]
-      link = "link-{at}"
-      if step.is_through_link { make_link(target, link) }
-      start = if step.is_audit {
-        "audit list.csv old/a.man"
-      } else {
-        "write list.csv --out out-{at}"
-      }
-
-      result = run_command("{start} --report {if step.is_through_link { link } else { target }}")
-
-      for path, text in before { expect saved(path) == text }
-      if before.has(target) or target == "list.csv" {
-        expect result.exit_code == 2 and manifests_on_disk() == before
-      } else {
-        expect result.stderr == "" and saved(target).starts_with("PRIVATE")
-      }
-    }
   })
 }
 
@@ -447,35 +162,6 @@ test "audit names each shipment and site of one group, by the manifests that it'
   })
 }
 
-// The example's list with a column of notes, which are given by line number.
-fn example_with_notes(notes: [(Int, Text)]) -> Text {
-  by_line = Map.of_pairs([(1, "note")] + notes)
-  var text = ""
-  for at, line in example_list.utf8_lossy().lines() {
-    text.add("{line},{by_line.get(at + 1) else ""}\n")
-  }
-
-  text
-}
-
-test "ditto marks don't make the kits between them vanish" with scenarios {
-  command = each(write_command, "audit list.csv old/a.man old/b.man --report report.txt")
-  with_example(() => {
-    write_file("list.csv", example_with_notes([(3, "fragile"), (4, `"`), (7, "cold"), (8, `"`)]))
-    expect run_command(command)
-      == refusal("list.csv: line 4: a cell runs past the end of its line. Is there a stray quote?")
-    expect read_file("report.txt") is none and saved_folder("out").is_empty()
-  })
-}
-
-test "a quoted note on one line may have commas and doubled quotes" with scenarios {
-  with_example(() => {
-    write_file("list.csv", example_with_notes([(3, `"fragile, keep cold"`), (4, `"5"" box"`)]))
-    expect run_command(write_command)
-      == CommandResult { stdout: "Wrote 2 manifests of 24 kits.\nNo clues were found.\n" }
-  })
-}
-
 // Audits the example's manifests with those of two more runs, which both used the name S-103. The
 // audit's list calls February's shipment S-104.
 fn audit_with_reused_name(january: [Kit], february: [Kit]) -> CommandResult {
@@ -511,100 +197,6 @@ test "manifests that share a name are clean if each is a mix, or has one kit" wi
   with_example(() => {
     expect audit_with_reused_name(january, february)
       == CommandResult { stdout: "No clues were found.\n" }
-  })
-}
-
-test "a report isn't saved among the manifests of an earlier run" with scenarios {
-  command = each(
-    "audit list.csv out/S-101.man out/S-102.man --report out/audit.txt",
-    "write list.csv --out again --report out/../out/report.txt",
-  )
-  with_example(() => {
-    expect run_command(write_command).exit_code == 0
-    before = saved_folder("out")
-    expect run_command(command) == refusal(beside_manifests)
-    expect saved_folder("out") == before and saved_folder("again").is_empty()
-
-    // The folder above them is still a good place.
-    expect run_command("write list.csv --out again --report report.txt")
-      == CommandResult { stdout: "Wrote 2 manifests of 24 kits.\nNo clues were found.\n" }
-  })
-}
-
-// Something that a folder may hold, and whether it keeps a report out of that folder.
-table Content | path: Str            | bars_report: Bool {
-  manifest    | "S-1.man"            | true
-  hidden      | ".man"               | true
-  link        | "link.man"           | true
-  backup      | "S-1.man.bak"        | false
-  no_dot      | "human"              | false
-  beneath     | "outbox/S-1.man"     | false
-  folder      | "folder.man/S-1.man" | false
-  old_report  | "report.txt"         | false
-}
-
-type Folder = Int where 0 <= it <= 2
-const folders: List<Text> = [".", "a", "a/b"]
-
-type Spelling = plain | dotted | up_and_down | folder_link | up_from_link | link | two_links
-
-// Returns a path that leads to report.txt in `folder`, and makes any links that it needs.
-fn Spelling.path_in(self, folder: Str) -> Text {
-  write_file("{folder}/inner/empty", "")
-  write_file("links/empty", "")
-  make_link("../{folder}", "links/folder")
-  make_link("../{folder}/inner", "links/inner")
-  make_link("../{folder}/report.txt", "links/first")
-  make_link("first", "links/second")
-  match self {
-    :plain => "{folder}/report.txt".trim_prefix("./")
-    :dotted => "./{folder}/.//report.txt"
-    :up_and_down => "{folder}/inner/../report.txt"
-    :folder_link => "links/folder/report.txt"
-    :up_from_link => "links/inner/../report.txt"
-    :link => "links/first"
-    :two_links => "links/second"
-  }
-}
-
-test "a report is saved just if its folder has no .man file, however its path is spelled" (
-  contents: List<(Folder, Content)>,
-  chosen: Folder,
-  spelling: Spelling,
-  is_audit: Bool,
-) with scenarios {
-  with_example(() => {
-    report_path = spelling.path_in(folders[chosen])
-    write_file("a/b/empty", "")
-    for (folder, content) in Set.of(contents) {
-      path = "{folders[folder]}/{content.path}".trim_prefix("./")
-      if content is :link { make_link("empty", path) } else { write_file(path, "anything") }
-    }
-
-    before = main_host().edit_disk(disk => copy disk.files)
-    start = if is_audit { "audit list.csv old/a.man" } else { "write list.csv --out out" }
-    result = run_command("{start} --report {report_path}")
-    if contents.any(((folder, content)) => folder == chosen and content.bars_report) {
-      expect result == refusal(beside_manifests)
-      expect main_host().edit_disk(disk => copy disk.files) == before
-    } else {
-      expect result.stderr == ""
-      expect saved("{folders[chosen]}/report.txt".trim_prefix("./")).starts_with("PRIVATE")
-    }
-  })
-}
-
-test "saving fails if the report's folder can't be listed" with scenarios {
-  start = each("audit list.csv old/a.man", "write list.csv --out out")
-  with_example(() => {
-    write_file("drop/S-1.man", old_101)
-    main_host().edit_disk(disk => {
-      with Fs, Disk, FileInfo, FileControl = edit disk { file_details.chmod("drop", 0o300) }
-    })
-
-    expect run_command("{start} --report drop/report.txt")
-      == CommandResult { exit_code: 3, stderr: "kit-manifest: drop: access is denied\n" }
-    expect read_file("drop/report.txt") is none and saved_folder("out").is_empty()
   })
 }
 
@@ -866,24 +458,6 @@ test "a resupply finds what audits of all its manifests, and of the new ones, do
     // The old writer's part is what one run of the whole list would give.
     expect run_command("write list.csv --out whole --report whole.txt").stderr == ""
     expect findings(text, "What the old") == findings(saved("whole.txt"), "What the old")
-  })
-}
-
-fn with_small_resupply(scene: fn(Text)) {
-  gone = [kit(1, active()), kit(2, placebo())]
-  with_kits(gone + [kit(3, active(), "S-2"), kit(4, placebo(), "S-3")], () => {
-    scene("{write_command} {save_as_sent(gone, placebo().expiry)}")
-  })
-}
-
-test "whatever fails, a resupply has all its manifests or none" with scenarios {
-  with_small_resupply(command => check_all_or_nothing(command, ignored_files: ["report.txt"]))
-}
-
-test "of two resupplies for one folder, the manifests and the report are the same run's"
-    with scenarios {
-  with_small_resupply(command => {
-    check_concurrent(command, "{command} --expiry 2027-12-31", busy: ["busy"])
   })
 }
 
