@@ -186,8 +186,11 @@ test "it finds what trying every pattern on every kit finds" (seed: u32, noise: 
   var rng = random.new(Int(seed))
   range = 2 + rng.below(120)
   step = 1 + rng.below(range / 2)
+
+  // Drawn numbers are hardly ever all the same, so each list is also tried with just one.
+  is_constant = each(false, true)
   cells = List.filled_by(Int(kits) % 60 + 2, at => {
-    number = rng.below(range)
+    number = if is_constant { step } else { rng.below(range) }
     group = if at < 2 {
       at
     } else if rng.below(512) < noise {

@@ -260,7 +260,9 @@ test "a resupply finds what audits of all its manifests, and of the new ones, do
   gone: Parcels,
   new: Parcels,
 ) with scenarios {
-  all = gone + new
+  // The drawn boxes seldom have the 10 kits that are tested alone, so they're also tried repeated.
+  copies = each(1, 10.ceil_div(new.sum(parcel => parcel.groups.size)))
+  all = gone + List.filled(copies, new[..]).join([])
   boxes = scattered_kits(
     List.filled_by(all.size, at => all[at].sent_as("S-{at}", few_names[all[at].site]))
   )
