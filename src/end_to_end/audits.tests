@@ -3,7 +3,7 @@ import server/scenarios { CommandResult, read_file, run_command, write_file }
 import ../legacy { Legacy }
 import ../main { with_example, with_kits }
 import ../samples { active, csv_of, example_kits, kit, mixed_kits, placebo }
-import ./helpers { old_101, old_102, refusal, saved, write_command }
+import ./helpers { old_101, old_102, refusal, saved, warning, write_command }
 
 test "the example's old manifests are what the old writer writes" {
   written = example_kits()
@@ -14,7 +14,8 @@ test "the example's old manifests are what the old writer writes" {
 
 test "an audit finds the clues in old manifests, and none in their replacements" with scenarios {
   with_example(() => {
-    expect run_command("audit list.csv old/a.man old/b.man --report old.txt").exit_code == 1
+    expect run_command("audit list.csv old/a.man old/b.man --report old.txt")
+      == CommandResult { exit_code: 1, stdout: warning }
     expect saved("old.txt").contains(`12 of the 12 kits with "cebo" are placebo`)
     expect run_command(write_command).exit_code == 0
     expect run_command("audit list.csv out/S-101.man out/S-102.man --report new.txt")

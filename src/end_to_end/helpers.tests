@@ -33,6 +33,8 @@ pub const old_102: [u8] = embed "../../examples/old/S-102.man"
 
 pub fn saved(path: Str) -> Text { read_file(path) else panic("{path} wasn't saved") }
 
+pub fn files_on_disk() -> Map<Text, List<u8>> { main_host().edit_disk(disk => copy disk.files) }
+
 // Every file in a folder, by name.
 pub fn saved_folder(folder: Str) -> Map<Text, Text> {
   paths = main_host().edit_disk(disk => disk.files.keys())

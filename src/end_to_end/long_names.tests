@@ -4,8 +4,8 @@ import ../kits { FullName, Kit, ListedShipment }
 import ../main { with_example, with_kits }
 import ../samples { Pick, active, box_of, csv_of, example_kits, kit, kits_of }
 import ./helpers {
-  clean, findings, one_group_lines, refusal, resupplied, save_as_sent, saved, saved_folder, warning,
-  write_command, write_kits,
+  clean, files_on_disk, findings, one_group_lines, refusal, resupplied, save_as_sent, saved,
+  saved_folder, warning, write_command, write_kits,
 }
 import ./models { cut_by_hand, model_folder }
 
@@ -76,6 +76,15 @@ fn clash(first: Str, second: Str) -> CommandResult {
     "shipments {first} and {second} can't share the manifest {first[..12]}.man, "
       + "so their names have to differ in the first 12 characters"
   )
+}
+
+test "a first run is refused if its two shipments begin alike" with scenarios {
+  alike = csv_of(example_kits()).replace("S-101", "SHP-27-00101-AMBIENT")
+  with_kits([], () => {
+    write_file("list.csv", alike.replace("S-102", "SHP-27-00101-COLD"))
+    expect run_command(write_command) == clash("SHP-27-00101-AMBIENT", "SHP-27-00101-COLD")
+    expect files_on_disk().keys() == ["list.csv"]
+  })
 }
 
 test "two shipments are never merged, nor one's manifest saved over the other's" with scenarios {

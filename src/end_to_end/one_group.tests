@@ -3,9 +3,12 @@ import server/scenarios { CommandResult, run_command, write_file }
 import ../kits { Assignment, Kit }
 import ../main { with_example, with_kits }
 import ../samples {
-  Choice, Parcel, Parcels, active, box_of, csv_of, example_kits, few_names, kit, scattered_kits,
+  Choice, Parcel, Parcels, active, box_of, csv_of, example_kits, few_names, in_group, kit, placebo,
+  scattered_kits,
 }
-import ./helpers { audit_boxes, one_group_lines, saved, warning, write_command, write_kits }
+import ./helpers {
+  audit_boxes, findings, one_group_lines, saved, warning, write_command, write_kits,
+}
 import ./models { group_names, model_lines_for }
 
 test "a shipment of nothing but placebo is reported, and so is its site" with scenarios {
@@ -63,6 +66,37 @@ test "one kit of another group makes a mix, and a single kit isn't reported" wit
   with_example(() => {
     expect write_kits(example_kits() + more)
       == CommandResult { stdout: "Wrote {written} kits.\nNo clues were found.\n" }
+  })
+}
+
+test "a last box of two is reported, though half of all such boxes have one group" with scenarios {
+  all = box_of("APAPAAPPPAPAAAPPPAAP1001", "S-101", "LEEDS")
+    + box_of("PAPAAAPPAPPAPPAAAPAP1021", "S-102", "OSLO")
+    + box_of("PAAPAPPAPPAAPAPAAAPP1041", "S-103", "LEEDS")
+    + box_of("PPAAPAAPAPPAPPAAAAPP1061", "S-104", "OSLO")
+    + box_of("APAPAPAPPPAAPPAAAPAP1081", "S-105", "LEEDS")
+    + box_of("PP1101", "S-106", "OSLO")
+  with_kits(all, () => {
+    expect run_command(write_command)
+      == CommandResult { exit_code: 1, stdout: "Wrote 6 manifests of 102 kits.\n{warning}" }
+    expect one_group_lines(findings(saved("report.txt"), "Remaining clues"))
+      == ["    Shipment S-106 has only placebo: 2 kits."]
+  })
+}
+
+test "a trial of one group gets its manifests, but isn't called clean" with scenarios {
+  respelled = Assignment { ..placebo(), group: "Placebo" }
+  with_kits([kit(1001, placebo(), "S-101"), kit(1002, respelled, "S-102", "OSLO")], () => {
+    expect run_command(write_command)
+      == CommandResult { exit_code: 1, stdout: "Wrote 2 manifests of 2 kits.\n{warning}" }
+  })
+}
+
+test "a box of several doses and no placebo counts as a mix" with scenarios {
+  doses = [kit(1, in_group(2)), kit(2, in_group(3))]
+  with_kits(doses + [kit(3, placebo(), "S-2"), kit(4, in_group(2), "S-2")], () => {
+    expect run_command(write_command).stderr == ""
+    expect one_group_lines(saved("report.txt")).is_empty()
   })
 }
 

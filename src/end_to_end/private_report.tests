@@ -4,7 +4,8 @@ import server/scenarios { CommandResult, main_host, read_file, run_command, writ
 import ../legacy { Legacy }
 import ../main { with_example }
 import ./helpers {
-  beside_manifests, make_link, old_101, old_102, refusal, saved, saved_folder, write_command,
+  beside_manifests, files_on_disk, make_link, old_101, old_102, refusal, saved, saved_folder,
+  write_command,
 }
 
 test "a report doesn't replace a manifest that the run wasn't given" with scenarios {
@@ -132,12 +133,12 @@ test "a report is saved just if its folder has no .man file, however its path is
       if content is :link { make_link("empty", path) } else { write_file(path, "anything") }
     }
 
-    before = main_host().edit_disk(disk => copy disk.files)
+    before = files_on_disk()
     start = if is_audit { "audit list.csv old/a.man" } else { "write list.csv --out out" }
     result = run_command("{start} --report {report_path}")
     if contents.any(((folder, content)) => folder == chosen and content.bars_report) {
       expect result == refusal(beside_manifests)
-      expect main_host().edit_disk(disk => copy disk.files) == before
+      expect files_on_disk() == before
     } else {
       expect result.stderr == ""
       expect saved("{folders[chosen]}/report.txt".trim_prefix("./")).starts_with("PRIVATE")

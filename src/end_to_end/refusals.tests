@@ -3,8 +3,10 @@ import random
 import server/scenarios { CommandResult, read_file, run_command, write_file }
 import ../kits { Kit }
 import ../main { with_example, with_kits }
-import ../samples { Pick, active, csv_of, example_list, kit, kits_of, mixed_kits, placebo }
-import ./helpers { refusal, saved_folder, write_command }
+import ../samples {
+  Pick, active, csv_of, example_kits, example_list, kit, kits_of, mixed_kits, placebo,
+}
+import ./helpers { clean, files_on_disk, refusal, saved_folder, write_command }
 
 test "a bad list or destination is refused, and nothing is written" with scenarios {
   with_kits(mixed_kits(), () => {
@@ -23,6 +25,31 @@ test "a bad list or destination is refused, and nothing is written" with scenari
     expect run_command("write list.csv --out twice.csv --report report.txt")
       == refusal("twice.csv already exists, and --out has to be a new folder")
     expect read_file("report.txt") is none and read_file("out/S-1.man") is none
+  })
+}
+
+test "a list is read in any layout, and a run that fails changes no file" with scenarios {
+  var text = "expiry,note, kit ,lot,group,site,shipment\n"
+  for at, each in example_kits() {
+    (secret, to) = (each.assignment, each.shipment)
+    if at == 12 { text += "\n" }
+    text += "{secret.expiry},, {each.number} ,{secret.lot},{secret.group},{to.site},{to.name}\n"
+  }
+
+  with_kits([], () => {
+    write_file("list.csv", text)
+    expect run_command("{write_command} --expiry 2028-04-01")
+      == refusal("--expiry is too late: the list's earliest is 2028-03-31")
+    expect files_on_disk().keys() == ["list.csv"]
+    expect run_command("{write_command} --expiry 2028-03-31")
+      == CommandResult { stdout: "Wrote 2 manifests of 24 kits.\n{clean}" }
+
+    before = files_on_disk()
+    expect run_command(write_command)
+      == refusal("out already exists, and --out has to be a new folder")
+    unsaved = run_command("write list.csv --out again --report missing/report.txt")
+    expect unsaved.exit_code == 3 and unsaved.stdout == "" and unsaved.stderr.contains("missing")
+    expect files_on_disk() == before
   })
 }
 

@@ -9,7 +9,7 @@ import ../samples {
   kits_of, mixed_kits, placebo, scattered_kits,
 }
 import ./helpers {
-  audit_folders, beside_manifests, findings, make_link, old_101, refusal, resupplied,
+  audit_folders, beside_manifests, files_on_disk, findings, make_link, old_101, refusal, resupplied,
   resupply_after, save_as_sent, saved, saved_folder, write_command, write_kits,
 }
 import ./models { model_folder }
@@ -113,9 +113,9 @@ test "a resupply that can't follow on is refused, and changes nothing" with scen
       with Fs, Disk, FileInfo, FileControl = edit disk { file_details.chmod("locked", 0o300) }
     })
 
-    before = main_host().edit_disk(disk => copy disk.files)
+    before = files_on_disk()
     expect run_command("{write_command} {options}") == refusal(message)
-    expect main_host().edit_disk(disk => copy disk.files) == before
+    expect files_on_disk() == before
   })
 }
 
@@ -133,6 +133,15 @@ test "a sent manifest may be a link, and neither it nor its folder takes the rep
     expect run_command("{start} report.txt")
       == resupplied("2 manifests of 24 kits", "1 manifest of 4 kits")
     expect saved("archive/first") == saved("jan/S-101.man")
+  })
+}
+
+test "a sent manifest that's named .MAN, or is in a folder beneath, isn't seen" with scenarios {
+  with_january(() => {
+    write_file("sent/S-101.man", saved("jan/S-101.man"))
+    write_file(each("sent/S-102.MAN", "sent/beneath/S-102.man"), saved("jan/S-102.man"))
+    expect run_command("{write_command} --sent sent")
+      == resupplied("1 manifest of 12 kits", "1 manifest of 12 kits")
   })
 }
 
