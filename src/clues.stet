@@ -1,11 +1,10 @@
 // Tests every field that staff can see on some manifests against the secret groups.
-import unicode
-import ./kits { FullName, Kit, KitNumber, Name, shown_name }
-import ./legacy { Legacy, Paper }
+import ./grouping { Group, GroupNames, group_names, groups_of_rows, is_all_in, only_group }
+import ./kits { FullName, Kit, Name, shown_name }
+import ./legacy { Paper }
 import ./packing_list { PackingList }
 import ./separation { Cell, Finding, Kind }
-
-const min_kits_in_turns = 16
+import ./turns { InTurns, boxes_in_turns, lists_turns, takes_turns }
 
 // Everything else on a manifest is fixed text, or the total of these fields' bytes.
 pub table Field | title: Str   | kind: Kind {
@@ -33,7 +32,6 @@ fn Field.shown(self, paper: Paper, at: Size) -> Text {
   }
 }
 
-pub data Group { name: Text, kits: Size }
 pub data Clue { field: Field, finding: Finding }
 
 // A shipment or a site, as `field` says, whose kits are all in one group. It counts however likely
@@ -43,27 +41,12 @@ pub data Clue { field: Field, finding: Finding }
 pub data Unmixed { field: Field, name: FullName, group: Text, kits: Int }
   where field is :shipment | :site
 
-// A manifest whose rows take turns between two groups, which are in order of name. It too counts
-// however likely that is by luck.
-pub data InTurns { shipment: Name, first: Text, second: Text, kits: Int }
-
 // A finding's group is a position in `groups`, which has those that are on the manifests.
 pub data Audit {
   groups: List<Group>,
   clues: List<Clue>,
   unmixed: List<Unmixed>,
   in_turns: List<InTurns>,
-}
-
-pub type Mismatch = unknown_kit(KitNumber) | repeated_kit(KitNumber)
-
-pub Mismatch is Shown {
-  fn text(self) -> LogLine {
-    match self {
-      :unknown_kit(number) => "kit {number} isn't in the packing list"
-      :repeated_kit(number) => "kit {number} is on the manifests twice"
-    }
-  }
 }
 
 pub fn audit(list: PackingList, papers: [Paper]) -> Audit {
@@ -199,10 +182,6 @@ spec fn is_all_sent_in(names: GroupNames, papers: [Paper], site: Str, group: Str
   }
 }
 
-pub spec fn is_all_in(names: GroupNames, paper: Paper, group: Str) -> Bool {
-  every row in paper.rows { names.get(row.number) == group }
-}
-
 // The same for one of the list's sites, by its full name, if another is shown like it.
 pub spec fn namesake_has_only(
   list: PackingList,
@@ -282,101 +261,9 @@ spec fn is_listed(found: [Unmixed], field: Field, name: Str, group: Str, kits: I
   }
 }
 
-// Whether a manifest has 16 or more rows, which take turns between two groups from top to bottom.
-// The groups are in order of name, whichever of them begins.
-pub spec fn takes_turns(names: GroupNames, paper: Paper, first: Str, second: Str) -> Bool {
-  // So it has kits of several groups.
-  claim if result {
-    paper.rows.size >= 2 and names.get(paper.rows[0].number) != names.get(paper.rows[1].number)
-  }
-
-  paper.rows.size >= 16
-    and first < second
-    and (goes_by_turns(names, paper, first, second) or goes_by_turns(names, paper, second, first))
-}
-
-spec fn goes_by_turns(names: GroupNames, paper: Paper, even: Str, odd: Str) -> Bool {
-  every at in 0..paper.rows.size {
-    names.get(paper.rows[at].number) == if at % 2 == 0 { even } else { odd }
-  }
-}
-
-// Whether `found` has each manifest that takes turns, and nothing else.
-spec fn lists_turns(found: [InTurns], names: GroupNames, papers: [Paper]) -> Bool {
-  (every paper in papers {
-    every first: Text, second: Text {
-      if takes_turns(names, paper, first, second) {
-        any each in found {
-          each.first == first and each.second == second and is_for_box(each, paper)
-        }
-      }
-    }
-  })
-    and every each in found {
-      any paper in papers {
-        takes_turns(names, paper, each.first, each.second) and is_for_box(each, paper)
-      }
-    }
-}
-
-spec fn is_for_box(found: InTurns, paper: Paper) -> Bool {
-  found.shipment == paper.shipment.name and found.kits == paper.rows.size
-}
-
 // Whether the tests could run, and found nothing. One group alone has none to be compared with.
 pub fn Audit.is_clean(self) -> Bool {
   @groups.size >= 2 and @clues.is_empty() and @unmixed.is_empty() and @in_turns.is_empty()
-}
-
-// The name of each kit's group. "Placebo" is "placebo".
-pub type GroupNames = Map<KitNumber, Text>
-
-pub fn group_names(list: PackingList) -> GroupNames {
-  claim every kit in list.kits {
-    result.get(kit.number) == unicode.name_key(kit.assignment.group)
-  }
-
-  Map.of(list.kits, kit => (kit.number, unicode.name_key(kit.assignment.group)))
-}
-
-// Returns the groups by name, and for each paper, its rows' positions among them.
-fn groups_of_rows(names: GroupNames, papers: [Paper]) -> (List<Group>, List<List<Size>>) {
-  claim if succeeds {
-    every paper in papers {
-      every row in paper.rows {
-        any group in result.0 { names.get(row.number) == group.name }
-      }
-    }
-  }
-
-  var seen = Set<KitNumber>(), sizes = Map<Text, Int>()
-  for at, paper in papers {
-    invariant every done in papers[..at] {
-      every row in done.rows { names.get(row.number) is some(name) and sizes.has(name) }
-    }
-
-    for row_at, row in paper.rows {
-      invariant every done in papers[..at] {
-        every each in done.rows { names.get(each.number) is some(name) and sizes.has(name) }
-      }
-
-      invariant every each in paper.rows[..row_at] {
-        names.get(each.number) is some(name) and sizes.has(name)
-      }
-
-      name = names.get(row.number) else fail Mismatch.unknown_kit(row.number)
-      if not seen.add(row.number) { fail Mismatch.repeated_kit(row.number) }
-      sizes.increment(name)
-    }
-  }
-
-  groups = sizes.keys().sorted().map(name => Group { name, kits: sizes[name] })
-  positions: List<List<Size>> = papers.map(paper => paper.rows.map(row => {
-    name = names[row.number]
-    groups.partition_point(group => group.name < name)
-  }))
-
-  (groups, positions)
 }
 
 // Returns the manifests of one group, in order of name, then of group and then of count.
@@ -564,46 +451,4 @@ fn namesakes(list: PackingList) -> Set<FullName> {
   }
 
   found
-}
-
-fn only_group(names: GroupNames, paper: Paper) -> Text? {
-  claim every group: Text { (result == group) == is_all_in(names, paper, group) }
-
-  first = names[paper.rows[0].number]
-  if paper.rows.all(row => names[row.number] == first) { first } else { none }
-}
-
-// Returns the manifests that take turns, in order of name, then of groups and then of count.
-fn boxes_in_turns(names: GroupNames, papers: [Paper]) -> List<InTurns> {
-  claim lists_turns(result, names, papers)
-
-  found = papers.filter_map(paper => turns_in(names, paper))
-  found.sorted_by(each => (each.shipment[..], each.first[..], each.second[..], each.kits))
-}
-
-fn turns_in(names: GroupNames, paper: Paper) -> InTurns? {
-  claim if result is some(found) { is_for_box(found, paper) }
-  claim every first: Text, second: Text {
-    takes_turns(names, paper, first, second)
-      == (result is some(found) and found.first == first and found.second == second)
-  }
-
-  if paper.rows.size < min_kits_in_turns { return none }
-  (even, odd) = (names[paper.rows[0].number], names[paper.rows[1].number])
-  if even == odd { return none }
-  for at, row in paper.rows {
-    if names[row.number] != if at % 2 == 0 { even } else { odd } { return none }
-  }
-
-  (first, second) = if even < odd { (even, odd) } else { (odd, even) }
-  InTurns { shipment: paper.shipment.name, first, second, kits: paper.rows.size }
-}
-
-// What the old writer would have sent, as the old reader sees it.
-pub fn old_papers(list: PackingList) -> List<Paper> {
-  list.kits.group_by(kit => kit.shipment).map((shipment, kits) => {
-    Legacy.read(Legacy.write(shipment.shown(), kits)) catch e {
-      panic("the old reader rejects the old writer's manifest: {e.reason}")
-    }
-  })
 }

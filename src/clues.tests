@@ -1,6 +1,7 @@
 import random
+import ./grouping { Mismatch }
 import ./kits { Assignment, Kit, ListedShipment, Shipment }
-import ./legacy { Row }
+import ./legacy { Legacy, Row, old_papers }
 import ./neutral
 import ./report
 import ./separation { Pattern }

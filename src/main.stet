@@ -7,9 +7,8 @@ import file_trees
 import io
 import system
 import time { Date }
-import ./clues {
-  Field, GroupNames, has_only, is_all_in, is_one_namesake, namesake_has_only, takes_turns,
-}
+import ./clues { Field, has_only, is_one_namesake, namesake_has_only }
+import ./grouping { GroupNames, group_names, is_all_in }
 import ./kits { FullName }
 import ./legacy { Legacy, Paper }
 import ./manifest { Manifest }
@@ -17,6 +16,7 @@ import ./neutral
 import ./packing_list { PackingList }
 import ./report
 import ./resupply
+import ./turns { takes_turns }
 
 // Only manifests and a private report are ever written.
 claim never uses files except [files.read, save, save_report]
@@ -211,7 +211,7 @@ fn review(list: PackingList, sent: [Paper], new: [Paper], printed: Date) -> Outc
   }
 
   (before, after, alone) = (
-    clues.audit(list, clues.old_papers(list)),
+    clues.audit(list, legacy.old_papers(list)),
     clues.audit(list, sent + new),
     if sent.is_empty() { none } else { resupply.audit_alone(list, new) },
   ) catch e {
@@ -267,7 +267,7 @@ fn read_sent_paper(entry: Path) -> Paper {
 // called clean, and the report has its line, unless there's no other group at all. The same goes
 // for each box in turns.
 spec fn is_candid(is_clean: Bool, report_text: Str, list: PackingList, papers: [Paper]) -> Bool {
-  names = clues.group_names(list)
+  names = group_names(list)
   is_candid_by_headers(is_clean, report_text, list, names, papers)
     and is_candid_about_turns(is_clean, report_text, names, papers)
     and every site: FullName, group: Text, kits: Int {

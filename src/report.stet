@@ -1,10 +1,11 @@
 // Words the private report.
 import time { Date }
 import ./chance { Overlap }
-import ./clues { Audit, Clue, Field, InTurns, Unmixed }
+import ./clues { Audit, Clue, Field, Unmixed }
 import ./legacy { Paper }
 import ./packing_list { PackingList }
 import ./resupply
+import ./turns { InTurns }
 
 // The report of a run that wrote manifests, with what the old writer would have shown.
 pub fn of_rewrite(list: PackingList, printed: Date, before: Audit, after: Audit) -> Text {

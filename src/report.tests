@@ -1,4 +1,4 @@
-import ./clues { Group }
+import ./grouping { Group }
 import ./kits { Assignment }
 import ./samples { active, date, kit, list_of, paper_of, placebo }
 import ./separation { Finding, Pattern }

@@ -1,6 +1,7 @@
 // Follows on from the manifests that were already sent. The list is then the whole trial's.
 import time { Date }
-import ./clues { Audit, Mismatch }
+import ./clues { Audit }
+import ./grouping { Mismatch }
 import ./kits { Kit, KitNumber, ListedShipment, Name, Shipment, shown_name }
 import ./legacy { Paper }
 import ./manifest { Manifest }
