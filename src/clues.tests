@@ -1,6 +1,6 @@
 import random
 import ./grouping { Mismatch }
-import ./kits { Assignment, Kit, ListedShipment, Shipment }
+import ./kits { Assignment, Kit, ListedShipment, Name, Shipment }
 import ./legacy { Legacy, Row, old_papers }
 import ./neutral
 import ./report

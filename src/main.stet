@@ -7,12 +7,14 @@ import file_trees
 import io
 import system
 import time { Date }
-import ./clues { Field, has_only, is_one_namesake, namesake_has_only }
+import ./clues
+import ./fields { Field }
 import ./grouping { GroupNames, group_names, is_all_in }
 import ./kits { FullName }
 import ./legacy { Legacy, Paper }
 import ./manifest { Manifest }
 import ./neutral
+import ./one_group { has_only, is_one_namesake, namesake_has_only }
 import ./packing_list { PackingList }
 import ./report
 import ./resupply

@@ -1,8 +1,10 @@
 // Words the private report.
 import time { Date }
 import ./chance { Overlap }
-import ./clues { Audit, Clue, Field, Unmixed }
+import ./clues { Audit }
+import ./fields { Clue, Field }
 import ./legacy { Paper }
+import ./one_group { Unmixed }
 import ./packing_list { PackingList }
 import ./resupply
 import ./turns { InTurns }
