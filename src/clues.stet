@@ -4,6 +4,7 @@ import ./fields { Clue, Field, find_clues }
 import ./grouping { Group, group_names, groups_of_rows, is_all_in }
 import ./kits { FullName }
 import ./legacy { Paper }
+import ./namesakes { own_kits }
 import ./one_group {
   Unmixed, has_only, is_for_namesake, is_listed, is_one_namesake, namesake_has_only,
   unmixed_shipments, unmixed_sites,
@@ -86,6 +87,7 @@ pub fn audit(list: PackingList, papers: [Paper]) -> Audit {
 
   names = group_names(list)
   (groups, row_groups) = groups_of_rows(names, papers)
+  own = own_kits(list, papers)
   unmixed: List<Unmixed> = if groups.size < 2 {
     // Nothing is listed, since the one group has all the kits.
     prove every paper in papers {
@@ -94,10 +96,10 @@ pub fn audit(list: PackingList, papers: [Paper]) -> Audit {
 
     []
   } else {
-    unmixed_shipments(names, papers) + unmixed_sites(list, names, papers)
+    unmixed_shipments(names, papers) + unmixed_sites(list, names, papers, own)
   }
 
-  clues = find_clues(list, papers, groups, row_groups)
+  clues = find_clues(names, papers, groups, row_groups, own)
   Audit { groups, clues, unmixed, in_turns: boxes_in_turns(names, papers) }
 }
 

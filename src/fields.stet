@@ -1,9 +1,7 @@
 // Searches each field that staff can see on some manifests for a pattern that picks out a group.
-import ./grouping { Group }
-import ./kits { shown_name }
+import ./grouping { Group, GroupNames, position_in }
 import ./legacy { Paper }
-import ./namesakes { namesakes }
-import ./packing_list { PackingList }
+import ./namesakes { OwnKits }
 import ./separation { Cell, Finding, Kind }
 
 // Everything else on a manifest is fixed text, or the total of these fields' bytes.
@@ -36,10 +34,11 @@ pub data Clue { field: Field, finding: Finding }
 
 // `row_groups` has each paper's rows, as positions in `groups`.
 pub fn find_clues(
-  list: PackingList,
+  names: GroupNames,
   papers: [Paper],
   groups: [Group],
   row_groups: [List<Size>],
+  own: OwnKits,
 ) -> List<Clue> {
   // A run of rows goes on into the next manifest, so their order has to be one that staff can see.
   order = List
@@ -54,7 +53,7 @@ pub fn find_clues(
       }
     }
 
-    parts = if field is :site { namesake_cells(list, papers, row_groups) } else { [] }
+    parts = if field is :site { namesake_cells(own, names, groups) } else { [] }
     for finding in separation.find(cells, field.kind, groups.map(group => group.kits), parts) {
       clues.push(Clue { field, finding })
     }
@@ -63,18 +62,12 @@ pub fn find_clues(
   clues
 }
 
-// Gives the full name of each kit's site, if that's shown like another and its manifest shows it.
-fn namesake_cells(list: PackingList, papers: [Paper], row_groups: [List<Size>]) -> List<Cell> {
-  sites = namesakes(list)
-  if sites.is_empty() { return [] }
-  site_of = Map.of(list.kits, kit => (kit.number, kit.shipment.site[..]))
+// Gives each namesake's own kits again, under its full name.
+fn namesake_cells(own: OwnKits, names: GroupNames, groups: [Group]) -> List<Cell> {
   var cells = List<Cell>()
-  for paper_at, paper in papers {
-    for at, row in paper.rows {
-      site = site_of[row.number]
-      if sites.has(site) and shown_name(site) == paper.shipment.site {
-        cells.push(Cell { text: site, group: row_groups[paper_at][at] })
-      }
+  for site, numbers in own {
+    for number in numbers {
+      cells.push(Cell { text: site, group: position_in(groups, names[number]) })
     }
   }
 

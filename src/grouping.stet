@@ -71,10 +71,10 @@ pub fn groups_of_rows(names: GroupNames, papers: [Paper]) -> (List<Group>, List<
   }
 
   groups = sizes.keys().sorted().map(name => Group { name, kits: sizes[name] })
-  positions: List<List<Size>> = papers.map(paper => paper.rows.map(row => {
-    name = names[row.number]
-    groups.partition_point(group => group.name < name)
-  }))
+  (groups, papers.map(paper => paper.rows.map(row => position_in(groups, names[row.number]))))
+}
 
-  (groups, positions)
+// The groups are in order of name.
+pub fn position_in(groups: [Group], name: Str) -> Size {
+  groups.partition_point(group => group.name < name)
 }

@@ -2,9 +2,9 @@
 // show it, and also by itself if it's a namesake: one of several whose names begin alike.
 import ./fields { Field }
 import ./grouping { GroupNames, is_all_in, only_group }
-import ./kits { FullName, Kit, Name, shown_name }
+import ./kits { FullName, Kit, KitNumber, Name, shown_name }
 import ./legacy { Paper }
-import ./namesakes { goes_to, has_namesake, namesakes }
+import ./namesakes { OwnKits, are_own_kits, goes_to, has_namesake }
 import ./packing_list { PackingList }
 
 // A shipment or a site, as `field` says, whose kits are all in one group. It counts however likely
@@ -37,7 +37,13 @@ pub fn unmixed_shipments(names: GroupNames, papers: [Paper]) -> List<Unmixed> {
 
 // Returns the sites of one group, in order of name, then of group and then of count. Namesakes are
 // counted together, as the headers show them, and apart, so that none hides another.
-pub fn unmixed_sites(list: PackingList, names: GroupNames, papers: [Paper]) -> List<Unmixed> {
+pub fn unmixed_sites(
+  list: PackingList,
+  names: GroupNames,
+  papers: [Paper],
+  own: OwnKits,
+) -> List<Unmixed> {
+  proved require are_own_kits(own, list, papers)
   claim every name: Text, group: Text, kits: Int {
     if has_only(names, papers, :site, name, group, kits) {
       is_listed(result, :site, name, group, kits)
@@ -57,7 +63,7 @@ pub fn unmixed_sites(list: PackingList, names: GroupNames, papers: [Paper]) -> L
   }
 
   // If one of them has all the kits, its own line is enough.
-  apart = unmixed_namesakes(list, names, papers)
+  apart = unmixed_namesakes(list, names, papers, own)
   known = Set.of(apart.map(each => Unmixed { ..each, name: shown_name(each.name) }))
   together = unmixed_by_headers(names, papers).filter(each => not known.has(each))
   (together + apart).sorted_by(each => (each.name[..], each.group[..], each.kits))
@@ -110,8 +116,14 @@ fn unmixed_by_headers(names: GroupNames, papers: [Paper]) -> List<Unmixed> {
   loads.filter_map((name, load) => load.unmixed(name))
 }
 
-// Goes by the list's full names, for the sites that a header can't tell from another.
-fn unmixed_namesakes(list: PackingList, names: GroupNames, papers: [Paper]) -> List<Unmixed> {
+// Goes by each namesake's own kits.
+fn unmixed_namesakes(
+  list: PackingList,
+  names: GroupNames,
+  papers: [Paper],
+  own: OwnKits,
+) -> List<Unmixed> {
+  proved require are_own_kits(own, list, papers)
   claim every site: FullName, group: Text, kits: Int {
     if namesake_has_only(list, names, papers, site, group, kits) {
       is_listed(result, :site, site, group, kits)
@@ -120,38 +132,30 @@ fn unmixed_namesakes(list: PackingList, names: GroupNames, papers: [Paper]) -> L
 
   claim every each in result { is_for_namesake(each, list, names, papers) }
 
-  sites = namesakes(list)
-  if sites.is_empty() { return [] }
-  sent = Set.of(papers.flat_map(paper => paper.rows.map(row => (row.number, paper.shipment.site))))
-  var loads = Map<FullName, Load>()
-  for at, kit in list.kits {
-    invariant every site: FullName {
-      if sites.has(site) {
-        list.kits[..at].count(done => goes_to(done, site, papers))
-          == if loads.get(site) is some(load) { load.kits } else { 0 }
-      }
+  prove every site, numbers in own {
+    every group: Text {
+      namesake_has_only(list, names, papers, site, group, numbers.size)
+        == (numbers.size >= 2 and every number in numbers { names.get(number) == group })
     }
-
-    invariant every done in list.kits[..at] {
-      if sites.has(done.shipment.site) and goes_to(done, done.shipment.site, papers) {
-        loads.has(done.shipment.site)
-      }
-    }
-
-    invariant every site, load in loads {
-      sites.has(site) and every group: Text {
-        (load.only_group == group) == is_all_for_in(names, list.kits[..at], papers, site, group)
-      }
-    }
-
-    site = kit.shipment.site
-    prove sent.has((kit.number, shown_name(site))) == goes_to(kit, site, papers)
-    if not sites.has(site) or not sent.has((kit.number, shown_name(site))) { continue }
-    group = names[kit.number]
-    loads.get_or_insert(site, Load { kits: 0, only_group: group }).add(1, group)
   }
 
-  loads.filter_map((site, load) => load.unmixed(site))
+  own.filter_map((site, numbers) => unmixed_namesake(names, site, numbers))
+}
+
+fn unmixed_namesake(names: GroupNames, site: FullName, numbers: [KitNumber]) -> Unmixed? {
+  claim if result is some(found) {
+    found.field == :site and found.name == site and found.kits == numbers.size
+  }
+
+  claim every group: Text {
+    (result is some(found) and found.group == group)
+      == (numbers.size >= 2 and every number in numbers { names.get(number) == group })
+  }
+
+  if numbers.size < 2 { return none }
+  first = names[numbers[0]]
+  if not numbers.all(number => names[number] == first) { return none }
+  Unmixed { field: :site, name: site, group: first, kits: numbers.size }
 }
 
 // Whether a shipment or a site of this name gets just `kits` kits, which is two or more, and all of
