@@ -53,8 +53,8 @@ pub fn find_clues(
       }
     }
 
-    parts = if field is :site { namesake_cells(own, names, groups) } else { [] }
-    for finding in separation.find(cells, field.kind, groups.map(group => group.kits), parts) {
+    namesakes = if field is :site { namesake_cells(own, names, groups) } else { [] }
+    for finding in separation.find(cells, field.kind, groups.map(group => group.kits), namesakes) {
       clues.push(Clue { field, finding })
     }
   }

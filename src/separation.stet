@@ -9,13 +9,40 @@ const max_divisor = 12
 // What one kit shows in the field. Groups are numbered from 0.
 pub data Cell { text: Text, group: Size }
 
-// Which patterns make sense for a field. Values are ordered as text, so numbers need leading zeros.
-pub table Kind | is_ordered: Bool | is_counted: Bool {
-  code         | false            | false
-  ordered      | true             | false
-  named        | true             | false  // its last run of digits is tried as a number too
-  serial       | true             | true   // each kit has its own
-  position     | true             | true   // its neighbors are the cells' own, as given
+// What sort of values a field has. They're ordered as text, so numbers need leading zeros.
+pub type Kind =
+  | code      // a text whose order means nothing
+  | ordered   // a count or a date
+  | named     // a name, which may have a number in it
+  | serial    // a number that's each kit's own
+  | position  // a row's number, whose cells are given in the order that staff see
+
+// A family of patterns to try.
+type Test =
+  | values     // each value by itself
+  | stretches  // each stretch of values that one group has, since one serial number says nothing
+  | ranges     // each range that reaches the first value or the last
+  | remainders
+  | characters
+  | runs_by_value  // runs of one group, in the order of the values
+  | runs_as_given  // the same, in the order of the cells
+  | namesakes      // each of the sites that share a value, by itself
+  | name_numbers   // stretches, ranges and remainders of each name's last run of digits
+
+// What's tried for each kind of field, in rounds. Each round's patterns are judged by themselves,
+// so that another's can't drown a clue. Of two patterns that tie, the first is the plainer.
+table rounds_for(kind: Kind) -> List<List<Test>> {
+  :code     => [[:values, :characters, :runs_by_value]]
+  :ordered  => [[:values, :ranges, :characters, :runs_by_value]]
+  :named    => [[:values, :ranges, :characters, :runs_by_value], [:namesakes], [:name_numbers]]
+  :serial   => [[:stretches, :ranges, :remainders, :characters, :runs_by_value]]
+  :position => [[:values, :ranges, :remainders, :characters, :runs_as_given]]
+}
+
+// A lone kit always has a number of its own, which tells nobody anything. Its own padding does.
+table min_kits_in_split(kind: Kind) -> Int {
+  :code or :ordered or :named => 1
+  :serial or :position        => 2
 }
 
 // In a name, `between` and `remainder` are about its number.
@@ -36,56 +63,99 @@ pub data Finding { group: Size, pattern: Pattern, overlap: Overlap, is_beyond_lu
 // it, or if it fits exactly one group, which is all that a short list can show. A stretch of serial
 // numbers that luck can't explain is returned too, even if it isn't the strongest.
 //
-// For names, `parts` has some kits again, each with a fuller name that begins with its cell's.
-pub fn find(cells: [Cell], kind: Kind, group_sizes: [Size], parts: [Cell] = []) -> List<Finding> {
+// Namesakes are sites whose names begin alike, so that their kits show one value. `namesakes` has
+// those kits again, each with its site's full name.
+pub fn find(
+  cells: [Cell],
+  kind: Kind,
+  group_sizes: [Size],
+  namesakes: [Cell] = [],
+) -> List<Finding> {
   require group_sizes.all(size => size > 0)
 
   values = distinct_values(cells)
-  if values.size < 2 and parts.is_empty() { return [] }
+  if values.size < 2 and namesakes.is_empty() { return [] }
 
-  var search = Search {
-    kind,
-    total: cells.size,
-    group_sizes,
-    best: List.filled(group_sizes.size, none),
-    stretches: List.filled(group_sizes.size, none),
-    is_beyond_luck: List.filled(group_sizes.size, false),
-    least_ln_chances: List.filled(group_sizes.size, 0.0),
+  search = Search { kind, cells, values, namesakes: distinct_values(namesakes), group_sizes }
+  rounds = rounds_for(kind).map(tests => search.run_round(tests))
+  var findings = List<Finding>()
+  for group, own_count in own_values(values, group_sizes) {
+    findings += search.findings_for(group, rounds, own_count)
   }
 
-  if kind is :serial {
-    // One serial number says nothing, so the stretch that it begins is tried in its place.
-    search.try_stretches(values)
-    search.stretches = search.best
-  } else {
-    search.try_values(values)
+  findings
+}
+
+// What's searched. The values and the namesakes are in order of their text.
+data Search {
+  kind: Kind,
+  cells: [Cell],
+  values: [Value],
+  namesakes: List<Value>,
+  group_sizes: [Size],
+}
+
+fn Search.run_round(self, tests: [Test]) -> Round {
+  var round = Round { kind: @kind, total: @cells.size, group_sizes: @group_sizes }
+  for test in tests {
+    match test {
+      :values => {
+        full_names = @full_names()
+        round.try_values(@values, value => full_names.get((value.text, value.kits)) else value.text)
+      }
+      :stretches => round.stretches = round.try_stretches(@values)
+      :ranges => {
+        round.try_ranges(@values, value => :up_to(value.text))
+        round.try_ranges(@values.reversed(), value => :from(value.text))
+      }
+      :remainders => round.try_remainders(@values)
+      :characters => round.try_characters(@values)
+      :runs_by_value => round.try_neighboring_values(@values)
+      :runs_as_given => round.try_neighbors(@cells)
+      :namesakes => round.try_values(@namesakes, namesake => namesake.text)
+      :name_numbers => round.try_numbers(numbers_in(@values))
+    }
   }
 
-  if kind.is_ordered {
-    search.try_ranges(values, value => :up_to(value.text))
-    search.try_ranges(values.reversed(), value => :from(value.text))
+  round
+}
+
+// Each namesake's full name, by the value that it shows and its count of kits. If that's all of the
+// value's kits, it's the better name for them.
+fn Search.full_names(self) -> Map<(Str, Size), Str> {
+  width = @values[0].text.size
+  Map.of(@namesakes, namesake => ((namesake.text.first_bytes(width), namesake.kits), namesake.text))
+}
+
+// A group's findings are a perfect split, or else the strongest pattern of any round.
+fn Search.findings_for(self, group: Size, rounds: [Round], own_count: Size?) -> List<Finding> {
+  strongest = rounds.filter_map(round => round.strongest.get(group)).min_by(each => each.ln_chance)
+  is_beyond_luck = rounds.any(round => round.has_clue_to(group))
+  if strongest is some(best) and is_split(@kind, best.overlap) {
+    return [best.finding(group, is_beyond_luck)]
   }
 
-  if kind.is_counted { search.try_remainders(values) }
-  search.try_characters(values)
-  if kind is :position {
-    search.try_neighbors(cells)
-  } else {
-    search.try_neighboring_values(values)
+  if own_count is some(count) {
+    members = @group_sizes[group]
+    overlap = Overlap { total: @cells.size, members, matches: members, hits: members }
+    return [Finding { group, pattern: :own_values(count), overlap, is_beyond_luck }]
   }
 
-  search.end_round()
-  if kind is :named {
-    search.start_round()
-    search.try_parts(distinct_values(parts), values[0].text.size)
-    search.end_round()
+  if not is_beyond_luck { return [] }
+  best = strongest else panic("a round that has a clue has a pattern")
 
-    search.start_round()
-    search.try_numbers(numbers_in(values))
-    search.end_round()
-  }
+  // A stretch says which kits to relabel, so it's given even after a stronger pattern. Like any
+  // other, it's judged by the round that tried it.
+  stretches = rounds.filter_map(round => {
+    stretch = try round.stretches.get(group)
+    if best.ln_chance < stretch.ln_chance <= round.ln_luck_limit() { stretch } else { none }
+  })
 
-  search.findings(own_values(values, group_sizes))
+  ([best] + stretches).map(each => each.finding(group, is_beyond_luck))
+}
+
+fn is_split(kind: Kind, overlap: Overlap) -> Bool {
+  overlap.is_perfect() and overlap.members >= min_kits_in_split(kind)
 }
 
 // A value, and how many kits of each group show it.
@@ -154,53 +224,64 @@ fn own_values(values: [Value], group_sizes: [Size]) -> List<Size?> {
 
 data Candidate { pattern: Pattern, overlap: Overlap, ln_chance: F64 }
 
-type Search {
+fn Candidate.finding(self, group: Size, is_beyond_luck: Bool) -> Finding {
+  Finding { group, pattern: @pattern, overlap: @overlap, is_beyond_luck }
+}
+
+// The strongest pattern so far, for each group that has one.
+type Strongest = Map<Size, Candidate>
+
+// Of two that tie, it keeps the first.
+fn keep_stronger(
+  edit kept: Strongest,
+  group: Size,
+  overlap: Overlap,
+  ln_chance: F64,
+  pattern: fn() -> Pattern,
+) {
+  if kept.get(group) is some(best) and best.ln_chance <= ln_chance { return }
+  kept[group] = Candidate { pattern: pattern(), overlap, ln_chance }
+}
+
+// Some tests that share one chance of a false alarm, and what they've found.
+type Round {
   kind: Kind,
   total: Size,
   group_sizes: [Size],
-  best: List<Candidate?>,
-  stretches: List<Candidate?>,  // each group's best stretch of serial numbers
-  is_beyond_luck: List<Bool>,
-  patterns_tried: Int = 0,      // in this round
-  least_ln_chances: List<F64>,  // each group's, in this round
+  patterns_tried: Int = 0,
+  strongest: Strongest = Map(),
+  stretches: Strongest = Map(),  // of those that the `stretches` test tried
 }
 
-fn Search.try_values(edit self, values: [Value]) {
+// `name_of` gives the text that a finding has for a value.
+fn Round.try_values(edit self, values: [Value], name_of: fn(Value) -> Text) {
   @patterns_tried += values.size
   for value in values {
     for (group, hits) in value.tallies {
-      @consider(group, hits, value.kits, () => :value(value.text))
+      @consider(group, hits, value.kits, () => :value(name_of(value)))
     }
   }
-}
-
-// Tries each part of a value by itself. The first `width` bytes of its text are that value.
-fn Search.try_parts(edit self, parts: [Value], width: Size) {
-  // A part that has all of its value's kits is the better name for them.
-  fuller = Map.of(parts, part => ((part.text.first_bytes(width), part.kits), part.text))
-  for edit candidate in @best {
-    if edit candidate is some(best)
-        and best.pattern is :value(text)
-        and fuller.get((text[..], best.overlap.matches)) is some(full) {
-      best.pattern = :value(full)
-    }
-  }
-
-  @try_values(parts)
 }
 
 // Tries each stretch of values that one group has to itself. Any value could have begun one.
-fn Search.try_stretches(edit self, values: [Value]) {
+// Returns each group's strongest.
+fn Round.try_stretches(edit self, values: [Value]) -> Strongest {
   @patterns_tried += values.size
+  var found = Strongest()
   for stretch in values.chunks_by(value => value.only_group()) {
     group = stretch[0].only_group() else continue
     kits = stretch.sum(value => value.kits)
-    @consider(group, kits, kits, () => :between(stretch[0].text, stretch[stretch.size - 1].text))
+    (overlap, ln_chance) = @weigh(group, kits, kits) else continue
+    (first, last) = (stretch[0].text, stretch[stretch.size - 1].text)
+    keep_stronger(edit found, group, overlap, ln_chance, () => :between(first, last))
+    keep_stronger(edit @strongest, group, overlap, ln_chance, () => :between(first, last))
   }
+
+  found
 }
 
 // Tries each range that starts with the first value. A group's best range ends at one of its kits.
-fn Search.try_ranges(edit self, values: [Value], ending_at: fn(Value) -> Pattern) {
+fn Round.try_ranges(edit self, values: [Value], ending_at: fn(Value) -> Pattern) {
   // A range of every kit would say nothing.
   ends = if values.sum(value => value.kits) == @total { values.size - 1 } else { values.size }
   @patterns_tried += ends
@@ -215,16 +296,16 @@ fn Search.try_ranges(edit self, values: [Value], ending_at: fn(Value) -> Pattern
 }
 
 // Tries the ranges and remainders that a serial field gets.
-fn Search.try_numbers(edit self, numbers: [Value]) {
+fn Round.try_numbers(edit self, numbers: [Value]) {
   if numbers.is_empty() { return }
   (lowest, highest) = (numbers[0].text, numbers[numbers.size - 1].text)
-  @try_stretches(numbers)
+  _ = @try_stretches(numbers)
   @try_ranges(numbers, number => :between(lowest, number.text))
   @try_ranges(numbers.reversed(), number => :between(number.text, highest))
   @try_remainders(numbers)
 }
 
-fn Search.try_remainders(edit self, values: [Value]) {
+fn Round.try_remainders(edit self, values: [Value]) {
   numbers = values.map(value => value.text.to_int() else panic("these values are numbers"))
   for divisor in 2..=max_divisor {
     @try_classes(
@@ -235,7 +316,7 @@ fn Search.try_remainders(edit self, values: [Value]) {
   }
 }
 
-fn Search.try_characters(edit self, values: [Value]) {
+fn Round.try_characters(edit self, values: [Value]) {
   for column in 0..values[0].text.size {
     @try_classes(
       values,
@@ -246,7 +327,7 @@ fn Search.try_characters(edit self, values: [Value]) {
 }
 
 // Tries each class of values, where `classes` gives each value's.
-fn Search.try_classes(edit self, values: [Value], classes: [Int], pattern_of: fn(Int) -> Pattern) {
+fn Round.try_classes(edit self, values: [Value], classes: [Int], pattern_of: fn(Int) -> Pattern) {
   if classes.all(class => class == classes[0]) { return }
 
   var matches = Map<Int, Int>(), hits = Map<(Int, Size), Int>()
@@ -263,7 +344,7 @@ fn Search.try_classes(edit self, values: [Value], classes: [Int], pattern_of: fn
 
 // The runs test, which finds blocks of any length. If a group has m kits, the number that follow
 // another of them is distributed as the hits of a pattern that matches m - 1.
-fn Search.try_neighbors(edit self, cells: [Cell]) {
+fn Round.try_neighbors(edit self, cells: [Cell]) {
   @patterns_tried += 1
   var pairs = List.filled(@group_sizes.size, 0)
   for at in 1..cells.size {
@@ -277,7 +358,7 @@ fn Search.try_neighbors(edit self, cells: [Cell]) {
 
 // The same test, in the order of the values. Kits with one value have no order, so this takes the
 // average over all that they could have. That's a count of runs only if a group shares no value.
-fn Search.try_neighboring_values(edit self, values: [Value]) {
+fn Round.try_neighboring_values(edit self, values: [Value]) {
   @patterns_tried += 1
   var pairs = List.filled(@group_sizes.size, 0.0), shares = List.filled(@group_sizes.size, false)
   for at, value in values {
@@ -295,65 +376,30 @@ fn Search.try_neighboring_values(edit self, values: [Value]) {
   }
 }
 
-// Keeps a pattern if it's the group's best so far. Of two that tie, the first is the plainer.
-fn Search.consider(edit self, group: Size, hits: Size, matches: Size, pattern: fn() -> Pattern) {
-  overlap = Overlap { total: @total, members: @group_sizes[group], matches, hits }
-  if not overlap.is_above_average() { return }
-
-  // The sum's first term is quick to get, and rules out most patterns.
-  if not @is_separated(overlap) and overlap.ln_chance_of_exactly() > @ln_luck_limit() { return }
-  ln_chance = overlap.ln_chance_of_at_least()
-  @least_ln_chances[group] = min(@least_ln_chances[group], ln_chance)
-  if @best[group] is some(best) and best.ln_chance <= ln_chance { return }
-  @best[group] = Candidate { pattern: pattern(), overlap, ln_chance }
+// Keeps a pattern if it's the group's strongest so far.
+fn Round.consider(edit self, group: Size, hits: Size, matches: Size, pattern: fn() -> Pattern) {
+  (overlap, ln_chance) = @weigh(group, hits, matches) else return
+  keep_stronger(edit @strongest, group, overlap, ln_chance, pattern)
 }
 
-// A lone kit always has a number of its own, which tells nobody anything. Its own padding does.
-fn Search.is_separated(self, overlap: Overlap) -> Bool {
-  overlap.is_perfect() and (overlap.members >= 2 or not @kind.is_counted)
+// Returns a pattern's counts and its chance by luck, or none if it's plainly too weak to report.
+fn Round.weigh(self, group: Size, hits: Size, matches: Size) -> (Overlap, F64)? {
+  overlap = Overlap { total: @total, members: @group_sizes[group], matches, hits }
+  if not overlap.is_above_average() { return none }
+
+  // The sum's first term is quick to get, and rules out most patterns.
+  if not is_split(@kind, overlap) and overlap.ln_chance_of_exactly() > @ln_luck_limit() {
+    return none
+  }
+
+  (overlap, overlap.ln_chance_of_at_least())
 }
 
 // Bonferroni's correction: the more patterns are tried, the rarer each has to be.
-fn Search.ln_luck_limit(self) -> F64 {
+fn Round.ln_luck_limit(self) -> F64 {
   (false_alarm_rate / F64(@patterns_tried * @group_sizes.size)).ln()
 }
 
-// Each round's patterns are judged by themselves, so that another's can't drown a clue.
-fn Search.start_round(edit self) {
-  @patterns_tried = 0
-  @least_ln_chances = List.filled(@group_sizes.size, 0.0)
-}
-
-fn Search.end_round(edit self) {
-  if @patterns_tried == 0 { return }
-  for group, ln_chance in @least_ln_chances {
-    if ln_chance <= @ln_luck_limit() { @is_beyond_luck[group] = true }
-  }
-}
-
-fn Search.findings(self, own_value_counts: [Size?]) -> List<Finding> {
-  var findings = List<Finding>()
-  for group, candidate in @best {
-    is_beyond_luck = @is_beyond_luck[group]
-    if candidate is some(best) and @is_separated(best.overlap) {
-      findings.push(Finding { group, pattern: best.pattern, overlap: best.overlap, is_beyond_luck })
-    } else if own_value_counts[group] is some(count) {
-      members = @group_sizes[group]
-      overlap = Overlap { total: @total, members, matches: members, hits: members }
-      findings.push(Finding { group, pattern: :own_values(count), overlap, is_beyond_luck })
-    } else if is_beyond_luck and candidate is some(best) {
-      findings.push(Finding { group, pattern: best.pattern, overlap: best.overlap, is_beyond_luck })
-      if @stretches[group] is some(stretch)
-          and best.ln_chance < stretch.ln_chance <= @ln_luck_limit() {
-        findings.push(Finding {
-          group,
-          pattern: stretch.pattern,
-          overlap: stretch.overlap,
-          is_beyond_luck,
-        })
-      }
-    }
-  }
-
-  findings
+fn Round.has_clue_to(self, group: Size) -> Bool {
+  @strongest.get(group) is some(best) and best.ln_chance <= @ln_luck_limit()
 }
