@@ -1,0 +1,146 @@
+// Tests a command's manifests, and gives its report and its answer.
+import time { Date }
+import ./clues
+import ./fields { Field }
+import ./grouping { GroupNames, group_names, is_all_in }
+import ./kits { FullName }
+import ./legacy { Paper }
+import ./one_group { has_only, is_one_namesake, namesake_has_only }
+import ./packing_list { PackingList }
+import ./report
+import ./resupply
+import ./turns { takes_turns }
+
+pub data Outcome { report_text: Text, is_clean: Bool }
+
+// Tests the `new` manifests, with any that were `sent`, and compares them with the old writer's.
+pub fn of_write(list: PackingList, sent: [Paper], new: [Paper], printed: Date) -> Outcome {
+  // A shipment or a site of one group, or a box in turns, is in the report and in the answer.
+  claim is_candid(result.is_clean, result.report_text, list, sent + new)
+  claim if needs_own_test(sent, new) { is_candid(result.is_clean, result.report_text, list, new) }
+
+  // The answer is yes just when the manifests could be tested together, and nothing was found. For
+  // a large enough resupply, the same has to be true of the new ones alone.
+  claim any clues.audit(given, papers) returned together {
+    given == list
+      and papers == sent + new
+      and if needs_own_test(sent, new) {
+        any clues.audit(same, fewer) returned alone {
+          same == list
+            and fewer == new
+            and result.is_clean == (is_clear(together) and is_clear(alone))
+        }
+      } else {
+        result.is_clean == is_clear(together)
+      }
+  }
+
+  (before, after, alone) = (
+    clues.audit(list, legacy.old_papers(list)),
+    clues.audit(list, sent + new),
+    if sent.is_empty() { none } else { resupply.audit_alone(list, new) },
+  ) catch e {
+    panic("a writer didn't follow the packing list: {e}")
+  }
+
+  report_text = if sent.is_empty() {
+    report.of_rewrite(list, printed, before, after)
+  } else {
+    report.of_resupply(list, sent, printed, before, after, alone)
+  }
+
+  is_clean = after.is_clean() and (alone is not some(found) or found.is_clean())
+  prove is_candid(is_clean, report_text, list, sent + new)
+  Outcome { report_text, is_clean }
+}
+
+// Tests manifests that already exist. It fails if they don't agree with the list.
+pub fn of_audit(list: PackingList, papers: [Paper]) -> Outcome {
+  claim if succeeds { is_candid(result.is_clean, result.report_text, list, papers) }
+  claim if succeeds {
+    any clues.audit(given, tested) returned found {
+      given == list and tested == papers and result.is_clean == is_clear(found)
+    }
+  }
+
+  found = clues.audit(list, papers)
+  report_text = report.of_audit(found)
+  prove is_candid(found.is_clean(), report_text, list, papers)
+  Outcome { report_text, is_clean: found.is_clean() }
+}
+
+// Whether a run owns up to each shipment and site on `papers` that has only one group: it isn't
+// called clean, and the report has its line, unless there's no other group at all. The same goes
+// for each box in turns.
+pub spec fn is_candid(
+  is_clean: Bool,
+  report_text: Str,
+  list: PackingList,
+  papers: [Paper],
+) -> Bool {
+  names = group_names(list)
+  is_candid_by_headers(is_clean, report_text, list, names, papers)
+    and is_candid_about_namesakes(is_clean, report_text, list, names, papers)
+    and is_candid_about_turns(is_clean, report_text, names, papers)
+}
+
+spec fn is_candid_by_headers(
+  is_clean: Bool,
+  report_text: Str,
+  list: PackingList,
+  names: GroupNames,
+  papers: [Paper],
+) -> Bool {
+  every field: Field, name: Text, group: Text, kits: Int {
+    if has_only(names, papers, field, name, group, kits) {
+      line = report.unmixed_line(field, name, group, kits)
+      not is_clean
+        and (report_text.contains(line)
+          or is_one_namesake(list, names, papers, field, name, group, kits)
+          or every paper in papers { is_all_in(names, paper, group) })
+    }
+  }
+}
+
+spec fn is_candid_about_namesakes(
+  is_clean: Bool,
+  report_text: Str,
+  list: PackingList,
+  names: GroupNames,
+  papers: [Paper],
+) -> Bool {
+  every site: FullName, group: Text, kits: Int {
+    if namesake_has_only(list, names, papers, site, group, kits) {
+      line = report.unmixed_line(:site, site, group, kits)
+      not is_clean
+        and (report_text.contains(line) or every paper in papers { is_all_in(names, paper, group) })
+    }
+  }
+}
+
+spec fn is_candid_about_turns(
+  is_clean: Bool,
+  report_text: Str,
+  names: GroupNames,
+  papers: [Paper],
+) -> Bool {
+  every paper in papers {
+    every first: Text, second: Text {
+      if takes_turns(names, paper, first, second) {
+        line = report.turns_line(paper.shipment.name, first, second, paper.rows.size)
+        not is_clean and report_text.contains(line)
+      }
+    }
+  }
+}
+
+spec fn needs_own_test(sent: [Paper], new: [Paper]) -> Bool {
+  sent.size > 0 and new.sum(paper => paper.rows.size) >= 10
+}
+
+pub spec fn is_clear(found: clues.Audit) -> Bool {
+  found.groups.size >= 2
+    and found.clues.size == 0
+    and found.unmixed.size == 0
+    and found.in_turns.size == 0
+}
