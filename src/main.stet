@@ -9,11 +9,11 @@ import system
 import time { Date }
 import ./clues
 import ./legacy { Legacy, Paper }
-import ./manifest { Manifest }
-import ./neutral
+import ./manifest
 import ./packing_list { PackingList }
-import ./resupply
+import ./planning { Accepted, accept, is_for, plan }
 import ./review { is_candid, is_clear }
+import ./supply { Supply }
 
 // Only manifests and a private report are ever written.
 claim never uses files except [files.read, save, save_report]
@@ -63,58 +63,6 @@ fn read_list(path: Path) -> PackingList {
   PackingList.parse(text) catch e { fail Failure.refused("{path}: {e}") }
 }
 
-// A manifest that the old reader has read back.
-data Accepted { text: Text, paper: Paper }
-
-fn accept(planned: Manifest) -> Accepted {
-  claim is_for(result, planned)
-  claim any Legacy.read(text) returned paper { text == result.text.bytes and paper == result.paper }
-
-  text = planned.text()
-  paper = Legacy.read(text) catch e { panic("the old reader rejects a new manifest: {e.reason}") }
-  is_same = paper.shipment == planned.shipment
-    and paper.rows.map(row => row.number) == planned.kits
-    and paper.rows.all(row => row.expiry == planned.expiry)
-  if not is_same { panic("the old reader misreads a new manifest") }
-  Accepted { text, paper }
-}
-
-spec fn is_for(accepted: Accepted, planned: Manifest) -> Bool {
-  accepted.text == manifest.laid_out(planned)
-    and accepted.paper.shipment == planned.shipment
-    and accepted.paper.rows.map(row => row.number) == planned.kits
-}
-
-// With no sent manifests, this is a trial's first run.
-fn plan(list: PackingList, sent: [Paper], expiry: Date?) -> List<Manifest> {
-  claim if succeeds { neutral.keeps_apart(result, list.kits) }
-
-  // A first run with no chosen date is only refused for a clash.
-  claim if sent.is_empty() and neutral.has_no_clash(list.kits) and expiry is none { succeeds }
-  claim if succeeds and sent.is_empty() {
-    any neutral.manifests(given, chosen) returned some(planned) {
-      given == list and chosen == expiry and planned == result
-    }
-  }
-
-  claim if succeeds and not sent.is_empty() {
-    any resupply.manifests(given, followed, chosen) returned planned {
-      given == list and followed == sent and chosen == expiry and planned == result
-    }
-  }
-
-  if not sent.is_empty() {
-    return resupply.manifests(list, sent, expiry) catch e { fail Failure.refused("{e}") }
-  }
-
-  if neutral.find_clash(list) is some(clash) { fail Failure.refused("{clash}") }
-  neutral.manifests(list, expiry) else {
-    // Which kit has that date is a secret, but the date is what a manifest would have shown.
-    earliest = list.first_to_expire().assignment.expiry
-    fail Failure.refused("--expiry is too late: the list's earliest is {earliest}")
-  }
-}
-
 // Returns whether the manifests are clean.
 fn write(
   list_path: Path,
@@ -128,12 +76,12 @@ fn write(
   claim save.calls.size <= 1
   claim before save(_, accepted, _, _) {
     any read_list(from) returned list {
-      any read_sent(folders) returned sent {
+      any read_supply(folders) returned supply {
         any plan(given, followed, chosen) returned planned {
           identical(from, list_path)
             and identical(folders, sent_folders)
             and given == list
-            and followed == sent
+            and followed == supply
             and chosen == expiry
             and accepted.size == planned.size
             and every at in 0..planned.size { is_for(accepted[at], planned[at]) }
@@ -151,11 +99,11 @@ fn write(
   // The report that's saved, and the answer, are those of a review of the sent and saved manifests.
   claim if succeeds {
     any read_list(_) returned list {
-      any read_sent(_) returned sent {
+      any read_supply(_) returned supply {
         any save(_, accepted, _, report_text) returned _ {
           any review.of_write(given, followed, new, _) returned outcome {
             given == list
-              and followed == sent
+              and followed == supply
               and new == accepted.map(each => each.paper)
               and report_text == outcome.report_text
               and result == outcome.is_clean
@@ -170,12 +118,12 @@ fn write(
   }
 
   list = read_list(list_path)
-  sent = read_sent(sent_folders)
-  planned = plan(list, sent, expiry)
+  supply = read_supply(sent_folders)
+  planned = plan(list, supply, expiry) catch e { fail Failure.refused(e.message) }
   accepted = planned.map(each => accept(each))
-  outcome = review.of_write(list, sent, accepted.map(each => each.paper), planned[0].expiry)
+  outcome = review.of_write(list, supply, accepted.map(each => each.paper), planned[0].expiry)
   save(out, accepted, report_path, outcome.report_text)
-  if not sent.is_empty() {
+  if supply is :resupply(sent) {
     Console.print("Already sent: {tally(sent.map(paper => paper.rows.size))}.")
   }
 
@@ -188,11 +136,13 @@ fn tally(kits: [Size]) -> Text {
   "{kits.size.with_noun("manifest", "manifests")} of {kits.sum().with_noun("kit", "kits")}"
 }
 
-fn read_sent(folders: [cli.File]) -> List<Paper> {
-  // So a run that's given a folder is always a resupply, and any other is a first run.
-  claim if succeeds { result.is_empty() == folders.is_empty() }
+fn read_supply(folders: [cli.File]) -> Supply {
+  // A run that's given a folder is always a resupply, and any other is a first run.
+  claim if succeeds { (result is :first) == folders.is_empty() }
+  claim if succeeds and result is :resupply(sent) { not sent.is_empty() }
 
-  folders.flat_map(folder => read_folder(folder.path()))
+  if folders.is_empty() { return :first }
+  :resupply(folders.flat_map(folder => read_folder(folder.path())))
 }
 
 fn read_folder(folder: Path) -> List<Paper> {

@@ -9,22 +9,23 @@ import ./one_group { has_only, is_one_namesake, namesake_has_only }
 import ./packing_list { PackingList }
 import ./report
 import ./resupply
+import ./supply { Supply }
 import ./turns { takes_turns }
 
 pub data Outcome { report_text: Text, is_clean: Bool }
 
-// Tests the `new` manifests, with any that were `sent`, and compares them with the old writer's.
-pub fn of_write(list: PackingList, sent: [Paper], new: [Paper], printed: Date) -> Outcome {
+// Tests the `new` manifests, with any that were sent, and compares them with the old writer's.
+pub fn of_write(list: PackingList, supply: Supply, new: [Paper], printed: Date) -> Outcome {
   // A shipment or a site of one group, or a box in turns, is in the report and in the answer.
-  claim is_candid(result.is_clean, result.report_text, list, sent + new)
-  claim if needs_own_test(sent, new) { is_candid(result.is_clean, result.report_text, list, new) }
+  claim is_candid(result.is_clean, result.report_text, list, supply.sent() + new)
+  claim if needs_own_test(supply, new) { is_candid(result.is_clean, result.report_text, list, new) }
 
   // The answer is yes just when the manifests could be tested together, and nothing was found. For
   // a large enough resupply, the same has to be true of the new ones alone.
   claim any clues.audit(given, papers) returned together {
     given == list
-      and papers == sent + new
-      and if needs_own_test(sent, new) {
+      and papers == supply.sent() + new
+      and if needs_own_test(supply, new) {
         any clues.audit(same, fewer) returned alone {
           same == list
             and fewer == new
@@ -35,23 +36,29 @@ pub fn of_write(list: PackingList, sent: [Paper], new: [Paper], printed: Date) -
       }
   }
 
-  (before, after, alone) = (
-    clues.audit(list, legacy.old_papers(list)),
-    clues.audit(list, sent + new),
-    if sent.is_empty() { none } else { resupply.audit_alone(list, new) },
-  ) catch e {
-    panic("a writer didn't follow the packing list: {e}")
+  before = audit_written(list, legacy.old_papers(list))
+  after = audit_written(list, supply.sent() + new)
+  (report_text, is_clean) = match supply {
+    :first => (report.of_rewrite(list, printed, before, after), after.is_clean())
+    :resupply(sent) => {
+      alone = resupply.audit_alone(list, new) catch e {
+        panic("a writer didn't follow the packing list: {e}")
+      }
+
+      (
+        report.of_resupply(list, sent, printed, before, after, alone),
+        after.is_clean() and (alone is not some(found) or found.is_clean()),
+      )
+    }
   }
 
-  report_text = if sent.is_empty() {
-    report.of_rewrite(list, printed, before, after)
-  } else {
-    report.of_resupply(list, sent, printed, before, after, alone)
-  }
-
-  is_clean = after.is_clean() and (alone is not some(found) or found.is_clean())
-  prove is_candid(is_clean, report_text, list, sent + new)
+  prove is_candid(is_clean, report_text, list, supply.sent() + new)
   Outcome { report_text, is_clean }
+}
+
+// Audits manifests that were made from `list`, or have been checked against it.
+fn audit_written(list: PackingList, papers: [Paper]) -> clues.Audit {
+  clues.audit(list, papers) catch e { panic("a writer didn't follow the packing list: {e}") }
 }
 
 // Tests manifests that already exist. It fails if they don't agree with the list.
@@ -134,8 +141,8 @@ spec fn is_candid_about_turns(
   }
 }
 
-spec fn needs_own_test(sent: [Paper], new: [Paper]) -> Bool {
-  sent.size > 0 and new.sum(paper => paper.rows.size) >= 10
+spec fn needs_own_test(supply: Supply, new: [Paper]) -> Bool {
+  supply is :resupply(_) and new.sum(paper => paper.rows.size) >= 10
 }
 
 pub spec fn is_clear(found: clues.Audit) -> Bool {
