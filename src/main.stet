@@ -83,8 +83,8 @@ fn write(
             and given == list
             and followed == supply
             and chosen == expiry
-            and accepted.size == planned.size
-            and every at in 0..planned.size { is_for(accepted[at], planned[at]) }
+            and accepted.size == planned.manifests.size
+            and every at in 0..accepted.size { is_for(accepted[at], planned.manifests[at]) }
         }
       }
     }
@@ -120,14 +120,14 @@ fn write(
   list = read_list(list_path)
   supply = read_supply(sent_folders)
   planned = plan(list, supply, expiry) catch e { fail Failure.refused(e.message) }
-  accepted = planned.map(each => accept(each))
-  outcome = review.of_write(list, supply, accepted.map(each => each.paper), planned[0].expiry)
+  accepted = planned.manifests.map(each => accept(each))
+  outcome = review.of_write(list, supply, accepted.map(each => each.paper), planned)
   save(out, accepted, report_path, outcome.report_text)
   if supply is :resupply(sent) {
     Console.print("Already sent: {tally(sent.map(paper => paper.rows.size))}.")
   }
 
-  Console.print("Wrote {tally(planned.map(each => each.kits.size))}.")
+  Console.print("Wrote {tally(planned.manifests.map(each => each.kits.size))}.")
   outcome.is_clean
 }
 

@@ -1,7 +1,8 @@
 // Reads the depot's private list of which kit holds what, and where it goes.
 import csv
+import time { Date }
 import ./columns { Columns, bytes_of, is_read_from }
-import ./kits { FullName, Kit, KitNumber, ListedShipment, max_kits_per_shipment }
+import ./kits { Assignment, FullName, Kit, KitNumber, ListedShipment, max_kits_per_shipment }
 
 pub type PackingList { pub readonly kits: List<Kit> }
   claim @kits.size > 0
@@ -164,6 +165,11 @@ pub fn PackingList.without(self, numbers: Set<KitNumber>) -> PackingList? {
   if kits.is_empty() { none } else { PackingList { kits } }
 }
 
-pub fn PackingList.first_to_expire(self) -> Kit {
-  @kits.min_by(kit => kit.assignment.expiry) else panic("a packing list has kits")
+// The assignment that expires first, and the date on which the last one does.
+pub data ShelfLife { first: Assignment, last_expiry: Date }
+
+pub fn PackingList.shelf_life(self) -> ShelfLife {
+  first = @kits.min_by(kit => kit.assignment.expiry) else panic("a packing list has kits")
+  last = @kits.max_by(kit => kit.assignment.expiry) else panic("a packing list has kits")
+  ShelfLife { first: first.assignment, last_expiry: last.assignment.expiry }
 }

@@ -5,43 +5,44 @@ import ./manifest { Manifest }
 import ./neutral
 import ./packing_list { PackingList }
 import ./resupply
-import ./supply { Supply }
+import ./supply { Plan, Supply }
 
 // Why there can be no manifests.
 pub data Refused { message: Text }
 
-pub fn plan(list: PackingList, supply: Supply, expiry: Date?) -> List<Manifest> {
-  claim if succeeds { neutral.keeps_apart(result, list.kits) }
+pub fn plan(list: PackingList, supply: Supply, expiry: Date?) -> Plan {
+  claim if succeeds { neutral.keeps_apart(result.manifests, list.kits) }
 
   // A first run with no chosen date is only refused for a clash.
   claim if supply is :first and neutral.has_no_clash(list.kits) and expiry is none { succeeds }
   claim if succeeds and supply is :first {
     any neutral.manifests(given, chosen) returned some(planned) {
-      given == list and chosen == expiry and planned == result
+      given == list and chosen == expiry and planned == result.manifests
     }
   }
 
   claim if succeeds and supply is :resupply(sent) {
-    any resupply.manifests(given, followed, chosen) returned planned {
+    any resupply.plan(given, followed, chosen) returned planned {
       given == list and followed == sent and chosen == expiry and planned == result
     }
   }
 
   match supply {
     :first => plan_first(list, expiry)
-    :resupply(sent) => resupply.manifests(list, sent, expiry) catch e {
-      fail Refused { message: "{e}" }
-    }
+    :resupply(sent) => resupply.plan(list, sent, expiry) catch e { fail Refused { message: "{e}" } }
   }
 }
 
-fn plan_first(list: PackingList, expiry: Date?) -> List<Manifest> {
+fn plan_first(list: PackingList, expiry: Date?) -> Plan {
   if neutral.find_clash(list) is some(clash) { fail Refused { message: "{clash}" } }
-  neutral.manifests(list, expiry) else {
+  shelf_life = list.shelf_life()
+  manifests = neutral.manifests(list, expiry) else {
     // Which kit has that date is a secret, but the date is what a manifest would have shown.
-    earliest = list.first_to_expire().assignment.expiry
+    earliest = shelf_life.first.expiry
     fail Refused { message: "--expiry is too late: the list's earliest is {earliest}" }
   }
+
+  Plan { manifests, shelf_life }
 }
 
 // A manifest that the old reader has read back.

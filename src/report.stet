@@ -5,19 +5,19 @@ import ./clues { Audit }
 import ./fields { Clue, Field }
 import ./legacy { Paper }
 import ./one_group { Unmixed }
-import ./packing_list { PackingList }
+import ./packing_list { ShelfLife }
 import ./resupply
 import ./turns { InTurns }
 
 // The report of a run that wrote manifests, with what the old writer would have shown.
-pub fn of_rewrite(list: PackingList, printed: Date, before: Audit, after: Audit) -> Text {
+pub fn of_rewrite(shelf_life: ShelfLife, printed: Date, before: Audit, after: Audit) -> Text {
   claim names_each_giveaway(result, after)
 
   [
     heading(after),
     comparison(before, after, "New manifests"),
     section("Remaining clues", after),
-    expiry_note(list, printed),
+    expiry_note(shelf_life, printed),
     section("What the old writer would have shown", before),
     caution,
   ].join("\n")
@@ -26,7 +26,7 @@ pub fn of_rewrite(list: PackingList, printed: Date, before: Audit, after: Audit)
 // The same for a resupply. `before` and `after` cover the whole trial, and `alone` the new
 // manifests, if they were tested alone.
 pub fn of_resupply(
-  list: PackingList,
+  shelf_life: ShelfLife,
   sent: [Paper],
   printed: Date,
   before: Audit,
@@ -41,7 +41,7 @@ pub fn of_resupply(
     comparison(before, after, "Sent and new manifests"),
     section("Remaining clues, in the sent and new manifests together", after),
     alone_section(alone),
-    resupply_expiry_note(list, sent, printed),
+    resupply_expiry_note(shelf_life, sent, printed),
     section("What the old writer would have shown", before),
     caution,
   ].join("\n")
@@ -220,13 +220,13 @@ table remedy(field: Field) -> Str {
   :alias or :expiry or :padding    => "use the new writer, with the same --expiry for each run."
 }
 
-fn expiry_note(list: PackingList, printed: Date) -> Text {
-  first = list.first_to_expire()
-  lost = days_lost(list, printed)
+fn expiry_note(shelf_life: ShelfLife, printed: Date) -> Text {
+  first = shelf_life.first
+  lost = days_lost(shelf_life, printed)
   var text =
     "Expiry\n  Every row says {printed}, which takes up to {lost} off a kit's shelf life.\n"
-  text.add("  The first to expire is lot {first.assignment.lot}, on {first.assignment.expiry}.\n")
-  if printed == first.assignment.expiry {
+  text.add("  The first to expire is lot {first.lot}, on {first.expiry}.\n")
+  if printed == first.expiry {
     text.add("  Beside another run's manifests, that date can show which lot was sent.\n")
     text.add("  To prevent that, give each run of the trial the same --expiry.\n")
   }
@@ -234,12 +234,10 @@ fn expiry_note(list: PackingList, printed: Date) -> Text {
   text
 }
 
-fn resupply_expiry_note(list: PackingList, sent: [Paper], printed: Date) -> Text {
-  sent_numbers = Set.of(sent.flat_map(paper => paper.rows.map(row => row.number)))
-  new = list.without(sent_numbers) else panic("a resupply has new kits")
-  first = new.first_to_expire().assignment
+fn resupply_expiry_note(shelf_life: ShelfLife, sent: [Paper], printed: Date) -> Text {
+  first = shelf_life.first
   var text = "Expiry\n  Every new row says {printed}, "
-  text.add("which takes up to {days_lost(new, printed)} off a new kit's shelf life.\n")
+  text.add("which takes up to {days_lost(shelf_life, printed)} off a new kit's shelf life.\n")
   text.add("  The first of the new kits to expire is lot {first.lot}, on {first.expiry}.\n")
 
   others = resupply.dates_on(sent).filter(date => date != printed).map(date => "{date}")
@@ -253,9 +251,8 @@ fn resupply_expiry_note(list: PackingList, sent: [Paper], printed: Date) -> Text
 }
 
 // The most shelf life that the printed date takes from any kit.
-fn days_lost(list: PackingList, printed: Date) -> Text {
-  last = list.kits.max_by(kit => kit.assignment.expiry) else panic("a packing list has kits")
-  time.days_between(printed, last.assignment.expiry).with_noun("day", "days")
+fn days_lost(shelf_life: ShelfLife, printed: Date) -> Text {
+  time.days_between(printed, shelf_life.last_expiry).with_noun("day", "days")
 }
 
 proof fn join_keeps_parts(parts: [[u8]], separator: [u8]) {

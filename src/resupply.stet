@@ -4,9 +4,9 @@ import ./clues { Audit }
 import ./grouping { Mismatch }
 import ./kits { Kit, KitNumber, ListedShipment, Name, Shipment, shown_name }
 import ./legacy { Paper }
-import ./manifest { Manifest }
 import ./neutral { Clash, times_listed }
 import ./packing_list { PackingList }
+import ./supply { Plan }
 
 pub const min_kits_to_test_alone = 10
 
@@ -35,19 +35,19 @@ pub Refusal is Shown {
   }
 }
 
-// Returns a manifest for each shipment of new kits.
-pub fn manifests(list: PackingList, sent: [Paper], chosen: Date?) -> List<Manifest> {
+// Plans a manifest for each shipment of new kits.
+pub fn plan(list: PackingList, sent: [Paper], chosen: Date?) -> Plan {
   // Across the sent and new manifests, each kit has one row, and nothing else has any.
   claim if succeeds {
     every number: KitNumber {
-      times_sent(sent, number) + times_listed(result, number)
+      times_sent(sent, number) + times_listed(result.manifests, number)
         == if list.kits.any(kit => kit.number == number) { 1 } else { 0 }
     }
   }
 
   // No kit goes out twice, and no box that has gone gets another manifest.
   claim if succeeds {
-    every each in result {
+    every each in result.manifests {
       every paper in sent {
         paper.shipment.name != each.shipment.name
           and every row in paper.rows { not each.kits.has(row.number) }
@@ -59,7 +59,7 @@ pub fn manifests(list: PackingList, sent: [Paper], chosen: Date?) -> List<Manife
   claim if succeeds { agrees_with(list, sent) }
   claim if succeeds {
     every kit in list.kits {
-      is_sent(sent, kit.number) or any each in result {
+      is_sent(sent, kit.number) or any each in result.manifests {
         each.shipment == kit.shipment.shown() and each.kits.has(kit.number)
       }
     }
@@ -67,14 +67,14 @@ pub fn manifests(list: PackingList, sent: [Paper], chosen: Date?) -> List<Manife
 
   // However alike their names are, no two shipments share a new manifest or its file. Only new kits
   // can be refused for that.
-  claim if succeeds { neutral.keeps_apart(result, list.kits) }
+  claim if succeeds { neutral.keeps_apart(result.manifests, list.kits) }
   claim if fails Refusal.clash(_) {
     not neutral.has_no_clash(list.kits.filter(kit => not is_sent(sent, kit.number)))
   }
 
   // No new manifest gives a later expiry than any new kit's real one.
   claim if succeeds {
-    every each in result {
+    every each in result.manifests {
       every kit in list.kits {
         is_sent(sent, kit.number) or each.expiry <= kit.assignment.expiry
       }
@@ -83,7 +83,7 @@ pub fn manifests(list: PackingList, sent: [Paper], chosen: Date?) -> List<Manife
 
   // It gives the chosen date, or else the one that every sent row has.
   claim if succeeds {
-    every each in result { is_date_to_print(each.expiry, sent, chosen) }
+    every each in result.manifests { is_date_to_print(each.expiry, sent, chosen) }
   }
 
   // Only a new kit can make that date too late, and only rows that differ call for a chosen one.
@@ -111,7 +111,7 @@ pub fn manifests(list: PackingList, sent: [Paper], chosen: Date?) -> List<Manife
     }
   }
 
-  all
+  Plan { manifests: all, shelf_life: new.shelf_life() }
 }
 
 spec fn times_sent(sent: [Paper], number: KitNumber) -> Int {
@@ -239,8 +239,8 @@ pub proof fn swap_changes_nothing(
   chosen: Date?,
 ) {
   require neutral.is_swapped(before.kits, after.kits, i, j)
-  claim if manifests(before, sent, chosen) succeeds and manifests(after, sent, chosen) succeeds {
-    manifests(after, sent, chosen) == manifests(before, sent, chosen)
+  claim if plan(before, sent, chosen) succeeds and plan(after, sent, chosen) succeeds {
+    plan(after, sent, chosen).manifests == plan(before, sent, chosen).manifests
   }
 
   if new_kits(before, sent) succeeds and new_kits(after, sent) succeeds {

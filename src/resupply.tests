@@ -1,4 +1,6 @@
 import ./kits { Assignment, Kit }
+import ./manifest { Manifest }
+import ./packing_list { ShelfLife }
 import ./samples { active, date, kit, list_of, listed, paper_of, placebo, shipment }
 
 fn first_box() -> List<Kit> { [kit(1, placebo()), kit(3, placebo())] }
@@ -49,38 +51,47 @@ fn expiring(day: Str) -> Assignment { Assignment { ..active(), expiry: date(day)
 
 test "a lone new kit gets the sent rows' date, and not its own" {
   list = list_of(first_box() + [kit(2, active(), "S-2")])
-  expect manifests(list, [paper_of(first_box())], none)
+  expect plan(list, [paper_of(first_box())], none).manifests
     == [Manifest { shipment: shipment("S-2"), kits: [2], expiry: date("2028-03-31") }]
+}
+
+test "the shelf life that's reported is the new kits' alone" {
+  (sooner, later) = (expiring("2028-06-30"), expiring("2028-07-31"))
+  gone = first_box() + [kit(5, expiring("2030-01-31"))]
+  list = list_of(gone + [kit(2, later, "S-2"), kit(4, sooner, "S-2")])
+  expect plan(list, [paper_of(gone)], date("2028-01-31")).shelf_life
+    == ShelfLife { first: sooner, last_expiry: later.expiry }
 }
 
 test "a chosen date wins, and only the new kits limit it" {
   list = list_of(first_box() + [kit(2, active(), "S-2")])
   sent = [paper_of(first_box())]
   chosen = date(each("2027-12-31", "2028-04-01", "2028-09-30"))
-  expect manifests(list, sent, chosen)[0].expiry == chosen
-  expect manifests(list, sent, date("2028-10-01")) fails Refusal.too_late
+  expect plan(list, sent, chosen).manifests[0].expiry == chosen
+  expect plan(list, sent, date("2028-10-01")) fails Refusal.too_late
 }
 
 test "the sent rows' date is used up to the day that a new kit expires" {
   sent = [paper_of(first_box())]
   others = first_box() + [kit(2, active(), "S-2")]
   in_time = list_of(others + [kit(4, expiring("2028-03-31"), "S-3")])
-  expect manifests(in_time, sent, none).map(each => "{each.expiry}") == ["2028-03-31", "2028-03-31"]
+  expect plan(in_time, sent, none).manifests.map(each => "{each.expiry}")
+    == ["2028-03-31", "2028-03-31"]
   short = list_of(others + [kit(4, expiring("2028-03-30"), "S-3")])
-  expect manifests(short, sent, none) fails Refusal.too_late
+  expect plan(short, sent, none) fails Refusal.too_late
 }
 
 test "sent rows with several dates need a chosen one, even if they're on one manifest" {
   gone = first_box() + [kit(5, active(), each("S-1", "S-0"))]
   sent = gone.group_by(each => each.shipment).values().map(box => paper_of(box))
   list = list_of(gone + [kit(2, active(), "S-2")])
-  expect manifests(list, sent, none) fails Refusal.several_dates
-  expect manifests(list, sent, date("2028-01-31"))[0].expiry == date("2028-01-31")
+  expect plan(list, sent, none) fails Refusal.several_dates
+  expect plan(list, sent, date("2028-01-31")).manifests[0].expiry == date("2028-01-31")
 }
 
 test "the first and last dates that a row can have are taken over" {
   assignment = expiring(each("0000-01-01", "9999-12-31"))
   gone = [kit(1, assignment)]
   list = list_of(gone + [kit(2, expiring("9999-12-31"), "S-2")])
-  expect manifests(list, [paper_of(gone)], none)[0].expiry == assignment.expiry
+  expect plan(list, [paper_of(gone)], none).manifests[0].expiry == assignment.expiry
 }

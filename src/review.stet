@@ -1,5 +1,4 @@
 // Tests a command's manifests, and gives its report and its answer.
-import time { Date }
 import ./clues
 import ./fields { Field }
 import ./grouping { GroupNames, group_names, is_all_in }
@@ -9,13 +8,13 @@ import ./one_group { has_only, is_one_namesake, namesake_has_only }
 import ./packing_list { PackingList }
 import ./report
 import ./resupply
-import ./supply { Supply }
+import ./supply { Plan, Supply }
 import ./turns { takes_turns }
 
 pub data Outcome { report_text: Text, is_clean: Bool }
 
 // Tests the `new` manifests, with any that were sent, and compares them with the old writer's.
-pub fn of_write(list: PackingList, supply: Supply, new: [Paper], printed: Date) -> Outcome {
+pub fn of_write(list: PackingList, supply: Supply, new: [Paper], plan: Plan) -> Outcome {
   // A shipment or a site of one group, or a box in turns, is in the report and in the answer.
   claim is_candid(result.is_clean, result.report_text, list, supply.sent() + new)
   claim if needs_own_test(supply, new) { is_candid(result.is_clean, result.report_text, list, new) }
@@ -36,17 +35,18 @@ pub fn of_write(list: PackingList, supply: Supply, new: [Paper], printed: Date) 
       }
   }
 
+  printed = plan.manifests[0].expiry
   before = audit_written(list, legacy.old_papers(list))
   after = audit_written(list, supply.sent() + new)
   (report_text, is_clean) = match supply {
-    :first => (report.of_rewrite(list, printed, before, after), after.is_clean())
+    :first => (report.of_rewrite(plan.shelf_life, printed, before, after), after.is_clean())
     :resupply(sent) => {
       alone = resupply.audit_alone(list, new) catch e {
         panic("a writer didn't follow the packing list: {e}")
       }
 
       (
-        report.of_resupply(list, sent, printed, before, after, alone),
+        report.of_resupply(plan.shelf_life, sent, printed, before, after, alone),
         after.is_clean() and (alone is not some(found) or found.is_clean()),
       )
     }

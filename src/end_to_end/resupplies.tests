@@ -73,6 +73,8 @@ test "each resupply follows on from all that was sent before it" with scenarios 
     expect rows_in("apr") == ["S-105.man: 1000 2029-03-31, 1061 2029-03-31, 1075 2029-03-31"]
     expect saved("report.txt")
       .contains("isn't the only date in the trial: sent rows say 2028-03-31.")
+    expect saved("report.txt")
+      .contains("first of the new kits to expire is lot PB-0533, on 2029-06-30")
 
     may = april + [kit(1083, fresh_active, "S-106"), kit(1090, fresh_placebo, "S-106")]
     expect write_kits(may, "{sent} --sent apr --out may") == refusal(several_dates)
