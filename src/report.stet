@@ -3,51 +3,59 @@ import time { Date }
 import ./chance { Overlap }
 import ./clues { Audit }
 import ./fields { Clue, Field }
-import ./legacy { Paper }
 import ./one_group { Unmixed }
 import ./packing_list { ShelfLife }
 import ./resupply
 import ./turns { InTurns }
 
-// The report of a run that wrote manifests, with what the old writer would have shown.
-pub fn of_rewrite(shelf_life: ShelfLife, printed: Date, before: Audit, after: Audit) -> Text {
-  claim names_each_giveaway(result, after)
+// What only a resupply's report has: each date on the sent rows, and the audit of the new manifests
+// alone, if they were tested alone.
+pub data FollowOn { sent_dates: List<Date>, alone: Audit? }
 
-  [
-    heading(after),
-    comparison(before, after, "New manifests"),
-    section("Remaining clues", after),
-    expiry_note(shelf_life, printed),
-    section("What the old writer would have shown", before),
-    caution,
-  ].join("\n")
+// The words that differ between a first run's report and a resupply's.
+data Wording { manifests: Str, remaining: Str, row: Str, kit: Str, first_kit: Str }
+
+const first_run_wording = Wording {
+  manifests: "New manifests",
+  remaining: "Remaining clues",
+  row: "row",
+  kit: "kit",
+  first_kit: "first",
 }
 
-// The same for a resupply. `before` and `after` cover the whole trial, and `alone` the new
-// manifests, if they were tested alone.
-pub fn of_resupply(
-  shelf_life: ShelfLife,
-  sent: [Paper],
-  printed: Date,
+const resupply_wording = Wording {
+  manifests: "Sent and new manifests",
+  remaining: "Remaining clues, in the sent and new manifests together",
+  row: "new row",
+  kit: "new kit",
+  first_kit: "first of the new kits",
+}
+
+// The report of `write`. `before` is what the old writer would have shown. In a resupply, it and
+// `after` cover the whole trial, while `shelf_life` is only the new kits'.
+pub fn of_write(
   before: Audit,
   after: Audit,
-  alone: Audit?,
+  printed: Date,
+  shelf_life: ShelfLife,
+  follow_on: FollowOn?,
 ) -> Text {
   claim names_each_giveaway(result, after)
-  claim if alone is some(audit) { names_each_giveaway(result, audit) }
+  claim if follow_on?.alone is some(audit) { names_each_giveaway(result, audit) }
 
+  wording = if follow_on is none { first_run_wording } else { resupply_wording }
+  alone = if follow_on is some(later) { "\n" + alone_section(later.alone) } else { "" }
   [
     heading(after),
-    comparison(before, after, "Sent and new manifests"),
-    section("Remaining clues, in the sent and new manifests together", after),
-    alone_section(alone),
-    resupply_expiry_note(shelf_life, sent, printed),
+    comparison(before, after, wording.manifests),
+    section(wording.remaining, after) + alone,
+    expiry_note(printed, shelf_life, wording) + date_warning(printed, shelf_life, follow_on),
     section("What the old writer would have shown", before),
     caution,
   ].join("\n")
 }
 
-// The report on manifests that were written earlier, by either writer.
+// The report of `audit`, on manifests that were written earlier, by either writer.
 pub fn of_audit(audit: Audit) -> Text {
   claim names_each_giveaway(result, audit)
 
@@ -220,39 +228,28 @@ table remedy(field: Field) -> Str {
   :alias or :expiry or :padding    => "use the new writer, with the same --expiry for each run."
 }
 
-fn expiry_note(shelf_life: ShelfLife, printed: Date) -> Text {
-  first = shelf_life.first
-  lost = days_lost(shelf_life, printed)
-  var text =
-    "Expiry\n  Every row says {printed}, which takes up to {lost} off a kit's shelf life.\n"
-  text.add("  The first to expire is lot {first.lot}, on {first.expiry}.\n")
-  if printed == first.expiry {
-    text.add("  Beside another run's manifests, that date can show which lot was sent.\n")
-    text.add("  To prevent that, give each run of the trial the same --expiry.\n")
-  }
-
-  text
+fn expiry_note(printed: Date, shelf_life: ShelfLife, wording: Wording) -> Text {
+  (first, row, kit) = (shelf_life.first, wording.row, wording.kit)
+  lost = time.days_between(printed, shelf_life.last_expiry).with_noun("day", "days")
+  "Expiry\n"
+    + "  Every {row} says {printed}, which takes up to {lost} off a {kit}'s shelf life.\n"
+    + "  The {wording.first_kit} to expire is lot {first.lot}, on {first.expiry}.\n"
 }
 
-fn resupply_expiry_note(shelf_life: ShelfLife, sent: [Paper], printed: Date) -> Text {
-  first = shelf_life.first
-  var text = "Expiry\n  Every new row says {printed}, "
-  text.add("which takes up to {days_lost(shelf_life, printed)} off a new kit's shelf life.\n")
-  text.add("  The first of the new kits to expire is lot {first.lot}, on {first.expiry}.\n")
-
-  others = resupply.dates_on(sent).filter(date => date != printed).map(date => "{date}")
-  if others.is_empty() { return text }
-  text.add("  {printed} isn't the only date in the trial: sent rows say {others.join(", ")}.\n")
-  if printed == first.expiry {
-    text.add("  Beside the sent manifests, the new date can show which lot was sent.\n")
+// What the printed date could give away beside another run's. It's empty if there's nothing.
+fn date_warning(printed: Date, shelf_life: ShelfLife, follow_on: FollowOn?) -> Text {
+  shows_lot = printed == shelf_life.first.expiry
+  sent_dates = follow_on?.sent_dates else {
+    if not shows_lot { return "" }
+    return "  Beside another run's manifests, that date can show which lot was sent.\n"
+      + "  To prevent that, give each run of the trial the same --expiry.\n"
   }
 
-  text
-}
-
-// The most shelf life that the printed date takes from any kit.
-fn days_lost(shelf_life: ShelfLife, printed: Date) -> Text {
-  time.days_between(printed, shelf_life.last_expiry).with_noun("day", "days")
+  others = sent_dates.filter(date => date != printed).map(date => "{date}")
+  if others.is_empty() { return "" }
+  text = "  {printed} isn't the only date in the trial: sent rows say {others.join(", ")}.\n"
+  if not shows_lot { return text }
+  text + "  Beside the sent manifests, the new date can show which lot was sent.\n"
 }
 
 proof fn join_keeps_parts(parts: [[u8]], separator: [u8]) {

@@ -21,7 +21,7 @@ test "a report compares the writers, and gives each clue's counts and remedy" {
   list = list_of([kit(1, active()), kit(2, placebo())])
   before = audit_with([clue(:padding, :value("cebo   "))])
   after = audit_with([clue(:kit_number, :from("00001031"), is_beyond_luck: false)])
-  expect of_rewrite(list.shelf_life(), date("2028-03-01"), before, after) == """
+  expect of_write(before, after, date("2028-03-01"), list.shelf_life(), none) == """
     PRIVATE: this report unblinds the trial. Don't send it to a site.
 
     50 kits: 30 active, 20 placebo
@@ -120,18 +120,19 @@ test "a report on one group says that nothing was tested, and warns of its own e
     in_turns: [],
   }
 
-  text = of_rewrite(list_of([kit(1, placebo())]).shelf_life(), date("2028-03-31"), alone, alone)
+  shelf_life = list_of([kit(1, placebo())]).shelf_life()
+  text = of_write(alone, alone, date("2028-03-31"), shelf_life, none)
   expect text.contains("Expiry       untested     untested\n")
   expect text.contains("Remaining clues\n  Nothing could be tested")
   expect text.contains("that date can show which lot was sent")
 }
 
 test "a resupply's report covers the whole trial, but its note on expiry only the new kits" {
-  gone = [kit(1, placebo())]
+  follow_on = FollowOn { sent_dates: [date("2028-03-31")], alone: none }
   shelf_life = list_of([kit(2, active(), "S-2")]).shelf_life()
   before = audit_with([clue(:padding, :value("cebo   "))])
   after = audit_with([])
-  expect of_resupply(shelf_life, [paper_of(gone)], date("2028-03-31"), before, after, none) == """
+  expect of_write(before, after, date("2028-03-31"), shelf_life, follow_on) == """
     PRIVATE: this report unblinds the trial. Don't send it to a site.
 
     50 kits: 30 active, 20 placebo
@@ -166,18 +167,26 @@ test "a resupply's report covers the whole trial, but its note on expiry only th
     """
 }
 
-test "a resupply's note on expiry gives the trial's other dates, and warns of a lot's own" {
-  gone = [kit(1, active()), kit(2, placebo()), kit(3, placebo())]
+// The note on expiry for one new kit of a fresh lot, after the old writer has sent both groups.
+fn resupply_expiry_note(printed: Date) -> Text {
+  sent = [paper_of([kit(1, active()), kit(2, placebo()), kit(3, placebo())])]
+  follow_on = FollowOn { sent_dates: resupply.dates_on(sent), alone: none }
   fresh = Assignment { ..placebo(), lot: "PB-0533", expiry: date("2028-06-30") }
-  (shelf_life, sent) = (list_of([kit(4, fresh, "S-2")]).shelf_life(), [paper_of(gone)])
-  expect resupply_expiry_note(shelf_life, sent, date("2028-03-31")) == """
+  shelf_life = list_of([kit(4, fresh, "S-2")]).shelf_life()
+  text = of_write(audit_with([]), audit_with([]), printed, shelf_life, follow_on)
+  note = text.split_text("\n\n").first_where(part => part.starts_with("Expiry"))
+  "{note else panic("there's no note")}\n"
+}
+
+test "a resupply's note on expiry gives the trial's other dates, and warns of a lot's own" {
+  expect resupply_expiry_note(date("2028-03-31")) == """
     Expiry
       Every new row says 2028-03-31, which takes up to 91 days off a new kit's shelf life.
       The first of the new kits to expire is lot PB-0533, on 2028-06-30.
       2028-03-31 isn't the only date in the trial: sent rows say 2028-09-30.
 
     """
-  expect resupply_expiry_note(shelf_life, sent, date("2028-06-30")) == """
+  expect resupply_expiry_note(date("2028-06-30")) == """
     Expiry
       Every new row says 2028-06-30, which takes up to 0 days off a new kit's shelf life.
       The first of the new kits to expire is lot PB-0533, on 2028-06-30.

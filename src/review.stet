@@ -6,7 +6,7 @@ import ./kits { FullName }
 import ./legacy { Paper }
 import ./one_group { has_only, is_one_namesake, namesake_has_only }
 import ./packing_list { PackingList }
-import ./report
+import ./report { FollowOn }
 import ./resupply
 import ./supply { Plan, Supply }
 import ./turns { takes_turns }
@@ -35,30 +35,23 @@ pub fn of_write(list: PackingList, supply: Supply, new: [Paper], plan: Plan) -> 
       }
   }
 
-  printed = plan.manifests[0].expiry
-  before = audit_written(list, legacy.old_papers(list))
-  after = audit_written(list, supply.sent() + new)
-  (report_text, is_clean) = match supply {
-    :first => (report.of_rewrite(plan.shelf_life, printed, before, after), after.is_clean())
-    :resupply(sent) => {
-      alone = resupply.audit_alone(list, new) catch e {
-        panic("a writer didn't follow the packing list: {e}")
-      }
-
-      (
-        report.of_resupply(plan.shelf_life, sent, printed, before, after, alone),
-        after.is_clean() and (alone is not some(found) or found.is_clean()),
-      )
-    }
+  (before, after, follow_on) = (
+    clues.audit(list, legacy.old_papers(list)),
+    clues.audit(list, supply.sent() + new),
+    follow_on_from(list, supply, new),
+  ) catch e {
+    panic("a writer didn't follow the packing list: {e}")
   }
 
+  report_text = report.of_write(before, after, plan.manifests[0].expiry, plan.shelf_life, follow_on)
+  is_clean = after.is_clean() and (follow_on?.alone is not some(alone) or alone.is_clean())
   prove is_candid(is_clean, report_text, list, supply.sent() + new)
   Outcome { report_text, is_clean }
 }
 
-// Audits manifests that were made from `list`, or have been checked against it.
-fn audit_written(list: PackingList, papers: [Paper]) -> clues.Audit {
-  clues.audit(list, papers) catch e { panic("a writer didn't follow the packing list: {e}") }
+fn follow_on_from(list: PackingList, supply: Supply, new: [Paper]) -> FollowOn? {
+  :resupply(sent) = supply else return none
+  FollowOn { sent_dates: resupply.dates_on(sent), alone: resupply.audit_alone(list, new) }
 }
 
 // Tests manifests that already exist. It fails if they don't agree with the list.
