@@ -107,3 +107,19 @@ pub fn audit(list: PackingList, papers: [Paper]) -> Audit {
 pub fn Audit.is_clean(self) -> Bool {
   @groups.size >= 2 and @clues.is_empty() and @unmixed.is_empty() and @in_turns.is_empty()
 }
+
+// What an audit found in one field.
+pub data Found { clues: List<Clue>, unmixed: List<Unmixed>, in_turns: List<InTurns> }
+
+// It's the order of a box's rows that shows its turns, so they belong to Row.
+pub fn Audit.found_in(self, field: Field) -> Found {
+  Found {
+    clues: @clues.filter(clue => clue.field == field),
+    unmixed: @unmixed.filter(each => each.field == field),
+    in_turns: @in_turns.filter(_ => field is :row),
+  }
+}
+
+pub fn Found.is_empty(self) -> Bool {
+  @clues.is_empty() and @unmixed.is_empty() and @in_turns.is_empty()
+}

@@ -122,12 +122,10 @@ fn comparison(before: Audit, after: Audit, after_title: Str) -> Text {
 }
 
 fn verdict(audit: Audit, field: Field) -> Str {
-  found = audit.clues.filter(clue => clue.field == field)
   if audit.groups.size < 2 { return "untested" }
-  has_giveaway = audit.unmixed.any(each => each.field == field)
-    or (field is :row and not audit.in_turns.is_empty())
-  if found.is_empty() and not has_giveaway { return "none found" }
-  if found.any(clue => clue.finding.is_beyond_luck) { "CLUE" } else { "possible" }
+  found = audit.found_in(field)
+  if found.is_empty() { return "none found" }
+  if found.clues.any(clue => clue.finding.is_beyond_luck) { "CLUE" } else { "possible" }
 }
 
 fn section(title: Str, audit: Audit) -> Text {
@@ -166,10 +164,11 @@ fn findings_in(field: Field, audit: Audit) -> Text {
     }
   }
 
-  lines = audit.clues.filter(clue => clue.field == field).map(clue => describe(clue, audit))
-    + audit.unmixed.filter(each => each.field == field).map(each => describe_unmixed(each))
-    + audit.in_turns.filter(_ => field is :row).map(each => describe_turns(each))
-  if lines.is_empty() { return "" }
+  found = audit.found_in(field)
+  if found.is_empty() { return "" }
+  lines = found.clues.map(clue => describe(clue, audit))
+    + found.unmixed.map(each => describe_unmixed(each))
+    + found.in_turns.map(each => describe_turns(each))
   indented = lines.map(line => "    {line}\n")
   proof join_keeps_parts(indented.map(part => part.bytes), "")
   "  {field.title}\n{indented.join("")}    Remedy: {remedy(field)}\n"
