@@ -94,6 +94,11 @@ pub fn audit(list: PackingList, papers: [Paper]) -> Audit {
       paper.rows.is_empty() or (groups.size == 1 and is_all_in(names, paper, groups[0].name))
     }
 
+    // Nor can a box take turns. The prover needs its longer search without this.
+    prove every paper in papers {
+      every first: Text, second: Text { not takes_turns(names, paper, first, second) }
+    }
+
     []
   } else {
     unmixed_shipments(names, papers) + unmixed_sites(list, names, papers, own)
@@ -113,6 +118,12 @@ pub data Found { clues: List<Clue>, unmixed: List<Unmixed>, in_turns: List<InTur
 
 // It's the order of a box's rows that shows its turns, so they belong to Row.
 pub fn Audit.found_in(self, field: Field) -> Found {
+  claim every each in @unmixed {
+    if each.field == field { result.unmixed.has(each) }
+  }
+
+  claim if field is :row { result.in_turns == @in_turns }
+
   Found {
     clues: @clues.filter(clue => clue.field == field),
     unmixed: @unmixed.filter(each => each.field == field),
