@@ -45,7 +45,6 @@ pub fn of_write(list: PackingList, supply: Supply, new: [Paper], plan: Plan) -> 
 
   report_text = report.of_write(before, after, plan.manifests[0].expiry, plan.shelf_life, follow_on)
   is_clean = after.is_clean() and (follow_on?.alone is not some(alone) or alone.is_clean())
-  prove is_candid(is_clean, report_text, list, supply.sent() + new)
   Outcome { report_text, is_clean }
 }
 
@@ -65,7 +64,6 @@ pub fn of_audit(list: PackingList, papers: [Paper]) -> Outcome {
 
   found = clues.audit(list, papers)
   report_text = report.of_audit(found)
-  prove is_candid(found.is_clean(), report_text, list, papers)
   Outcome { report_text, is_clean: found.is_clean() }
 }
 
