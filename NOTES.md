@@ -44,6 +44,8 @@
   and kit 007 is kit 7. Any other row needs as many cells as there are headings.
 - A list with several faults is refused for the first. A quote that's never closed counts as a cell
   that runs past its line. Lines end in LF or CR LF, so a lone CR inside quotes is part of its cell.
+- A quoted cell may have commas and doubled quotes. Even a heading or a note is refused if it runs
+  past its line, and the message gives the line where it begins.
 - A kit number may have a sign or a fraction of zeros, as in 7.0, but 7.000 is refused, since it may
   mean 7,000. An expiry may be followed by 00:00:00 or by a time zone, but not by both.
 - A trial may have any number of groups. Names that differ only in case are one group.
@@ -60,9 +62,12 @@
   twice has its kits sent twice.
 - A sent manifest's shipment is the one in its header, whatever the file is called. Two of them may
   have the same name, if the list's shipments for their kits match it.
-- A resupply with several faults is refused for the first of these: a folder or a manifest, a sent
-  kit, a shipment that has gone, no new kits, two new shipments that would share a manifest, several
-  dates, and a date that's too late.
+- A resupply is refused for the first of these that it has:
+  1. a folder that can't be read or has no manifest, or a manifest that the old reader rejects;
+  2. a sent kit that's sent twice, isn't in the list, or is listed for another shipment or site;
+  3. a new kit in a shipment whose name matches a sent manifest's, or no new kits;
+  4. two new shipments that would get the same file;
+  5. several dates and no `--expiry`, or a date that's too late for a new kit.
 - Ten or more new kits that are all of one group can't be tested alone, so the run isn't clean.
 - Its report counts the whole trial at its top, and its table compares the old writer with the sent
   and new manifests together.
@@ -73,8 +78,13 @@
 - A range of kit numbers goes by the kits that are tested, so unused numbers don't break it.
 - Names with the same number, such as A-7 and B-007, count together in a range or a remainder. A
   finding gives such numbers without leading zeros.
-- A site that begins like another is tested by itself even if the other is only in the list, and on
-  no manifest. If it has all the kits under their short name, no line has the short name.
+- A site that begins like another is tested by itself on the kits that the list sends there, on
+  manifests that show its name. The other only has to be in the list. If the first has all the kits
+  under their short name, no line has the short name.
+- The tests of such sites, and those of the numbers in names, each have a 1 in 100 of their own, so
+  that they can't drown another clue.
+- If a group is more bunched than luck allows, on average over all the orders of kits that show the
+  same value, the report says so and gives no count of runs.
 
 ### The report
 - It gives one finding for each field and group: a perfect split, or else the strongest. A group's

@@ -58,9 +58,8 @@ A manifest, its file's name and the report show the first 12 characters of a nam
 is a hyphen. So `SHP-27-00101-AMBIENT` gets SHP-27-00101.man, and `write` refuses a list in which
 `SHP-27-00101-COLD` would get the same file. Sites may begin alike.
 
-A quoted cell may have commas and doubled quotes. A list is refused if any cell runs over more than
-one line, even a heading or a note, since stray quotes such as ditto marks would hide the kits
-between them. The message gives the line where that cell begins.
+A list is refused if any cell runs over more than one line, since stray quotes such as ditto marks
+would hide the kits between them.
 
 ## Sending a resupply
 
@@ -83,12 +82,8 @@ characters are that name, so full names can follow on from ones that were cut by
 New rows print the sent rows' date, unless you give `--expiry`. Only the new kits limit the date, so
 fresh lots can outlast the first ones. The report says when the trial has more than one date.
 
-A resupply is refused in these cases:
-- A folder can't be read, has no manifest, or has one that `audit` would refuse.
-- A sent kit's shipment or site in the list doesn't match its manifest's.
-- A new kit is in a shipment whose name matches a sent manifest's, or there are no new kits.
-- Two new shipments would get the same file.
-- The sent rows have several dates and there's no `--expiry`, or the date is too late for a new kit.
+A resupply is refused if the list doesn't agree with what was sent, or has no new kits, or if the
+sent rows have several dates and you haven't chosen one. NOTES.md lists each case.
 
 The sent and new manifests are tested together, so a clue among the sent ones still counts. A large
 trial can drown a clue, so 10 or more new kits are also tested alone, under their own heading in the
@@ -124,13 +119,7 @@ It's the last run of digits that the manifest shows, so S-7, S-007 and 27-7-COLD
 
 Sites whose names have the same first 12 characters are counted together, since they may be one site
 whose name was once cut by hand. Each is also tested by itself, under its full name, so one that
-gets only or mostly placebo can't hide behind another. Its own kits are those that the list sends
-there, on manifests that show its name. These tests, and those of the numbers in names, each have a
-1 in 100 of their own, so that they can't drown another clue.
-
-Kits that show the same value, as those in one box do for Shipment, are never put in an order. If a
-group is more bunched than luck allows, on average over all their orders, the report says so and
-gives no count of runs.
+gets only or mostly placebo can't hide behind another.
 
 ## What is proved, and what is only tested
 
@@ -179,7 +168,7 @@ only tested.
 ### The manifests are saved whole, and the report is private
 These are proved:
 - `write` hands just those manifests to the code that saves them, and names each file after a
-  shipment of theirs. It checks that the report's path isn't inside their folder before it saves it.
+  shipment of theirs. Before it saves the report, it checks that its path isn't in their folder.
 - The report is saved by the library's call for private files. Only that and the code that saves the
   manifests can write to the disk, and `audit` saves just one report, at the path that it's given.
 - The report is only saved after a search of its folder has found no `.man` file.
